@@ -1,0 +1,108 @@
+// The blade and the two carriers that it rides on.
+import ./geometry { Bar, Point }
+import ./grid { Axis, Heading, Square }
+
+// The distance between the carriers. The tip overhangs the front one by two squares, and the root
+// overhangs the rear one by one.
+pub const span = 3.0
+pub const blade_length = 6.0
+
+// No map comes near this size, which keeps rounding errors too small to matter.
+const furthest = 1000.0
+
+pub table End | other: End {
+  front       | :rear
+  rear        | :front
+}
+
+// A carrier's wheels line up with the lane that it last rolled along.
+pub data Carrier { at: Point, axis: Axis }
+
+// This is none while the carrier is between two markers.
+pub fn Carrier.marker(self) -> Square? {
+  square = Square.around(@at)
+  if square.center() == @at { square } else { none }
+}
+
+// Other files can't build or change a Rig, so only the functions here have to keep its length.
+pub type Rig { pub readonly front: Carrier, pub readonly rear: Carrier }
+  claim is_in_range(@front.at) and is_in_range(@rear.at)
+  claim (@front.at.squared_distance(@rear.at) - span * span).abs() <= 1e-9
+
+fn is_in_range(point: Point) -> Bool { point.x.abs() <= furthest and point.y.abs() <= furthest }
+
+// A rig that stands along a straight lane. It's none unless the squares are a span apart.
+pub fn Rig.parked(front: Square, rear: Square) -> Rig? {
+  (ahead, behind) = (front.center(), rear.center())
+  if not is_in_range(ahead) or not is_in_range(behind) { return none }
+  if ahead.squared_distance(behind) != span * span { return none }
+  axis = Heading.nearest_to(ahead - behind).axis
+  Rig { front: Carrier { at: ahead, axis }, rear: Carrier { at: behind, axis } }
+}
+
+pub fn Rig.carrier(self, end: End) -> Carrier {
+  if end == :front { @front } else { @rear }
+}
+
+pub fn Rig.tip(self) -> Point { @rear.at.toward(@front.at, 5.0 / 3.0) }
+pub fn Rig.root(self) -> Point { @rear.at.toward(@front.at, -1.0 / 3.0) }
+
+// Puts one carrier where `leader` is, and rolls the other along the line of `heading` until they're
+// a span apart again. It's none if that line is out of reach.
+pub fn Rig.led_by(self, end: End, leader: Carrier, heading: Heading) -> Rig? {
+  at = try place_to_follow(leader.at, @carrier(end.other).at, @carrier(end).at, heading)
+  follower = Carrier { at, axis: heading.axis }
+  if end == :front {
+    Rig { front: leader, rear: follower }
+  } else {
+    Rig { front: follower, rear: leader }
+  }
+}
+
+// A line has two places that are a span from the leader. The follower takes the one on the side
+// that it was on, and if the two were level, the one that it's heading for.
+fn place_to_follow(
+  leader: Point,
+  follower: Point,
+  leader_before: Point,
+  heading: Heading,
+) -> Point? {
+  if not is_in_range(leader) { return none }
+  is_ahead = (follower - leader_before).dot(heading.vector()) >= 0.0
+  is_greater = is_ahead == (heading is :east | :south)
+  place = match heading.axis {
+    :across => Point {
+      x: try along_lane(leader.x, follower.y - leader.y, is_greater),
+      y: follower.y,
+    }
+    :down => Point { x: follower.x, y: try along_lane(leader.y, follower.x - leader.x, is_greater) }
+  }
+
+  if is_in_range(place) { place } else { none }
+}
+
+// By Pythagoras, how far along a lane to stand, if the leader is `aside` from that lane.
+fn along_lane(leader: F64, aside: F64, is_greater: Bool) -> F64? {
+  if not (aside.abs() <= span) { return none }
+  gap = max(span * span - aside * aside, 0.0).sqrt()
+  if is_greater { leader + gap } else { leader - gap }
+}
+
+// The two ends ride high. The rest is slung low, and can't pass over anything.
+pub table Part  | is_overhang: Bool {
+  tip           | true
+  root          | true
+  girder        | false
+  front_carrier | false
+  rear_carrier  | false
+}
+
+pub fn Rig.shape_of(self, part: Part) -> Bar {
+  match part {
+    :tip => Bar { from: @front.at, to: @tip(), radius: 0.14 }
+    :root => Bar { from: @rear.at, to: @root(), radius: 0.2 }
+    :girder => Bar { from: @rear.at, to: @front.at, radius: 0.24 }
+    :front_carrier => Bar { from: @front.at, to: @front.at, radius: 0.4 }
+    :rear_carrier => Bar { from: @rear.at, to: @rear.at, radius: 0.4 }
+  }
+}
