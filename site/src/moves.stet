@@ -3,6 +3,7 @@ import ./grid { Square }
 import ./maps { Position }
 import ./refusals { Obstacle, Refusal }
 import ./rig { Part, Rig }
+import ./shoves
 import ./steering { Move }
 import ./village { Ground, Village }
 
@@ -25,7 +26,7 @@ fn play_out(village: Village, start: Position, move: Move, edit frames: List<Pos
   while now.rig.carrier(move.end).at != marker.center() {
     for pose in steering.next_leg(village, now.props, now.rig, move) {
       check_ground(village, pose)
-      now = Position { rig: pose, props: now.props }
+      now = Position { rig: pose, props: shoves.shove_all(village, now.props, now.rig, pose) }
       frames.push(now)
     }
   }
@@ -58,6 +59,7 @@ fn squares_near(rig: Rig) -> (Square, Square) {
 fn check_square(village: Village, rig: Rig, square: Square) {
   ground = village.ground_at(square) else return
   obstacle = obstacle_on(ground) else return
+  if rig.outline().is_far_from(ground.block_at(square)) { return }
   for part in Part.all {
     if part.is_overhang and ground.height == :low { continue }
     if rig.shape_of(part).contact(ground.block_at(square)) is some(contact) {

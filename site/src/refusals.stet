@@ -10,6 +10,7 @@ pub type Reason =
   | cannot_follow(End)
   | fork(End)
   | hits(Part, Obstacle)
+  | jammed(Obstacle)
 
 // `at` is the place to show: the point of contact, or the carrier that can't go on.
 pub data Refusal { reason: Reason, at: Point }

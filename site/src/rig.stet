@@ -106,3 +106,6 @@ pub fn Rig.shape_of(self, part: Part) -> Bar {
     :rear_carrier => Bar { from: @rear.at, to: @rear.at, radius: 0.4 }
   }
 }
+
+// One shape that holds all the parts, for ruling things out quickly.
+pub fn Rig.outline(self) -> Bar { Bar { from: @root(), to: @tip(), radius: 0.4 } }

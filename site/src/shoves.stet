@@ -1,0 +1,94 @@
+// What the rig does to the props as it moves from one pose to the next.
+import ./geometry { Contact }
+import ./grid { Heading, Square }
+import ./props { Prop }
+import ./refusals { Obstacle, Refusal }
+import ./rig { Part, Rig }
+import ./village { Village }
+
+// A gate only swings if at least this share of the push is across it, and not along it.
+const least_leverage = 0.3
+
+// The props once the rig has gone from `before` to `rig`. It fails if one of them won't give way.
+pub fn shove_all(village: Village, props: [Prop], before: Rig, rig: Rig) -> List<Prop> {
+  var shoved: List<Prop> = props
+  for index in 0..shoved.size {
+    if touch(rig, shoved[index], is_overhang: true) is some((_, contact)) {
+      shoved[index] = shove(village, shoved, shoved[index], contact, before, rig)
+    }
+
+    if touch(rig, shoved[index], is_overhang: false) is some((part, contact)) {
+      fail Refusal { reason: :hits(part, kind_of(shoved[index])), at: contact.at }
+    }
+  }
+
+  shoved
+}
+
+fn shove(
+  village: Village,
+  props: [Prop],
+  prop: Prop,
+  contact: Contact,
+  before: Rig,
+  rig: Rig,
+) -> Prop {
+  moved = match prop {
+    :wagon(square) => rolled_wagon(village, props, square, contact)
+    :gate(post, heading) => swung_gate(village, props, post, heading, contact)
+    :signpost(post, junction, heading) => {
+      // The blade flicks the arm as it arrives, and can then stay over the post.
+      is_arriving = touch(before, prop, is_overhang: true) is none
+      return :signpost(post, junction, if is_arriving { heading.clockwise } else { heading })
+    }
+  }
+
+  if moved is some(landed) and touch(rig, landed, is_overhang: true) is none { return landed }
+  fail Refusal { reason: :jammed(kind_of(prop)), at: contact.at }
+}
+
+// A wagon rolls one square away from the blade.
+fn rolled_wagon(village: Village, props: [Prop], square: Square, contact: Contact) -> Prop? {
+  landing = square.next(Heading.nearest_to(contact.push))
+  if is_free(village, props, landing) { :wagon(landing) } else { none }
+}
+
+// A gate makes a quarter turn away from the blade, through the square that's diagonal to its post.
+fn swung_gate(
+  village: Village,
+  props: [Prop],
+  post: Square,
+  heading: Heading,
+  contact: Contact,
+) -> Prop? {
+  leverage = contact.push.dot(heading.clockwise.vector())
+  if leverage.abs() <= least_leverage * contact.push.length() { return none }
+  turned = if leverage > 0.0 { heading.clockwise } else { heading.counterclockwise() }
+  has_room = is_free(village, props, post.next(turned))
+    and is_free(village, props, post.next(turned).next(heading))
+  if has_room { :gate(post, turned) } else { none }
+}
+
+fn is_free(village: Village, props: [Prop], square: Square) -> Bool {
+  ground = village.ground_at(square) else return false
+  ground.holds_props and not props.any(prop => prop.is_on(square))
+}
+
+// The first of the overhanging parts, or of the low ones, that touches a prop.
+fn touch(rig: Rig, prop: Prop, is_overhang: Bool = true) -> (Part, Contact)? {
+  block = prop.block()
+  if rig.outline().is_far_from(block) { return none }
+  for part in Part.all {
+    if part.is_overhang == is_overhang and rig.shape_of(part).contact(block) is some(contact) {
+      return (part, contact)
+    }
+  }
+
+  none
+}
+
+table kind_of(prop: Prop) -> Obstacle {
+  :wagon(_)          => :wagon
+  :gate(_, _)        => :gate
+  :signpost(_, _, _) => :signpost
+}
