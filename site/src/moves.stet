@@ -13,6 +13,11 @@ pub data Swing { frames: List<Position>, refusal: Refusal? } where frames.size >
 
 pub fn Swing.last(self) -> read Position { @frames[@frames.size - 1] }
 
+// The blade has to go up the hill tip first, so it's the front carrier that has to get there.
+pub fn has_arrived(village: Village, position: Position) -> Bool {
+  position.rig.front.at == village.hill_road.center()
+}
+
 pub fn attempt(village: Village, start: Position, move: Move) -> Swing {
   var frames: List<Position> = [start]
   play_out(village, start, move, edit frames) catch refusal { return Swing { frames, refusal } }
