@@ -1,0 +1,40 @@
+// One attempt at a village: where things stand, and how many moves it has taken.
+import ./maps { Position }
+import ./moves { Swing }
+import ./steering { Move }
+import ./village { Village }
+
+pub type Journey { pub readonly position: Position, pub readonly move_count: Int }
+
+pub fn Journey.new(take start: Position) -> Journey { Journey { position: start, move_count: 0 } }
+
+// Makes a move unless it's refused, and returns what happened either way.
+pub fn Journey.drive(edit self, village: Village, move: Move) -> Swing {
+  // A refused move changes nothing and costs nothing. Any other counts once.
+  claim if result.refusal is not none { identical(self, old self) }
+  claim if result.refusal is none {
+    identical(@position, result.last()) and @move_count == old @move_count + 1
+  }
+
+  swing = moves.attempt(village, @position, move)
+  if swing.refusal is none {
+    @position = swing.last()
+    @move_count += 1
+  }
+
+  swing
+}
+
+// How many moves over par still earn two stars.
+pub const leeway = 5
+
+pub fn stars_for(move_count: Int, par: Int) -> Int {
+  if move_count <= par { 3 } else if move_count - par <= leeway { 2 } else { 1 }
+}
+
+test stars_for {
+  12, 12 => 3
+  13, 12 => 2
+  17, 12 => 2
+  18, 12 => 1
+}
