@@ -61,11 +61,17 @@ pub fn Bar.contact(self, block: Block) -> Contact? {
   if closest.push.length() <= @radius { closest } else { none }
 }
 
-// A quick test that rules out most blocks. No point of a block is further from its center than its
-// two halves put together.
-pub fn Bar.is_far_from(self, block: Block) -> Bool {
-  reach = @radius + block.half.x + block.half.y
-  @nearest_to(block.center).squared_distance(block.center) > reach * reach
+// A quick test that rules out most blocks: they're wholly to one side of the bar.
+fn Bar.is_far_from(self, block: Block) -> Bool {
+  block.center.x + block.half.x < min(@from.x, @to.x) - @radius
+    or block.center.x - block.half.x > max(@from.x, @to.x) + @radius
+    or block.center.y + block.half.y < min(@from.y, @to.y) - @radius
+    or block.center.y - block.half.y > max(@from.y, @to.y) + @radius
+}
+
+// Whether the bar is wholly above or below the row of squares whose centers are at `y`.
+pub fn Bar.is_wide_of_row(self, y: F64) -> Bool {
+  y + 0.5 < min(@from.y, @to.y) - @radius or y - 0.5 > max(@from.y, @to.y) + @radius
 }
 
 fn Bar.approach(self, at: Point) -> Contact { Contact { at, push: at - @nearest_to(at) } }

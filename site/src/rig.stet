@@ -27,7 +27,16 @@ pub fn Carrier.marker(self) -> Square? {
 // Other files can't build or change a Rig, so only the functions here have to keep its length.
 pub type Rig { pub readonly front: Carrier, pub readonly rear: Carrier }
   claim is_in_range(@front.at) and is_in_range(@rear.at)
-  claim (@front.at.squared_distance(@rear.at) - span * span).abs() <= 1e-9
+  claim are_a_span_apart(@front.at, @rear.at)
+
+spec fn are_a_span_apart(first: Point, second: Point) -> Bool {
+  (first.squared_distance(second) - 9.0).abs() <= 1e-9
+}
+
+// Whatever the carriers do, the blade is six squares long.
+pub proof fn blade_keeps_its_length(rig: Rig) {
+  claim (rig.tip().squared_distance(rig.root()) - 36.0).abs() <= 1e-6
+}
 
 fn is_in_range(point: Point) -> Bool { point.x.abs() <= furthest and point.y.abs() <= furthest }
 
@@ -67,7 +76,14 @@ fn place_to_follow(
   leader_before: Point,
   heading: Heading,
 ) -> Point? {
-  if not is_in_range(leader) { return none }
+  claim if result is some(place) {
+    is_in_range(leader)
+      and is_in_range(place)
+      and are_a_span_apart(place, leader)
+      and are_a_span_apart(leader, place)
+  }
+
+  if not is_in_range(leader) or not is_in_range(follower) { return none }
   is_ahead = (follower - leader_before).dot(heading.vector()) >= 0.0
   is_greater = is_ahead == (heading is :east | :south)
   place = match heading.axis {
@@ -78,14 +94,55 @@ fn place_to_follow(
     :down => Point { x: follower.x, y: try along_lane(leader.y, follower.x - leader.x, is_greater) }
   }
 
-  if is_in_range(place) { place } else { none }
+  if not is_in_range(place) { return none }
+  prove (place.squared_distance(leader) - 9.0).abs() <= 2e-10
+  proof distance_is_mutual(place, leader)
+  place
+}
+
+proof fn distance_is_mutual(first: Point, second: Point) {
+  require is_in_range(first), is_in_range(second)
+  require (first.x - second.x).abs() <= 4.0, (first.y - second.y).abs() <= 4.0
+  claim (first.squared_distance(second) - second.squared_distance(first)).abs() <= 1e-10
+
+  (across, down) = (first.x - second.x, first.y - second.y)
+  (back, up) = (second.x - first.x, second.y - first.y)
+  prove (across + back).abs() <= 1e-12 and (down + up).abs() <= 1e-12
+  prove (across * across - back * back).abs() <= 2e-11
+  prove (down * down - up * up).abs() <= 2e-11
 }
 
 // By Pythagoras, how far along a lane to stand, if the leader is `aside` from that lane.
 fn along_lane(leader: F64, aside: F64, is_greater: Bool) -> F64? {
+  proved require leader.abs() <= furthest
+  claim if result is some(place) {
+    aside.abs() <= span
+      and (place - leader).abs() <= 4.0
+      and ((place - leader) * (place - leader) + aside * aside - 9.0).abs() <= 1e-10
+  }
+
   if not (aside.abs() <= span) { return none }
-  gap = max(span * span - aside * aside, 0.0).sqrt()
-  if is_greater { leader + gap } else { leader - gap }
+  gap = other_side(aside)
+  place = if is_greater { leader + gap } else { leader - gap }
+  proof rounding_is_harmless(gap, place - leader, aside)
+  place
+}
+
+proof fn rounding_is_harmless(gap: F64, rounded: F64, aside: F64) {
+  require 0.0 <= gap <= 3.1, aside.abs() <= span, rounded.abs() <= 4.0
+  require (gap * gap + aside * aside - 9.0).abs() <= 1e-12
+  require (rounded - gap).abs() <= 1e-12 or (rounded + gap).abs() <= 1e-12
+  claim (rounded * rounded + aside * aside - 9.0).abs() <= 1e-10
+
+  prove ((rounded - gap) * (rounded + gap)).abs() <= 1e-11
+  prove (rounded * rounded - gap * gap).abs() <= 2e-11
+}
+
+fn other_side(side: F64) -> F64 {
+  proved require side.abs() <= span
+  claim 0.0 <= result <= 3.1 and (result * result + side * side - 9.0).abs() <= 1e-12
+
+  max(span * span - side * side, 0.0).sqrt()
 }
 
 // The two ends ride high. The rest is slung low, and can't pass over anything.
@@ -106,6 +163,3 @@ pub fn Rig.shape_of(self, part: Part) -> Bar {
     :rear_carrier => Bar { from: @rear.at, to: @rear.at, radius: 0.4 }
   }
 }
-
-// One shape that holds all the parts, for ruling things out quickly.
-pub fn Rig.outline(self) -> Bar { Bar { from: @root(), to: @tip(), radius: 0.4 } }

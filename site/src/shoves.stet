@@ -77,7 +77,6 @@ fn is_free(village: Village, props: [Prop], square: Square) -> Bool {
 // The first of the overhanging parts, or of the low ones, that touches a prop.
 fn touch(rig: Rig, prop: Prop, is_overhang: Bool = true) -> (Part, Contact)? {
   block = prop.block()
-  if rig.outline().is_far_from(block) { return none }
   for part in Part.all {
     if part.is_overhang == is_overhang and rig.shape_of(part).contact(block) is some(contact) {
       return (part, contact)

@@ -1,0 +1,65 @@
+// Whether the rig is clear of the things that never move.
+import ./geometry { Bar, Block }
+import ./grid { Square }
+import ./refusals { Obstacle, Refusal }
+import ./rig { Part, Rig }
+import ./village { Ground, Village }
+
+pub spec fn is_clear_of_houses(village: Village, rig: Rig) -> Bool {
+  every part: Part { misses_houses(village, rig.shape_of(part)) }
+}
+
+spec fn misses_houses(village: Village, bar: Bar) -> Bool {
+  every square: Square { misses_house_on(village, bar, square) }
+}
+
+spec fn misses_house_on(village: Village, bar: Bar, square: Square) -> Bool {
+  if village.has(:house, square) { bar.contact(Block.square(square.center(), 0.5)) is none }
+}
+
+// Fails if the rig touches anything that's fixed, apart from low things under its ends.
+pub fn check_clear(village: Village, rig: Rig) {
+  claim if succeeds { is_clear_of_houses(village, rig) }
+
+  for index, part in Part.all {
+    invariant every done in Part.all[..index] { misses_houses(village, rig.shape_of(done)) }
+
+    check_part(village, part, rig.shape_of(part))
+  }
+}
+
+fn check_part(village: Village, part: Part, bar: Bar) {
+  claim if succeeds { misses_houses(village, bar) }
+
+  for row in 0..village.height() {
+    invariant every square: Square { square.row >= row or misses_house_on(village, bar, square) }
+
+    if not bar.is_wide_of_row(F64(row)) { check_row(village, part, bar, row) }
+  }
+}
+
+fn check_row(village: Village, part: Part, bar: Bar, row: Int) {
+  require 0 <= row < village.rows.size
+  claim if succeeds {
+    every square: Square { square.row != row or misses_house_on(village, bar, square) }
+  }
+
+  for column, ground in village.rows[row] {
+    invariant every square: Square {
+      square.row != row or square.column >= column or misses_house_on(village, bar, square)
+    }
+
+    obstacle = obstacle_on(ground) else continue
+    if part.is_overhang and ground.height == :low { continue }
+    if bar.contact(ground.block_at(Square { column, row })) is some(contact) {
+      fail Refusal { reason: :hits(part, obstacle), at: contact.at }
+    }
+  }
+}
+
+table obstacle_on(ground: Ground) -> Obstacle? {
+  :house => :house
+  :tree  => :tree
+  :wall  => :wall
+  else   => none
+}
