@@ -1,4 +1,5 @@
 // One attempt at a village: where things stand, and how many moves it has taken.
+import ./clearance { is_clear_of_houses }
 import ./maps { Position }
 import ./moves { Swing }
 import ./steering { Move }
@@ -14,6 +15,11 @@ pub fn Journey.drive(edit self, village: Village, move: Move) -> Swing {
   claim if result.refusal is not none { identical(self, old self) }
   claim if result.refusal is none {
     identical(@position, result.last()) and @move_count == old @move_count + 1
+  }
+
+  // A move that's made never leaves the rig touching a house.
+  claim if is_clear_of_houses(village, old @position.rig) {
+    is_clear_of_houses(village, @position.rig)
   }
 
   swing = moves.attempt(village, @position, move)

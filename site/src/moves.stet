@@ -2,7 +2,8 @@
 import ./clearance { is_clear_of_houses }
 import ./maps { Position }
 import ./refusals { Refusal }
-import ./shoves
+import ./shoves { are_well_placed }
+import ./rig { Rig }
 import ./steering { Move }
 import ./village { Village }
 
@@ -18,10 +19,16 @@ pub fn has_arrived(village: Village, position: Position) -> Bool {
 }
 
 pub fn attempt(village: Village, start: Position, move: Move) -> Swing {
+  claim identical(result.frames[0], start)
+
   // No part of the rig touches a house, at any pose along the swing.
   claim every index in 1..result.frames.size {
     is_clear_of_houses(village, result.frames[index].rig)
   }
+
+  // No prop is lost, or ends up on another, or on a wall, a pond, a tree or a house.
+  claim result.last().props.size == start.props.size
+  claim if are_well_placed(village, start.props) { are_well_placed(village, result.last().props) }
 
   var frames: List<Position> = [start]
   play_out(village, start, move, edit frames) catch refusal { return Swing { frames, refusal } }
@@ -30,18 +37,32 @@ pub fn attempt(village: Village, start: Position, move: Move) -> Swing {
 }
 
 fn play_out(village: Village, start: Position, move: Move, edit frames: List<Position>) {
-  claim frames.size >= old frames.size
-  claim every index in old frames.size..frames.size {
-    is_clear_of_houses(village, frames[index].rig)
-  }
+  proved require frames.size == 1 and identical(frames[0], start)
+  claim is_sound(village, start, frames)
 
   marker = steering.destination(village, start.props, start.rig, move)
-  var now = start
-  while now.rig.carrier(move.end).at != marker.center() {
+  while frames[frames.size - 1].rig.carrier(move.end).at != marker.center() {
+    invariant is_sound(village, start, frames)
+
+    now = frames[frames.size - 1]
     for pose in steering.next_leg(village, now.props, now.rig, move) {
-      clearance.check_clear(village, pose)
-      now = Position { rig: pose, props: shoves.shove_all(village, now.props, now.rig, pose) }
-      frames.push(now)
+      invariant is_sound(village, start, frames)
+
+      frames.push(advanced(village, frames[frames.size - 1], pose))
     }
   }
+}
+
+fn advanced(village: Village, before: Position, pose: Rig) -> Position {
+  clearance.check_clear(village, pose)
+  Position { rig: pose, props: shoves.shove_all(village, before.props, before.rig, pose) }
+}
+
+// What `attempt` promises, said of the frames so far.
+spec fn is_sound(village: Village, start: Position, frames: [Position]) -> Bool {
+  last = frames.last() else return false
+  identical(frames[0], start)
+    and last.props.size == start.props.size
+    and (not are_well_placed(village, start.props) or are_well_placed(village, last.props))
+    and every index in 1..frames.size { is_clear_of_houses(village, frames[index].rig) }
 }

@@ -9,10 +9,28 @@ import ./village { Village }
 // A gate only swings if at least this share of the push is across it, and not along it.
 const least_leverage = 0.3
 
+// Every prop stands on grass or a lane, and no two share a square.
+pub spec fn are_well_placed(village: Village, props: [Prop]) -> Bool {
+  every index, prop in props {
+    every square: Square {
+      if prop.is_on(square) {
+        (village.has(:grass, square) or village.has(:lane, square))
+          and every other in 0..props.size { other == index or not props[other].is_on(square) }
+      }
+    }
+  }
+}
+
 // The props once the rig has gone from `before` to `rig`. It fails if one of them won't give way.
 pub fn shove_all(village: Village, props: [Prop], before: Rig, rig: Rig) -> List<Prop> {
+  claim if succeeds { result.size == props.size }
+  claim if succeeds and are_well_placed(village, props) { are_well_placed(village, result) }
+
   var shoved: List<Prop> = props
-  for index in 0..shoved.size {
+  for index in 0..props.size {
+    invariant shoved.size == props.size
+    invariant if are_well_placed(village, props) { are_well_placed(village, shoved) }
+
     if touch(rig, shoved[index], is_overhang: true) is some((_, contact)) {
       shoved[index] = shove(village, shoved, shoved[index], contact, before, rig)
     }
@@ -33,6 +51,13 @@ fn shove(
   before: Rig,
   rig: Rig,
 ) -> Prop {
+  // A prop only ever takes up a square that it had already, or that was free.
+  claim if succeeds {
+    every square: Square {
+      if result.is_on(square) { prop.is_on(square) or is_free(village, props, square) }
+    }
+  }
+
   moved = match prop {
     :wagon(square) => rolled_wagon(village, props, square, contact)
     :gate(post, heading) => swung_gate(village, props, post, heading, contact)
