@@ -1,5 +1,7 @@
+import random
 import ./driving { drive, places }
-import ./geometry { Point }
+import ./geometry { Bar, Point }
+import ./grid { Square }
 
 test "the tip stops at a house, and the refusal says where" {
   swing = drive("R++FX.H", "Fe")
@@ -51,4 +53,81 @@ test "the girder cuts a corner, over a pond but not over a wall" {
     """
   expect drive(map.replace("#", "~"), "Fs Fs").refusal is none
   expect drive(map, "Fs").refusal?.reason == :hits(:girder, :wall)
+}
+
+// A village with a bit of everything, and room enough to get into odd positions.
+const busy = """
+  ..............
+  .HH...#...T...
+  ......+.......
+  .R++F++++v+...
+  ....+.+.s+..H.
+  .w..+.+..+....
+  ....+++W++++X.
+  ......+..Go...
+  ..H...+..+....
+  ......++++.w..
+  ..~~.........H
+  """
+
+fn is_on_a_lane(village: Village, point: Point) -> Bool {
+  is_lane = [(point.x.floor(), point.y.floor()), (point.x.ceil(), point.y.ceil())].all(
+    ((x, y)) => village.has(:lane, Square.around(Point { x, y }))
+  )
+  is_lane and (point.x == point.x.round() or point.y == point.y.round())
+}
+
+// How far a point is from the nearest house, worked out without the geometry that's being tested.
+fn gap_to(houses: [Square], point: Point) -> F64 {
+  var gap = F64.infinity()
+  for house in houses {
+    across = max((point.x - F64(house.column)).abs() - 0.5, 0.0)
+    down = max((point.y - F64(house.row)).abs() - 0.5, 0.0)
+    gap = min(gap, across.hypot(down))
+  }
+
+  gap
+}
+
+fn check_swing(village: Village, swing: Swing) {
+  houses = village.squares_of(:house)
+  for index in 1..swing.frames.size {
+    (before, rig) = (swing.frames[index - 1].rig, swing.frames[index].rig)
+    expect is_on_a_lane(village, rig.front.at) and is_on_a_lane(village, rig.rear.at)
+    expect (rig.tip() - before.tip()).length() < 0.1
+    expect (rig.root() - before.root()).length() < 0.1
+
+    // Halfway between two poses is where the rules are most likely to miss something.
+    (tip, root) = (before.tip().toward(rig.tip(), 0.5), before.root().toward(rig.root(), 0.5))
+    for step in 0..=30 {
+      expect gap_to(houses, root.toward(tip, F64(step) / 30.0)) > 0.09
+    }
+  }
+
+  if swing.refusal is some(refusal) and refusal.reason is :hits(_, :house) {
+    expect gap_to(houses, refusal.at) < 1e-9
+    rig = swing.last().rig
+    expect Bar { from: rig.root(), to: rig.tip(), radius: 0.0 }.nearest_to(refusal.at)
+        .squared_distance(refusal.at)
+      < 0.25
+  }
+}
+
+test "on any route, the carriers stay on the lanes, move in small steps and keep off the houses" (
+  seed: u32,
+) {
+  puzzle = maps.read(busy)
+  var position = puzzle.start, dice = random.new(seed)
+  for _ in 0..120 {
+    offered = steering.moves_on_offer(puzzle.village, position.rig)
+    move = offered[dice.below(offered.size)]
+    swing = attempt(puzzle.village, position, move)
+    check_swing(puzzle.village, swing)
+    if swing.refusal is not none { continue }
+
+    (from, to) = (position.rig.carrier(move.end), swing.last().rig.carrier(move.end))
+    expect to.marker() is not none
+    expect 0.0 < (to.at - from.at).dot(move.heading.vector()) <= 1.0
+    position = swing.last()
+  }
 }
