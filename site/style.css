@@ -1,6 +1,132 @@
 @import "stet/look";
 
-@palette { color: #3f7a45; gray: warm }
+@palette { color: #2f6b3f; gray: warm }
 
-.board { position: relative; aspect-ratio: 3 / 2; max-width: 960px; }
+:root {
+  --font-heading: "Iowan Old Style", "Palatino Linotype", Palatino, Georgia, "Liberation Serif", serif;
+  --radius: 10px;
+  --paper: #f7f1df;
+  --ink: #2c3a2a;
+  --faint-ink: #626b55;
+  --rule: #ddd3b4;
+  --front: #d9560f;
+  --rear: #2274d0;
+}
+
+body { background: var(--paper); color: var(--ink); }
+
+/* The board is as large as the window allows, with the panel beside it. */
+.game {
+  --panel: 19rem;
+  --board: min(100vw - var(--panel) - 4.5rem, (100dvh - 6.5rem) * 1.5);
+  display: grid;
+  align-content: center;
+  gap: 0.75rem;
+  width: fit-content;
+  min-height: 100dvh;
+  margin-inline: auto;
+  padding: 0.75rem 0 1.25rem;
+  background: none;
+  color: var(--ink);
+}
+
+.game > header { display: flex; align-items: center; gap: 0.25rem; }
+h2 { font-family: var(--font-heading); }
+h1 { margin-inline-end: auto; font-size: 1.9rem; letter-spacing: 0.02em; white-space: nowrap; }
+h1 span { font-size: 0.62em; font-style: italic; font-weight: 500; letter-spacing: 0; }
+
+main {
+  display: grid;
+  grid-template: "board briefing" auto "board controls" 1fr / var(--board) var(--panel);
+  gap: 1rem 1.5rem;
+}
+
+.board {
+  grid-area: board;
+  align-self: start;
+  position: relative;
+  aspect-ratio: 3 / 2;
+  overflow: hidden;
+  border-radius: 14px;
+  background: #9fc46c;
+  box-shadow: 0 0 0 1px rgb(60 80 40 / 0.3), 0 10px 28px -12px rgb(50 60 20 / 0.6);
+}
+
 .board canvas { position: absolute; inset: 0; width: 100%; height: 100%; }
+
+.briefing { grid-area: briefing; }
+.briefing h2 { margin-block: 0.1rem 0.35rem; font-size: 1.7rem; }
+.advice { line-height: 1.45; }
+
+.eyebrow, .score dt {
+  color: var(--faint-ink);
+  font-size: 0.72rem;
+  font-weight: 700;
+  letter-spacing: 0.09em;
+  text-transform: uppercase;
+}
+
+.controls { grid-area: controls; display: flex; flex-direction: column; gap: 0.8rem; }
+
+.score { display: flex; padding-block: 0.6rem; border-block: 1px solid var(--rule); }
+.score div { flex: 1; display: block; text-align: center; }
+.score dd { margin: 0; font: 700 1.7rem / 1.15 var(--font-heading); font-variant-numeric: lining-nums; }
+
+.report { min-height: 3.7rem; margin-bottom: auto; padding: 0.5rem 0.75rem; border-radius: var(--radius); line-height: 1.35; }
+.report:not(:empty) { background: #ebe4c9; }
+
+.pads { display: flex; justify-content: space-between; }
+
+.pad {
+  display: grid;
+  grid-template-areas: ". north ." "west name east" ". south ." "keys keys keys";
+  grid-template-rows: repeat(3, 2.8rem);
+  grid-template-columns: repeat(3, 2.8rem);
+  gap: 2px;
+  place-items: center;
+}
+
+.pad.front { --carrier: var(--front); }
+.pad.rear { --carrier: var(--rear); }
+.pad b { grid-area: name; color: color-mix(in srgb, var(--carrier) 80%, black); font-size: 0.85rem; }
+.pad small { grid-area: keys; margin-top: 0.25rem; color: var(--faint-ink); }
+.pad .north { grid-area: north; }
+.pad .east { grid-area: east; }
+.pad .south { grid-area: south; }
+.pad .west { grid-area: west; }
+
+.pad button {
+  display: grid;
+  place-items: center;
+  width: 100%;
+  height: 100%;
+  padding: 0;
+  border-radius: 12px;
+  background: var(--carrier);
+  box-shadow: inset 0 -3px rgb(0 0 0 / 0.22);
+  color: white;
+  touch-action: manipulation;
+}
+
+.pad button svg { width: 1.35rem; height: 1.35rem; stroke-width: 3; }
+.pad button:hover:enabled { filter: brightness(1.12); }
+.pad button:active:enabled { translate: 0 1px; box-shadow: none; }
+.pad button:disabled { background: #ebe4c9; box-shadow: none; color: #c4bb9b; opacity: 1; }
+
+/* On a narrow screen, the panel goes above and below the board. */
+@media (max-width: 860px) and (orientation: portrait), (max-width: 600px) {
+  .game { align-content: start; width: auto; padding-inline: 0.5rem; gap: 0.4rem; }
+  h1 { font-size: 1.25rem; }
+  main { grid-template: "briefing" "board" "controls" / minmax(0, 1fr); gap: 0.6rem; }
+  .briefing h2 { font-size: 1.3rem; margin-block: 0 0.15rem; }
+  .advice, .report { font-size: 0.9rem; }
+  .controls { gap: 0.5rem; }
+  .score { padding-block: 0.25rem; border-top: 0; }
+  .score dd { font-size: 1.3rem; }
+  .report { min-height: 2.3rem; }
+  .pads { justify-content: space-around; }
+}
+
+@media (hover: none) {
+  .pad small { display: none; }
+}

@@ -1,9 +1,17 @@
-import ./rules/levels
-import ./scenery { Scenery }
+// A puzzle in which the player steers both ends of a turbine blade through a village.
+import ./board { Board }
+import ./commands
+import ./panel { Briefing, Controls }
 
 view Page() {
-  <main>
-    <h1>"Long Blade, Small Village"</h1>
-    <div class="board"><Scenery village={levels.all[0].puzzle().village}/></div>
-  </main>
+  <div class="game light" on.keydown={commands.press(event)}>
+    <header>
+      <h1>"Long Blade, " <span>"Small Village"</span></h1>
+    </header>
+    <main>
+      <Briefing/>
+      <Board/>
+      <Controls/>
+    </main>
+  </div>
 }

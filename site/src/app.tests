@@ -1,16 +1,61 @@
-import test_tabs { BrowserTab, TestColor, css, open_tab, wait }
+import test_tabs { wait }
+import ./player { color_on, open_game, report, score, steer, whereabouts }
 
 with test_tabs
 
-// The color that a canvas has at a place on the map.
-fn color_on(tab: BrowserTab, canvas: Str, x: F64, y: F64) -> TestColor {
-  square = tab.bounding_box(css(canvas)).width / 18.0
-  tab.color_at(css(canvas), (x + 0.5) * square, (y + 0.5) * square)
+test "the first village is painted as its map says" {
+  tab = open_game()
+  wait(300ms)
+  expect color_on(tab, ".scenery", 8.0, 5.0) == "#fffdf4"  // A road marker.
+  expect color_on(tab, ".scenery", 8.0, 5.5) == "#ecdcb0"  // The lane.
+  expect color_on(tab, ".action", 6.9, 3.0) == "#e23b32"   // The blade's red tip.
+  expect color_on(tab, ".action", 7.6, 3.0) == ""
 }
 
-test "the first village is painted as its map says" {
-  tab = open_tab("/")
-  wait(100ms)
-  expect color_on(tab, ".board .scenery", 8.0, 5.0) == TestColor { r: 255, g: 253, b: 244, a: 255 }
-  expect color_on(tab, ".board .scenery", 8.0, 5.5) == TestColor { r: 236, g: 220, b: 176, a: 255 }
+test "the buttons and the keys drive both carriers, and each move counts once" {
+  tab = open_game()
+  expect score(tab) == ["0", "13"]
+  expect tab.is_disabled("Front north") and tab.is_enabled("Front east")
+  steer(tab, "Fe Re")
+  tab.press("d")
+  tab.press("down")
+  expect score(tab) == ["4", "13"]
+  expect whereabouts(tab)
+    == "The front carrier is at column 9, row 5, and the rear one is at column 6.2, row 4."
+
+  // The front is at (8, 4) and the rear at (5.17, 3), so the tip is at (9.89, 4.67).
+  wait(2s)
+  expect color_on(tab, ".action", 9.79, 4.63) == "#e23b32"
+  expect color_on(tab, ".action", 8.0, 4.0) == "#e8641b"
+  expect color_on(tab, ".action", 5.17, 3.0) == "#2274d0"
+}
+
+test "a move into the church is refused, and costs nothing" {
+  tab = open_game()
+  steer(tab, "Fe Fe Fe")
+  before = whereabouts(tab)
+  steer(tab, "Fe")
+  expect report(tab) == "The tip would hit a house."
+  expect score(tab)[0] == "3" and whereabouts(tab) == before
+  tab.press("up")
+  expect report(tab) == "The front carrier has no lane that way."
+}
+
+test "a wagon that's shoved is drawn on its new square" {
+  tab = open_game()
+  steer(tab, "Fe Fe Fe Fs Fs Fs Fs")
+  expect report(tab) == "A hay wagon trundles off."
+  wait(2s)
+  expect color_on(tab, ".action", 7.635, 10.0) == "#9a4a2a"
+  expect color_on(tab, ".action", 7.635, 9.0) == ""
+}
+
+test "a key that's held goes no faster than the picture" {
+  tab = open_game()
+  tab.key_down("right")
+  tab.key_repeat("right")
+  expect score(tab)[0] == "1"
+  wait(1s)
+  tab.key_repeat("right")
+  expect score(tab)[0] == "2"
 }

@@ -15,7 +15,7 @@ pub fn Level.puzzle(self) -> Puzzle {
 pub const all: List<Level> = [
   Level {
     name: "Little Budging",
-    advice: "Follow the lane to the flag. The tip sails over garden walls, but never through a house.",
+    advice: "Follow the lane to the hill road. The tip sails over garden walls, but never through a house.",
     par: 13,
     map: """
       .HH.....HH....TT.T

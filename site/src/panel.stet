@@ -1,0 +1,55 @@
+// The panel beside the board, with the score and the buttons.
+import icons { Icon }
+import ./play
+import ./rules/grid { Heading }
+import ./rules/levels
+import ./rules/rig { End }
+import ./rules/steering { Move }
+import ./wording
+
+pub view Briefing() {
+  <section class="briefing">
+    <p class="eyebrow">"Village {play.level_index + 1} of {levels.all.size}"</p>
+    <h2>{play.level.name}</h2>
+    <p class="advice">{play.level.advice}</p>
+  </section>
+}
+
+pub view Controls() {
+  <section class="controls" aria-label="Controls">
+    <dl class="score">
+      <div><dt>"Moves"</dt><dd>{play.journey.move_count}</dd></div>
+      <div><dt>"Par"</dt><dd>{play.level.par}</dd></div>
+    </dl>
+    <p class="report" role="status">{play.report}</p>
+    <div class="pads">
+      <Pad end={:rear} keys="W A S D"/>
+      <Pad end={:front} keys="Arrow keys"/>
+    </div>
+  </section>
+}
+
+table arrow_for(heading: Heading) -> icons.Drawing {
+  :north => icons.arrow_up
+  :east  => icons.arrow_right
+  :south => icons.arrow_down
+  :west  => icons.arrow_left
+}
+
+view Pad(end: End, keys: Str) {
+  <div class="pad {end.name}" role="group" aria-label="{wording.title_of(end)} carrier">
+    for heading in Heading.all {
+      move = Move { end, heading }
+      <button
+        class="plain {heading.name}"
+        aria-label={wording.name_of(move)}
+        disabled={not play.offered.has(move)}
+        on.click={play.drive(move)}
+      >
+        <Icon name={arrow_for(heading)}/>
+      </button>
+    }
+    <b>{wording.title_of(end)}</b>
+    <small>{keys}</small>
+  </div>
+}

@@ -1,0 +1,55 @@
+// The sentences that tell the player what has happened.
+import ./rules/geometry { Point }
+import ./rules/maps { Position }
+import ./rules/moves { Swing }
+import ./rules/props { Prop }
+import ./rules/refusals { Obstacle, Reason }
+import ./rules/rig { End, Part }
+import ./rules/steering { Move }
+
+pub table title_of(end: End) -> Str {
+  :front => "Front"
+  :rear  => "Rear"
+}
+
+pub fn name_of(move: Move) -> Text { "{title_of(move.end)} {move.heading.name}" }
+
+pub fn report_on(swing: Swing) -> Text {
+  if swing.refusal is some(refusal) { return excuse_for(refusal.reason) }
+  var news = List<Text>()
+  for index, prop in swing.last().props {
+    if prop != swing.frames[0].props[index] { news.push(news_of(prop)) }
+  }
+
+  news.join(" ")
+}
+
+fn news_of(prop: Prop) -> Text {
+  match prop {
+    :wagon(_) => "A hay wagon trundles off."
+    :gate(_, heading) => "A gate swings {heading.name}."
+    :signpost(_, _, heading) => "A signpost now points {heading.name}."
+  }
+}
+
+fn excuse_for(reason: Reason) -> Text {
+  match reason {
+    :no_lane(end) => "The {end.name} carrier has no lane that way."
+    :against_sign(end) => "The signpost won't let the {end.name} carrier go that way."
+    :cannot_follow(end) => "The {end.name} carrier has no lane to roll along."
+    :fork(end) => "The {end.name} carrier is at a fork. Steer it yourself."
+    :hits(part, obstacle) => "The {part.name.replace("_", " ")} would hit a {obstacle.name}."
+    :jammed(:gate) => "That gate can't swing that way."
+    :jammed(obstacle) => "That {obstacle.name} has no free square to land on."
+  }
+}
+
+// The picture in words, for someone who can't see it. Columns and rows count from 1.
+pub fn describe(position: Position) -> Text {
+  (front, rear) = (position.rig.front.at, position.rig.rear.at)
+  "The front carrier is at {place(front)}, and the rear one is at {place(rear)}."
+}
+
+fn place(at: Point) -> Text {
+  "column {(at.x + 1.0).round_to(1)}, row {(at.y + 1.0).round_to(1)}"
+}
