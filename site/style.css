@@ -74,6 +74,7 @@ main {
 
 .report { min-height: 3.7rem; margin-bottom: auto; padding: 0.5rem 0.75rem; border-radius: var(--radius); line-height: 1.35; }
 .report:not(:empty) { background: #ebe4c9; }
+.report.refused { background: #fbdcd2; color: #8f1d12; font-weight: 600; }
 
 .pads { display: flex; justify-content: space-between; }
 
@@ -109,9 +110,9 @@ main {
 }
 
 .pad button svg { width: 1.35rem; height: 1.35rem; stroke-width: 3; }
-.pad button:hover:enabled { filter: brightness(1.12); }
-.pad button:active:enabled { translate: 0 1px; box-shadow: none; }
-.pad button:disabled { background: #ebe4c9; box-shadow: none; color: #c4bb9b; opacity: 1; }
+.pad button:hover { filter: brightness(1.12); }
+.pad button:active { translate: 0 1px; box-shadow: none; }
+.pad button[aria-disabled="true"] { background: #ebe4c9; box-shadow: none; color: #c4bb9b; filter: none; opacity: 1; }
 
 /* On a narrow screen, the panel goes above and below the board. */
 @media (max-width: 860px) and (orientation: portrait), (max-width: 600px) {

@@ -1,4 +1,4 @@
-import test_tabs { wait }
+import test_tabs { css, wait }
 import ./player { color_on, open_game, report, score, steer, whereabouts }
 
 with test_tabs
@@ -30,13 +30,17 @@ test "the buttons and the keys drive both carriers, and each move counts once" {
   expect color_on(tab, ".action", 5.17, 3.0) == "#2274d0"
 }
 
-test "a move into the church is refused, and costs nothing" {
+test "a move into the church is refused, costs nothing, and shows the point of contact" {
   tab = open_game()
   steer(tab, "Fe Fe Fe")
   before = whereabouts(tab)
   steer(tab, "Fe")
   expect report(tab) == "The tip would hit a house."
   expect score(tab)[0] == "3" and whereabouts(tab) == before
+
+  // The church's west wall is at x = 10.5.
+  wait(2s)
+  expect color_on(tab, ".action", 10.5, 3.0) == "#e0231b"
   tab.press("up")
   expect report(tab) == "The front carrier has no lane that way."
 }
@@ -58,4 +62,24 @@ test "a key that's held goes no faster than the picture" {
   wait(1s)
   tab.key_repeat("right")
   expect score(tab)[0] == "2"
+}
+
+test "the point of contact goes at the next move" {
+  tab = open_game()
+  steer(tab, "Fe Fe Fe Fe Fw")
+  tab.hover(css("h1"))
+  wait(2s)
+  expect report(tab) == "" and color_on(tab, ".action", 10.5, 3.0) == ""
+}
+
+test "pointing at a button, or pressing its key with Shift, previews the move without making it" {
+  tab = open_game()
+  if each(true, false) { tab.hover("Front east") } else { tab.press("shift+right") }
+  wait(300ms)
+  expect color_on(tab, ".action", 7.8, 3.0) == "#ffffff"
+  expect score(tab)[0] == "0"
+
+  tab.hover("Front north")
+  wait(300ms)
+  expect color_on(tab, ".action", 7.8, 3.0) == ""
 }

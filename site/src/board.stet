@@ -2,8 +2,11 @@
 import browser
 import ./paint/brush { Pen }
 import ./paint/convoy
+import ./paint/guides
 import ./paint/pieces
 import ./play
+import ./rules/moves { Swing }
+import ./rules/refusals { Refusal }
 import ./scenery { Scenery }
 import ./wording
 
@@ -27,7 +30,27 @@ fn paint(pen: Pen) {
 
   for index, prop in motion.shown.props { pieces.paint(pen, prop, motion.prop_poses[index]) }
   convoy.paint_carriers(pen, motion)
+
+  // A ghost starts from where the game is, so it waits for the picture to get there.
+  ghost = if motion.is_playing() { none } else { ghost_to_show() }
+  if ghost is some(swing) { guides.paint_ghost(pen, swing) }
   convoy.paint_blade(pen, motion.shown.rig)
+  if ghost?.refusal is some(refusal) { paint_refusal(pen, refusal) }
+}
+
+fn ghost_to_show() -> Swing? {
+  if play.preview is none { play.setback?.swing } else { play.preview }
+}
+
+// Only a move that was really tried gets the spreading ring.
+fn paint_refusal(pen: Pen, refusal: Refusal) {
+  seconds_old = if play.setback is some(setback) and setback.swing.refusal == refusal {
+    setback.seconds_old
+  } else {
+    F64.infinity()
+  }
+
+  guides.paint_contact(pen, refusal.at, seconds_old)
 }
 
 pub view Board() {

@@ -6,7 +6,7 @@ import ./rules/rig { End }
 import ./rules/steering { Move }
 import ./wording
 
-pub type Order = drive(Move)
+pub type Order = drive(Move) | preview(Move)
 
 pub table keys_for(end: End, heading: Heading) -> Keys {
   :front | :north => "up"
@@ -19,15 +19,16 @@ pub table keys_for(end: End, heading: Heading) -> Keys {
   :rear  | :west  => "a"
 }
 
-fn driving_commands(end: End) -> List<Command<Order>> {
-  Heading.all.map(heading => Command {
-    id: Order.drive(Move { end, heading }),
-    label: wording.name_of(Move { end, heading }),
-    keys: keys_for(end, heading),
-  })
+fn commands_for(move: Move) -> List<Command<Order>> {
+  (label, keys) = (wording.name_of(move), keys_for(move.end, move.heading))
+  [
+    Command { id: :drive(move), label, keys },
+    Command { id: :preview(move), label: "Preview {label}", keys: "shift+{keys}" },
+  ]
 }
 
-live all = End.all.flat_map(end => driving_commands(end))
+live all =
+  End.all.flat_map(end => Heading.all.flat_map(heading => commands_for(Move { end, heading })))
 
 var listener = shortcuts.Listener()
 
@@ -36,7 +37,9 @@ pub fn press(event: KeyEvent) {
 
   // A held key waits for the picture, so that the rig doesn't run away from the player.
   if event.repeat and play.motion.is_playing() { return }
+  play.aim_at(none)
   match order {
     :drive(move) => play.drive(move)
+    :preview(move) => play.aim_at(move)
   }
 }

@@ -21,7 +21,7 @@ pub view Controls() {
       <div><dt>"Moves"</dt><dd>{play.journey.move_count}</dd></div>
       <div><dt>"Par"</dt><dd>{play.level.par}</dd></div>
     </dl>
-    <p class="report" role="status">{play.report}</p>
+    <p class="report" class.refused={play.is_refused} role="status">{play.report}</p>
     <div class="pads">
       <Pad end={:rear} keys="W A S D"/>
       <Pad end={:front} keys="Arrow keys"/>
@@ -43,7 +43,9 @@ view Pad(end: End, keys: Str) {
       <button
         class="plain {heading.name}"
         aria-label={wording.name_of(move)}
-        disabled={not play.offered.has(move)}
+        aria-disabled={not play.offered.has(move)}
+        on.pointerenter={play.aim_at(move)}
+        on.pointerleave={play.aim_at(none)}
         on.click={play.drive(move)}
       >
         <Icon name={arrow_for(heading)}/>

@@ -2,7 +2,7 @@
 import ./motion { Motion }
 import ./rules/journey { Journey }
 import ./rules/levels
-import ./rules/moves
+import ./rules/moves { Swing }
 import ./rules/steering { Move }
 import ./wording
 
@@ -14,6 +14,15 @@ pub live village = @puzzle.village
 pub var journey = Journey(@puzzle.start)
 pub var motion = Motion(@puzzle.start)
 pub var report = ""
+
+// The move that was just refused, which stays on show until the player does something else.
+pub data Setback { swing: Swing, seconds_old: F64 = 0.0 }
+pub var setback: Setback? = none
+pub live is_refused = @setback is not none
+
+// The move that the player is thinking about.
+pub var aim: Move? = none
+pub live preview = preview_of(@aim)
 
 pub live has_arrived = moves.has_arrived(@village, @journey.position)
 
@@ -27,7 +36,18 @@ pub fn drive(move: Move) {
   if @has_arrived { return }
   swing = @journey.drive(@village, move)
   @report = wording.report_on(swing)
+  @setback = if swing.refusal is none { none } else { Setback { swing } }
   if swing.refusal is none { @motion.play(swing.frames) }
 }
 
-pub fn advance_picture(seconds: F64) { _ = @motion.advance(seconds) }
+pub fn aim_at(move: Move?) { @aim = move }
+
+fn preview_of(aim: Move?) -> Swing? {
+  move = try aim
+  if @offered.has(move) { moves.attempt(@village, @journey.position, move) } else { none }
+}
+
+pub fn advance_picture(seconds: F64) {
+  _ = @motion.advance(seconds)
+  if edit @setback is some(setback) { setback.seconds_old += seconds }
+}
