@@ -53,6 +53,10 @@ main {
 }
 
 .board canvas { position: absolute; inset: 0; width: 100%; height: 100%; }
+.action { touch-action: none; user-select: none; }
+.action.over-arrow { cursor: pointer; }
+.action.over-carrier { cursor: grab; }
+.action.dragging { cursor: grabbing; }
 
 .briefing { grid-area: briefing; }
 .briefing h2 { margin-block: 0.1rem 0.35rem; font-size: 1.7rem; }

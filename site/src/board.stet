@@ -5,6 +5,7 @@ import ./paint/convoy
 import ./paint/guides
 import ./paint/pieces
 import ./play
+import ./pointer
 import ./rules/moves { Swing }
 import ./rules/refusals { Refusal }
 import ./scenery { Scenery }
@@ -35,6 +36,12 @@ fn paint(pen: Pen) {
   ghost = if motion.is_playing() { none } else { ghost_to_show() }
   if ghost is some(swing) { guides.paint_ghost(pen, swing) }
   convoy.paint_blade(pen, motion.shown.rig)
+  if not motion.is_playing() {
+    for move in play.offered {
+      guides.paint_arrow(pen, motion.shown.rig, move, is_aimed: move == play.aim)
+    }
+  }
+
   if ghost?.refusal is some(refusal) { paint_refusal(pen, refusal) }
 }
 
@@ -58,8 +65,16 @@ pub view Board() {
     <Scenery key={play.level_index} village={play.village}/>
     <canvas
       class="action"
+      class.over-arrow={pointer.is_over_arrow}
+      class.over-carrier={pointer.is_over_carrier}
+      class.dragging={pointer.is_dragging}
       role="img"
       aria-label={wording.describe(play.journey.position)}
+      on.pointerdown={pointer.press(event)}
+      on.pointermove={pointer.move(event)}
+      on.pointerup={pointer.release(event)}
+      on.pointercancel={pointer.release(event)}
+      on.pointerleave={pointer.hover(none)}
       on.mount={await animate(element)}
     ></canvas>
   </div>

@@ -1,14 +1,27 @@
-// Paints what isn't really there: the ghost of a move, and the place where it would go wrong.
+// Paints what isn't really there: the arrows to click, the ghost of a move, and the place where it
+// would go wrong.
 import browser
 import math { tau }
+import ../handles
 import ../motion
 import ../rules/geometry { Point }
 import ../rules/moves { Swing }
+import ../rules/rig { Rig }
+import ../rules/steering { Move }
 import ./brush { Pen, disc, placed, ring }
 import ./convoy
 import ./pieces
 
 const alarm = "#e0231b"
+
+pub fn paint_arrow(pen: Pen, rig: Rig, move: Move, is_aimed: Bool = false) {
+  placed(pen, handles.place_of(:arrow(move), rig), move.heading.vector().angle(), () => {
+    if is_aimed { pen.scale(1.25, 1.25) }
+    disc(pen, 0.0, 0.0, 0.26, "#ffffff")
+    disc(pen, 0.0, 0.0, 0.22, convoy.color_of(move.end))
+    brush.line(pen, [(-0.04, -0.1), (0.07, 0.0), (-0.04, 0.1)], 0.065, "#ffffff")
+  })
+}
 
 // The ground that the blade would sweep, where it would stop, and where the props would land.
 pub fn paint_ghost(pen: Pen, swing: Swing) {

@@ -1,0 +1,59 @@
+// Clicking the arrows on the board, and dragging the carriers.
+import ./handles { Handle }
+import ./play
+import ./rules/geometry { Point }
+import ./rules/levels
+import ./rules/rig { End }
+import ./rules/steering { Move }
+
+// A move that was refused isn't tried again until the drag has made another.
+data Drag { pointer_id: Int, end: End, refused: Move? = none }
+
+var drag: Drag? = none
+var hovered: Handle? = none
+
+pub live is_dragging = @drag is not none
+pub live is_over_arrow = @hovered is some(:arrow(_))
+pub live is_over_carrier = @hovered is some(:carrier(_))
+
+fn point_of(event: PointerEvent) -> Point {
+  Point { x: event.x, y: event.y } * (F64(levels.columns) / event.width) - Point { x: 0.5, y: 0.5 }
+}
+
+fn handle_under(event: PointerEvent) -> Handle? {
+  handles.handle_at(point_of(event), play.journey.position.rig, play.offered)
+}
+
+pub fn press(event: PointerEvent) {
+  if event.button != 0 or @is_dragging { return }
+  handle = handle_under(event) else return
+  hover(none)
+  match handle {
+    :arrow(move) => play.drive(move)
+    :carrier(end) => @drag = Drag { pointer_id: event.id, end }
+  }
+}
+
+pub fn move(event: PointerEvent) {
+  if @drag is some(drag) {
+    if drag.pointer_id == event.id { pull(drag, point_of(event)) }
+  } else if not event.touch {
+    hover(handle_under(event))
+  }
+}
+
+fn pull(held: Drag, point: Point) {
+  wanted = handles.move_toward(point, held.end, play.journey.position.rig, play.offered) else return
+  if wanted == held.refused { return }
+  play.drive(wanted)
+  @drag = Drag { ..held, refused: if play.is_refused { wanted } else { none } }
+}
+
+pub fn release(event: PointerEvent) {
+  if @drag?.pointer_id == event.id { @drag = none }
+}
+
+pub fn hover(handle: Handle?) {
+  @hovered = handle
+  play.aim_at(if handle is some(:arrow(wanted)) { wanted } else { none })
+}

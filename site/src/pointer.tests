@@ -1,0 +1,58 @@
+import test_tabs { BrowserTab, css, wait }
+import ./player { color_on, open_game, pixels_at, report, score, whereabouts }
+
+with test_tabs
+
+fn point_to(tab: BrowserTab, x: F64, y: F64) {
+  (across, down) = pixels_at(tab, x, y)
+  tab.point_at(css(".action"), across, down)
+}
+
+test "an arrow on the board previews its move, and a click makes it" {
+  tab = open_game()
+  point_to(tab, 5.9, 3.1)
+  wait(300ms)
+  expect color_on(tab, ".action", 7.8, 3.0) == "#ffffff"
+  tab.pointer_down()
+  tab.pointer_up()
+  expect whereabouts(tab).starts_with("The front carrier is at column 7, row 4,")
+}
+
+test "a click on the grass does nothing" {
+  tab = open_game()
+  point_to(tab, 7.0, 5.0)
+  tab.pointer_down()
+  point_to(tab, 9.0, 3.0)
+  tab.pointer_up()
+  expect score(tab)[0] == "0"
+}
+
+test "a carrier follows a drag round a corner, and stays put once it's let go" {
+  tab = open_game()
+  point_to(tab, 5.0, 3.0)
+  tab.pointer_down()
+  for x in [5.5, 5.8, 5.5, 6.9, 8.0, 9.0] { point_to(tab, x, 3.0) }
+  expect score(tab)[0] == "3" and report(tab) == "The tip would hit a house."
+
+  point_to(tab, 8.2, 4.0)
+  tab.pointer_up()
+  point_to(tab, 8.0, 6.0)
+  expect score(tab)[0] == "4"
+  expect whereabouts(tab).starts_with("The front carrier is at column 9, row 5,")
+}
+
+test "a second finger doesn't steal a drag, and a canceled touch ends it" {
+  tab = open_game()
+  (x, y) = pixels_at(tab, 5.0, 3.0)
+  (further, _) = pixels_at(tab, 6.0, 3.0)
+  tab.finger_down(css(".action"), x, y)
+  tab.finger_down(css(".action"), further, y, finger: 2)
+  tab.finger_move(css(".action"), further + 40.0, y, finger: 2)
+  tab.finger_up(finger: 2)
+  expect score(tab)[0] == "0"
+
+  tab.finger_move(css(".action"), further, y)
+  expect score(tab)[0] == "1" and tab.count(css(".dragging")) == 1
+  tab.cancel_touch()
+  expect tab.count(css(".dragging")) == 0
+}
