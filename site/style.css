@@ -118,6 +118,9 @@ main {
 .pad button:active { translate: 0 1px; box-shadow: none; }
 .pad button[aria-disabled="true"] { background: #ebe4c9; box-shadow: none; color: #c4bb9b; filter: none; opacity: 1; }
 
+.tools { display: grid; grid-auto-columns: 1fr; grid-auto-flow: column; gap: 0.4rem; }
+.tools button { flex-direction: column; gap: 0.15rem; height: auto; padding: 0.45rem 0; font-size: 0.8rem; touch-action: manipulation; }
+
 /* On a narrow screen, the panel goes above and below the board. */
 @media (max-width: 860px) and (orientation: portrait), (max-width: 600px) {
   .game { align-content: start; width: auto; padding-inline: 0.5rem; gap: 0.4rem; }

@@ -83,3 +83,30 @@ test "pointing at a button, or pressing its key with Shift, previews the move wi
   wait(300ms)
   expect color_on(tab, ".action", 7.8, 3.0) == ""
 }
+
+test "undo takes back a move and its shove, and redo makes them again" {
+  tab = open_game()
+  expect tab.is_disabled("Undo") and tab.is_disabled("Redo") and tab.is_disabled("Restart")
+  steer(tab, "Fe Fe Fe Fe Fs Fs Fs Fs")
+  tab.click("Undo")
+  wait(2s)
+  expect score(tab)[0] == "6" and color_on(tab, ".action", 7.635, 9.0) == "#9a4a2a"
+
+  tab.press("y")
+  wait(2s)
+  expect score(tab)[0] == "7" and color_on(tab, ".action", 7.635, 10.0) == "#9a4a2a"
+}
+
+test "a refused move leaves nothing to undo, and a restart can be undone" {
+  tab = open_game()
+  start = whereabouts(tab)
+  steer(tab, "Fe Fe Fe Fe")
+  tab.press("z")
+  expect score(tab)[0] == "2" and report(tab) == ""
+
+  tab.press("r")
+  tab.press("r")
+  expect score(tab)[0] == "0" and whereabouts(tab) == start
+  tab.click("Undo")
+  expect score(tab)[0] == "2"
+}

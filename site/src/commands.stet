@@ -6,7 +6,7 @@ import ./rules/rig { End }
 import ./rules/steering { Move }
 import ./wording
 
-pub type Order = drive(Move) | preview(Move)
+pub type Order = drive(Move) | preview(Move) | undo | redo | restart
 
 pub table keys_for(end: End, heading: Heading) -> Keys {
   :front | :north => "up"
@@ -27,8 +27,22 @@ fn commands_for(move: Move) -> List<Command<Order>> {
   ]
 }
 
-live all =
+pub const general: List<Command<Order>> = [
+  Command { id: :undo, label: "Undo", keys: "z" },
+  Command { id: :redo, label: "Redo", keys: "y" },
+  Command { id: :restart, label: "Restart", keys: "r" },
+]
+
+// People try these out of habit.
+const habitual: List<Command<Order>> = [
+  Command { id: :undo, label: "Undo", keys: "mod+z" },
+  Command { id: :redo, label: "Redo", keys: "mod+shift+z" },
+]
+
+live driving =
   End.all.flat_map(end => Heading.all.flat_map(heading => commands_for(Move { end, heading })))
+
+live all = @driving + general + habitual
 
 var listener = shortcuts.Listener()
 
@@ -41,5 +55,8 @@ pub fn press(event: KeyEvent) {
   match order {
     :drive(move) => play.drive(move)
     :preview(move) => play.aim_at(move)
+    :undo => play.undo()
+    :redo => play.redo()
+    :restart => play.restart()
   }
 }

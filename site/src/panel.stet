@@ -26,6 +26,17 @@ pub view Controls() {
       <Pad end={:rear} keys="W A S D"/>
       <Pad end={:front} keys="Arrow keys"/>
     </div>
+    <div class="tools">
+      <button disabled={not play.can_undo} on.click={play.undo()}>
+        <Icon name={icons.undo_2}/>"Undo"
+      </button>
+      <button disabled={not play.can_redo} on.click={play.redo()}>
+        <Icon name={icons.redo_2}/>"Redo"
+      </button>
+      <button disabled={not play.can_restart} on.click={play.restart()}>
+        <Icon name={icons.rotate_ccw}/>"Restart"
+      </button>
+    </div>
   </section>
 }
 

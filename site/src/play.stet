@@ -1,5 +1,6 @@
 // The state of the game that's being played.
-import ./motion { Motion }
+import extra/undo { History }
+import ./motion { Motion, frames_between }
 import ./rules/journey { Journey }
 import ./rules/levels
 import ./rules/moves { Swing }
@@ -12,6 +13,7 @@ live puzzle = @level.puzzle()
 pub live village = @puzzle.village
 
 pub var journey = Journey(@puzzle.start)
+var history = History<Journey>.new()
 pub var motion = Motion(@puzzle.start)
 pub var report = ""
 
@@ -24,6 +26,9 @@ pub live is_refused = @setback is not none
 pub var aim: Move? = none
 pub live preview = preview_of(@aim)
 
+pub live can_undo = @history.can_undo()
+pub live can_redo = @history.can_redo()
+pub live can_restart = @journey.move_count > 0
 pub live has_arrived = moves.has_arrived(@village, @journey.position)
 
 pub live offered = if @has_arrived {
@@ -34,10 +39,42 @@ pub live offered = if @has_arrived {
 
 pub fn drive(move: Move) {
   if @has_arrived { return }
+  before = @journey
   swing = @journey.drive(@village, move)
   @report = wording.report_on(swing)
-  @setback = if swing.refusal is none { none } else { Setback { swing } }
-  if swing.refusal is none { @motion.play(swing.frames) }
+  if swing.refusal is not none {
+    @setback = Setback { swing }
+    return
+  }
+
+  @setback = none
+  @history.record(before)
+  @motion.play(swing.frames)
+}
+
+pub fn undo() {
+  before = @journey
+  if @history.undo(edit @journey) { show_change_from(before) }
+}
+
+pub fn redo() {
+  before = @journey
+  if @history.redo(edit @journey) { show_change_from(before) }
+}
+
+// Starting over is a step like any other, so a slip of the finger can be undone.
+pub fn restart() {
+  if not @can_restart { return }
+  before = @journey
+  @history.record(before)
+  @journey = Journey(@puzzle.start)
+  show_change_from(before)
+}
+
+fn show_change_from(before: Journey) {
+  @motion.play(frames_between(@village, before.position, @journey.position))
+  @setback = none
+  @report = ""
 }
 
 pub fn aim_at(move: Move?) { @aim = move }
