@@ -121,6 +121,19 @@ main {
 .tools { display: grid; grid-auto-columns: 1fr; grid-auto-flow: column; gap: 0.4rem; }
 .tools button { flex-direction: column; gap: 0.15rem; height: auto; padding: 0.45rem 0; font-size: 0.8rem; touch-action: manipulation; }
 
+.stars { display: inline-flex; gap: 0.1em; color: #b9ae8a; }
+.stars span { display: flex; }
+.stars .earned { color: #c98a0b; }
+.stars .earned svg { fill: #f8c630; }
+
+dialog { background: var(--paper); color: var(--ink); }
+dialog::backdrop { background: rgb(30 45 25 / 0.45); }
+
+.arrival { width: 28rem; justify-items: center; text-align: center; }
+.arrival h2 { font-size: 1.8rem; }
+.arrival .stars svg { width: 2.6rem; height: 2.6rem; stroke-width: 1.3; }
+.arrival footer { justify-content: center; }
+
 /* On a narrow screen, the panel goes above and below the board. */
 @media (max-width: 860px) and (orientation: portrait), (max-width: 600px) {
   .game { align-content: start; width: auto; padding-inline: 0.5rem; gap: 0.4rem; }

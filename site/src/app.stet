@@ -1,7 +1,9 @@
 // A puzzle in which the player steers both ends of a turbine blade through a village.
+import ./arrival { Arrival }
 import ./board { Board }
 import ./commands
 import ./panel { Briefing, Controls }
+import ./play
 
 view Page() {
   <div class="game light" on.keydown={commands.press(event)}>
@@ -13,5 +15,6 @@ view Page() {
       <Board/>
       <Controls/>
     </main>
+    if play.has_arrived { <Arrival/> }
   </div>
 }

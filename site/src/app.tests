@@ -14,12 +14,12 @@ test "the first village is painted as its map says" {
 
 test "the buttons and the keys drive both carriers, and each move counts once" {
   tab = open_game()
-  expect score(tab) == ["0", "13"]
+  expect score(tab) == ["0", "13", "–"]
   expect tab.is_disabled("Front north") and tab.is_enabled("Front east")
   steer(tab, "Fe Re")
   tab.press("d")
   tab.press("down")
-  expect score(tab) == ["4", "13"]
+  expect score(tab) == ["4", "13", "–"]
   expect whereabouts(tab)
     == "The front carrier is at column 9, row 5, and the rear one is at column 6.2, row 4."
 

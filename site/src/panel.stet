@@ -1,6 +1,7 @@
 // The panel beside the board, with the score and the buttons.
 import icons { Icon }
 import ./play
+import ./progress
 import ./rules/grid { Heading }
 import ./rules/levels
 import ./rules/rig { End }
@@ -20,8 +21,16 @@ pub view Controls() {
     <dl class="score">
       <div><dt>"Moves"</dt><dd>{play.journey.move_count}</dd></div>
       <div><dt>"Par"</dt><dd>{play.level.par}</dd></div>
+      <div>
+        <dt>"Your best"</dt>
+        <dd>
+          if progress.best_in(play.level) is some(best) { {best} } else { "–" }
+        </dd>
+      </div>
     </dl>
-    <p class="report" class.refused={play.is_refused} role="status">{play.report}</p>
+    <p class="report" class.refused={play.is_refused} role="status">
+      if play.has_arrived { "The blade is on the hill road." } else { {play.report} }
+    </p>
     <div class="pads">
       <Pad end={:rear} keys="W A S D"/>
       <Pad end={:front} keys="Arrow keys"/>

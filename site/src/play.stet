@@ -1,13 +1,14 @@
 // The state of the game that's being played.
 import extra/undo { History }
 import ./motion { Motion, frames_between }
+import ./progress
 import ./rules/journey { Journey }
 import ./rules/levels
 import ./rules/moves { Swing }
 import ./rules/steering { Move }
 import ./wording
 
-pub var level_index = 0
+pub var level_index = progress.last_visited()
 pub live level = levels.all[@level_index]
 live puzzle = @level.puzzle()
 pub live village = @puzzle.village
@@ -37,19 +38,30 @@ pub live offered = if @has_arrived {
   steering.moves_on_offer(@village, @journey.position.rig)
 }
 
+pub fn visit(index: Int) {
+  @level_index = index
+  @journey = Journey(@puzzle.start)
+  @motion = Motion(@puzzle.start)
+  @history.clear()
+  @aim = none
+  forget_last_move()
+  progress.note_visit(@level)
+}
+
 pub fn drive(move: Move) {
   if @has_arrived { return }
   before = @journey
   swing = @journey.drive(@village, move)
+  forget_last_move()
   @report = wording.report_on(swing)
   if swing.refusal is not none {
     @setback = Setback { swing }
     return
   }
 
-  @setback = none
   @history.record(before)
   @motion.play(swing.frames)
+  if @has_arrived { progress.note_delivery(@level, @journey.move_count) }
 }
 
 pub fn undo() {
@@ -73,6 +85,10 @@ pub fn restart() {
 
 fn show_change_from(before: Journey) {
   @motion.play(frames_between(@village, before.position, @journey.position))
+  forget_last_move()
+}
+
+fn forget_last_move() {
   @setback = none
   @report = ""
 }

@@ -1,0 +1,47 @@
+// The card that greets a blade at the hill road.
+import icons { Icon }
+import widgets/dialog
+import ./play
+import ./progress
+import ./rules/journey { stars_for }
+import ./stars { Stars }
+
+pub view Arrival() {
+  var is_open = false
+  live moves = play.journey.move_count
+  live next = progress.next_undelivered(play.level_index)
+
+  // The last move gets a moment to play out before anything covers it.
+  task open_soon {
+    await sleep(900ms)
+    @is_open = true
+  }
+
+  if @is_open {
+    <dialog.Dialog class="arrival" aria-label="Delivered" on.close={@is_open = false}>
+      <h2>
+        if @next is none { "Every blade is delivered!" } else { "Up the hill it goes!" }
+      </h2>
+      <Stars count={stars_for(@moves, play.level.par)}/>
+      <p class="verdict">{verdict(@moves, play.level.par)}</p>
+      <footer>
+        <button on.click={play.restart()}>"Drive it again"</button>
+        if @next is some(index) {
+          <button class="primary" autofocus on.click={play.visit(index)}>
+            "Next village" <Icon name={icons.arrow_right}/>
+          </button>
+        } else {
+          <button class="primary" autofocus on.click={@is_open = false}>"Done"</button>
+        }
+      </footer>
+    </dialog.Dialog>
+  }
+}
+
+fn verdict(moves: Int, par: Int) -> Text {
+  if moves <= par {
+    "{moves} moves. It can't be done in fewer."
+  } else {
+    "{moves} moves. It can be done in {par}."
+  }
+}
