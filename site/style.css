@@ -38,7 +38,7 @@ h1 span { font-size: 0.62em; font-style: italic; font-weight: 500; letter-spacin
 main {
   display: grid;
   grid-template: "board briefing" auto "board controls" 1fr / var(--board) var(--panel);
-  gap: 1rem 1.5rem;
+  gap: 0.7rem 1.5rem;
 }
 
 .board {
@@ -60,7 +60,7 @@ main {
 
 .briefing { grid-area: briefing; }
 .briefing h2 { margin-block: 0.1rem 0.35rem; font-size: 1.7rem; }
-.advice { line-height: 1.45; }
+.advice { min-height: 3lh; line-height: 1.4; }
 
 .eyebrow, .score dt {
   color: var(--faint-ink);
@@ -70,13 +70,13 @@ main {
   text-transform: uppercase;
 }
 
-.controls { grid-area: controls; display: flex; flex-direction: column; gap: 0.8rem; }
+.controls { grid-area: controls; display: flex; flex-direction: column; gap: 0.65rem; }
 
 .score { display: flex; padding-block: 0.6rem; border-block: 1px solid var(--rule); }
 .score div { flex: 1; display: block; text-align: center; }
 .score dd { margin: 0; font: 700 1.7rem / 1.15 var(--font-heading); font-variant-numeric: lining-nums; }
 
-.report { min-height: 3.7rem; margin-bottom: auto; padding: 0.5rem 0.75rem; border-radius: var(--radius); line-height: 1.35; }
+.report { min-height: 3.5rem; padding: 0.5rem 0.75rem; border-radius: var(--radius); line-height: 1.35; }
 .report:not(:empty) { background: #ebe4c9; }
 .report.refused { background: #fbdcd2; color: #8f1d12; font-weight: 600; }
 
@@ -133,6 +133,31 @@ dialog::backdrop { background: rgb(30 45 25 / 0.45); }
 .arrival h2 { font-size: 1.8rem; }
 .arrival .stars svg { width: 2.6rem; height: 2.6rem; stroke-width: 1.3; }
 .arrival footer { justify-content: center; }
+
+.wind-farm { width: 100%; height: auto; margin-top: auto; border-radius: var(--radius); }
+.wind-farm text { fill: #1d3517; font-size: 11px; font-weight: 700; }
+.blade { fill: white; stroke: #7d8b99; stroke-width: 0.5; }
+.blade.missing { fill: none; stroke: #5f8ca3; stroke-dasharray: 2 2; }
+
+@keyframes turn { to { rotate: 1turn; } }
+
+@media (prefers-reduced-motion: no-preference) {
+  .rotor.turning { animation: turn 4s linear infinite; }
+}
+
+.atlas { width: 60rem; }
+.atlas header { display: flex; align-items: center; justify-content: space-between; }
+.atlas h2 { font-size: 1.5rem; }
+.atlas ol { display: grid; grid-template-columns: repeat(auto-fill, minmax(min(12rem, 40%), 1fr)); gap: 0.5rem; margin: 0; padding: 0; list-style: none; }
+.atlas li { margin: 0; }
+.atlas li button { display: flex; flex-wrap: wrap; align-items: center; justify-content: space-between; gap: 0.3rem; width: 100%; padding: 0.4rem; border-radius: 12px; }
+.atlas li button:hover, .atlas [aria-current="true"] { background: #e6ddbc; }
+.atlas canvas { width: 100%; aspect-ratio: 3 / 2; border-radius: 8px; }
+
+/* A short window has no room for the hill beside the board. */
+@media (max-height: 740px) and (orientation: landscape) {
+  .controls .wind-farm { display: none; }
+}
 
 /* On a narrow screen, the panel goes above and below the board. */
 @media (max-width: 860px) and (orientation: portrait), (max-width: 600px) {

@@ -1,14 +1,21 @@
 // A puzzle in which the player steers both ends of a turbine blade through a village.
+import icons { Icon }
 import ./arrival { Arrival }
+import ./atlas { Atlas }
 import ./board { Board }
 import ./commands
 import ./panel { Briefing, Controls }
 import ./play
 
 view Page() {
+  var shows_atlas = false
+
   <div class="game light" on.keydown={commands.press(event)}>
     <header>
       <h1>"Long Blade, " <span>"Small Village"</span></h1>
+      <button class="ghost" aria-label="Villages" on.click={@shows_atlas = true}>
+        <Icon name={icons.map}/><span>"Villages"</span>
+      </button>
     </header>
     <main>
       <Briefing/>
@@ -16,5 +23,6 @@ view Page() {
       <Controls/>
     </main>
     if play.has_arrived { <Arrival/> }
+    if @shows_atlas { <Atlas on.close={@shows_atlas = false}/> }
   </div>
 }

@@ -5,6 +5,7 @@ import ./play
 import ./progress
 import ./rules/journey { stars_for }
 import ./stars { Stars }
+import ./wind_farm { WindFarm }
 
 pub view Arrival() {
   var is_open = false
@@ -19,6 +20,7 @@ pub view Arrival() {
 
   if @is_open {
     <dialog.Dialog class="arrival" aria-label="Delivered" on.close={@is_open = false}>
+      <WindFarm/>
       <h2>
         if @next is none { "Every blade is delivered!" } else { "Up the hill it goes!" }
       </h2>

@@ -6,6 +6,7 @@ import ./rules/grid { Heading }
 import ./rules/levels
 import ./rules/rig { End }
 import ./rules/steering { Move }
+import ./wind_farm { WindFarm }
 import ./wording
 
 pub view Briefing() {
@@ -46,6 +47,7 @@ pub view Controls() {
         <Icon name={icons.rotate_ccw}/>"Restart"
       </button>
     </div>
+    <WindFarm/>
   </section>
 }
 

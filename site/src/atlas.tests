@@ -1,0 +1,43 @@
+import test_tabs { BrowserTab, css, role, wait }
+import ./player { open_game, score, steer }
+
+with test_tabs
+
+fn choose(tab: BrowserTab, name: Str) {
+  tab.click("Villages")
+  tab.click(css(".atlas b", text: name))
+}
+
+test "any village can be chosen, and choosing the current one keeps its moves" {
+  tab = open_game()
+  steer(tab, "Fe Fe")
+  choose(tab, "Little Budging")
+  expect score(tab)[0] == "2" and tab.count(role(:dialog)) == 0
+
+  choose(tab, "The Last Straw")
+  expect tab.is_visible("Village 12 of 12") and score(tab) == ["0", "32", "–"]
+}
+
+test "the keys don't drive while the villages are on show" {
+  tab = open_game()
+  tab.click("Villages")
+  tab.press("right")
+  tab.press("escape")
+  expect score(tab)[0] == "0"
+  tab.press("right")
+  expect score(tab)[0] == "1"
+}
+
+test "the stars and the turbines show what has been delivered" {
+  tab = open_game()
+  scores = `"Little Budging":13,"Haywain End":21,"Backwater":28,"Fingerpost Cross":19`
+  tab.store(:local, "long-blade", "\{\"fewest_moves\":\{{scores}}}")
+  tab.reload()
+  expect tab.name_of(css(".wind-farm")) == "4 of 12 blades delivered"
+  expect tab.count(css(".rotor.turning")) == 1 and tab.count(css(".blade.missing")) == 8
+
+  tab.click("Villages")
+  wait(100ms)
+  stars = List.filled_by(5, index => tab.count(css(".atlas li:nth-child({index + 1}) .earned")))
+  expect stars == [3, 2, 1, 0, 3]
+}
