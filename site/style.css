@@ -114,6 +114,7 @@ main {
 }
 
 .pad button svg { width: 1.35rem; height: 1.35rem; stroke-width: 3; }
+.pad button.hinted { outline: 4px solid #f8c630; outline-offset: 1px; }
 .pad button:hover { filter: brightness(1.12); }
 .pad button:active { translate: 0 1px; box-shadow: none; }
 .pad button[aria-disabled="true"] { background: #ebe4c9; box-shadow: none; color: #c4bb9b; filter: none; opacity: 1; }

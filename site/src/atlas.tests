@@ -1,12 +1,7 @@
-import test_tabs { BrowserTab, css, role, wait }
-import ./player { open_game, score, steer }
+import test_tabs { css, role, wait }
+import ./player { choose, open_game, score, steer }
 
 with test_tabs
-
-fn choose(tab: BrowserTab, name: Str) {
-  tab.click("Villages")
-  tab.click(css(".atlas b", text: name))
-}
 
 test "any village can be chosen, and choosing the current one keeps its moves" {
   tab = open_game()

@@ -38,7 +38,12 @@ fn paint(pen: Pen) {
   convoy.paint_blade(pen, motion.shown.rig)
   if not motion.is_playing() {
     for move in play.offered {
-      guides.paint_arrow(pen, motion.shown.rig, move, is_aimed: move == play.aim)
+      guides.paint_arrow(
+        pen,
+        motion.shown.rig,
+        move,
+        is_aimed: move == play.aim or move == play.hint,
+      )
     }
   }
 

@@ -6,7 +6,7 @@ import ./rules/rig { End }
 import ./rules/steering { Move }
 import ./wording
 
-pub type Order = drive(Move) | preview(Move) | undo | redo | restart
+pub type Order = drive(Move) | preview(Move) | undo | redo | restart | hint
 
 pub table keys_for(end: End, heading: Heading) -> Keys {
   :front | :north => "up"
@@ -31,6 +31,7 @@ pub const general: List<Command<Order>> = [
   Command { id: :undo, label: "Undo", keys: "z" },
   Command { id: :redo, label: "Redo", keys: "y" },
   Command { id: :restart, label: "Restart", keys: "r" },
+  Command { id: :hint, label: "Hint", keys: "h" },
 ]
 
 // People try these out of habit.
@@ -58,5 +59,6 @@ pub fn press(event: KeyEvent) {
     :undo => play.undo()
     :redo => play.redo()
     :restart => play.restart()
+    :hint => play.find_hint()
   }
 }

@@ -46,6 +46,9 @@ pub view Controls() {
       <button disabled={not play.can_restart} on.click={play.restart()}>
         <Icon name={icons.rotate_ccw}/>"Restart"
       </button>
+      <button disabled={play.has_arrived} on.click={play.find_hint()}>
+        <Icon name={icons.lightbulb}/>"Hint"
+      </button>
     </div>
     <WindFarm/>
   </section>
@@ -64,6 +67,7 @@ view Pad(end: End, keys: Str) {
       move = Move { end, heading }
       <button
         class="plain {heading.name}"
+        class.hinted={move == play.hint}
         aria-label={wording.name_of(move)}
         aria-disabled={not play.offered.has(move)}
         on.pointerenter={play.aim_at(move)}

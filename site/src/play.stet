@@ -5,6 +5,7 @@ import ./progress
 import ./rules/journey { Journey }
 import ./rules/levels
 import ./rules/moves { Swing }
+import ./rules/solver { Search }
 import ./rules/steering { Move }
 import ./wording
 
@@ -25,7 +26,10 @@ pub live is_refused = @setback is not none
 
 // The move that the player is thinking about.
 pub var aim: Move? = none
-pub live preview = preview_of(@aim)
+pub live preview = preview_of(if @aim is none { @hint } else { @aim })
+
+// The first move of a shortest route, once the player has asked for it.
+pub var hint: Move? = none
 
 pub live can_undo = @history.can_undo()
 pub live can_redo = @history.can_redo()
@@ -89,8 +93,31 @@ fn show_change_from(before: Journey) {
 }
 
 fn forget_last_move() {
+  find_hint.stop()
+  @hint = none
   @setback = none
   @report = ""
+}
+
+// The search looks at this many positions between one frame and the next.
+const positions_per_frame = 60
+
+pub action find_hint() {
+  skip if running
+
+  if @has_arrived { return }
+  (@setback, @report) = (none, "Walking the lanes with a tape measure…")
+  var search = Search(@journey.position)
+  loop {
+    for _ in 0..positions_per_frame {
+      verdict = search.step(@village) else continue
+      @hint = if verdict is :route(route) { route.first() } else { none }
+      @report = wording.advice_on(verdict)
+      return
+    }
+
+    _ = await Window.next_frame()
+  }
 }
 
 pub fn aim_at(move: Move?) { @aim = move }

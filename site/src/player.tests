@@ -16,6 +16,11 @@ pub fn steer(tab: BrowserTab, route: Str) {
   for move in moves_in(route) { tab.click(wording.name_of(move)) }
 }
 
+pub fn choose(tab: BrowserTab, village: Str) {
+  tab.click("Villages")
+  tab.click(css(".atlas b", text: village))
+}
+
 pub fn score(tab: BrowserTab) -> List<Text> { tab.texts(css(".score dd")) }
 pub fn report(tab: BrowserTab) -> Text { tab.texts(css(".report")).join("") }
 pub fn whereabouts(tab: BrowserTab) -> Text { tab.name_of(css(".action")) }

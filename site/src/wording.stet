@@ -5,6 +5,7 @@ import ./rules/moves { Swing }
 import ./rules/props { Prop }
 import ./rules/refusals { Obstacle, Reason }
 import ./rules/rig { End, Part }
+import ./rules/solver { Verdict }
 import ./rules/steering { Move }
 
 pub table title_of(end: End) -> Str {
@@ -42,6 +43,12 @@ fn excuse_for(reason: Reason) -> Text {
     :jammed(:gate) => "That gate can't swing that way."
     :jammed(obstacle) => "That {obstacle.name} has no free square to land on."
   }
+}
+
+pub fn advice_on(verdict: Verdict) -> Text {
+  :route(route) = verdict else return "There's no way through from here. Undo, or restart."
+  move = route.first() else return ""
+  "Drive the {move.end.name} carrier {move.heading.name}. The hill road is {route.size.with_noun("move", "moves")} away."
 }
 
 // The picture in words, for someone who can't see it. Columns and rows count from 1.
