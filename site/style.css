@@ -72,11 +72,11 @@ main {
 
 .controls { grid-area: controls; display: flex; flex-direction: column; gap: 0.65rem; }
 
-.score { display: flex; padding-block: 0.6rem; border-block: 1px solid var(--rule); }
+.score { display: flex; margin: 0; padding-block: 0.6rem; border-block: 1px solid var(--rule); }
 .score div { flex: 1; display: block; text-align: center; }
 .score dd { margin: 0; font: 700 1.7rem / 1.15 var(--font-heading); font-variant-numeric: lining-nums; }
 
-.report { min-height: 3.5rem; padding: 0.5rem 0.75rem; border-radius: var(--radius); line-height: 1.35; }
+.report { min-height: 3.5rem; margin: 0; align-content: center; padding: 0.5rem 0.75rem; border-radius: var(--radius); line-height: 1.35; }
 .report:not(:empty) { background: #ebe4c9; }
 .report.refused { background: #fbdcd2; color: #8f1d12; font-weight: 600; }
 

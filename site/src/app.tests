@@ -110,3 +110,11 @@ test "a refused move leaves nothing to undo, and a restart can be undone" {
   tab.click("Undo")
   expect score(tab)[0] == "2"
 }
+
+test "with reduced motion, a move is drawn at once" {
+  tab = open_game()
+  tab.set_reduced_motion(true)
+  steer(tab, "Fe")
+  wait(110ms)
+  expect color_on(tab, ".action", 7.95, 3.0) == "#e23b32"
+}

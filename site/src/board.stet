@@ -3,6 +3,7 @@ import browser
 import ./paint/brush { Pen }
 import ./paint/convoy
 import ./paint/guides
+import ./paint/life
 import ./paint/pieces
 import ./play
 import ./pointer
@@ -11,19 +12,25 @@ import ./rules/refusals { Refusal }
 import ./scenery { Scenery }
 import ./wording
 
+live haunts = life.haunts_of(play.village)
+
 fn animate(canvas: HTMLCanvasElement) {
   var last_frame = await Window.next_frame()
   loop {
     now = await Window.next_frame()
 
-    // A hidden tab gets no frames, so a long gap counts as a short one.
-    play.advance_picture(min(now - last_frame, 250.0) / 1000.0)
+    // For someone who'd rather not see motion, each move is over at once and the ducks hold still.
+    is_calm = Window.matches_media("(prefers-reduced-motion: reduce)")
+    play.advance_picture(if is_calm { 10.0 } else { (now - last_frame) / 1000.0 })
     last_frame = now
-    if brush.prepare(canvas) is some(pen) { paint(pen) }
+
+    pen = brush.prepare(canvas) else continue
+    life.paint(pen, @haunts, if is_calm { 0.0 } else { now / 1000.0 })
+    paint_game(pen)
   }
 }
 
-fn paint(pen: Pen) {
+fn paint_game(pen: Pen) {
   motion = play.motion
   for index, prop in motion.shown.props {
     pieces.paint_road_arrow(pen, prop, motion.prop_poses[index])

@@ -3,7 +3,7 @@ import ./rules/geometry { Point }
 import ./rules/rig { End, Rig }
 import ./rules/steering { Move }
 
-const arrow_distance = 0.88
+const arrow_distance = 0.72
 const grab_radius = 0.65
 
 // This is more than half a square, so a pointer between two markers doesn't pull a carrier to and

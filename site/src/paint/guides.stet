@@ -16,10 +16,11 @@ const alarm = "#e0231b"
 
 pub fn paint_arrow(pen: Pen, rig: Rig, move: Move, is_aimed: Bool = false) {
   placed(pen, handles.place_of(:arrow(move), rig), move.heading.vector().angle(), () => {
-    if is_aimed { pen.scale(1.25, 1.25) }
-    disc(pen, 0.0, 0.0, 0.26, "#ffffff")
-    disc(pen, 0.0, 0.0, 0.22, convoy.color_of(move.end))
-    brush.line(pen, [(-0.04, -0.1), (0.07, 0.0), (-0.04, 0.1)], 0.065, "#ffffff")
+    if is_aimed { pen.scale(1.4, 1.4) }
+    brush.polygon(pen, [(-0.1, -0.19), (0.17, 0.0), (-0.1, 0.19), (-0.04, 0.0)], "#ffffff")
+    brush.stroke(pen, 0.12, "#ffffff")
+    brush.stroke(pen, 0.05, convoy.color_of(move.end))
+    brush.fill(pen, convoy.color_of(move.end))
   })
 }
 
