@@ -6,6 +6,7 @@ import ./board { Board }
 import ./commands
 import ./panel { Briefing, Controls }
 import ./play
+import ./sound
 
 view Page() {
   var shows_atlas = false
@@ -15,6 +16,14 @@ view Page() {
       <h1>"Long Blade, " <span>"Small Village"</span></h1>
       <button class="ghost" aria-label="Villages" on.click={@shows_atlas = true}>
         <Icon name={icons.map}/><span>"Villages"</span>
+      </button>
+      <button
+        class="ghost icon"
+        aria-label="Sound"
+        aria-pressed={not sound.is_muted}
+        on.click={sound.toggle()}
+      >
+        <Icon name={if sound.is_muted { icons.volume_x } else { icons.volume_2 }}/>
       </button>
     </header>
     <main>

@@ -118,3 +118,11 @@ test "with reduced motion, a move is drawn at once" {
   wait(110ms)
   expect color_on(tab, ".action", 7.95, 3.0) == "#e23b32"
 }
+
+test "the sound stays off after a reload" {
+  tab = open_game()
+  expect tab.attribute("Sound", "aria-pressed") == "true"
+  tab.click("Sound")
+  tab.reload()
+  expect tab.attribute("Sound", "aria-pressed") == "false"
+}

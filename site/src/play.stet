@@ -7,6 +7,7 @@ import ./rules/levels
 import ./rules/moves { Swing }
 import ./rules/solver { Search }
 import ./rules/steering { Move }
+import ./sound
 import ./wording
 
 pub var level_index = progress.last_visited()
@@ -60,12 +61,17 @@ pub fn drive(move: Move) {
   @report = wording.report_on(swing)
   if swing.refusal is not none {
     @setback = Setback { swing }
+    sound.horn()
     return
   }
 
   @history.record(before)
   @motion.play(swing.frames)
-  if @has_arrived { progress.note_delivery(@level, @journey.move_count) }
+  sound.engine()
+  if @has_arrived {
+    progress.note_delivery(@level, @journey.move_count)
+    sound.fanfare()
+  }
 }
 
 pub fn undo() {
@@ -128,6 +134,7 @@ fn preview_of(aim: Move?) -> Swing? {
 }
 
 pub fn advance_picture(seconds: F64) {
-  _ = @motion.advance(seconds)
+  knocked = @motion.advance(seconds)
+  for prop in knocked { sound.knock(prop) }
   if edit @setback is some(setback) { setback.seconds_old += seconds }
 }
