@@ -31,8 +31,9 @@ body { background: var(--paper); color: var(--ink); }
 }
 
 .game > header { display: flex; align-items: center; gap: 0.25rem; }
+.game > header [aria-pressed]:not(:hover) { background: none; }
 h2 { font-family: var(--font-heading); }
-h1 { margin-inline-end: auto; font-size: 1.9rem; letter-spacing: 0.02em; white-space: nowrap; }
+h1 { margin: 0 auto 0 0; font-size: 1.9rem; letter-spacing: 0.02em; white-space: nowrap; }
 h1 span { font-size: 0.62em; font-style: italic; font-weight: 500; letter-spacing: 0; }
 
 main {
@@ -59,6 +60,7 @@ main {
 .action.dragging { cursor: grabbing; }
 
 .briefing { grid-area: briefing; }
+.briefing p { margin: 0; }
 .briefing h2 { margin-block: 0.1rem 0.35rem; font-size: 1.7rem; }
 .advice { min-height: 3lh; line-height: 1.4; }
 
@@ -120,7 +122,8 @@ main {
 .pad button[aria-disabled="true"] { background: #ebe4c9; box-shadow: none; color: #c4bb9b; filter: none; opacity: 1; }
 
 .tools { display: grid; grid-auto-columns: 1fr; grid-auto-flow: column; gap: 0.4rem; }
-.tools button { flex-direction: column; gap: 0.15rem; height: auto; padding: 0.45rem 0; font-size: 0.8rem; touch-action: manipulation; }
+.tools button { flex-direction: column; gap: 0.15rem; height: auto; padding: 0.45rem 0; background: #ebe4c9; font-size: 0.8rem; touch-action: manipulation; }
+.tools button:hover:enabled { background: #e0d6b0; }
 
 .stars { display: inline-flex; gap: 0.1em; color: #b9ae8a; }
 .stars span { display: flex; }
@@ -147,17 +150,35 @@ dialog::backdrop { background: rgb(30 45 25 / 0.45); }
 }
 
 .atlas { width: 60rem; }
-.atlas header { display: flex; align-items: center; justify-content: space-between; }
-.atlas h2 { font-size: 1.5rem; }
+dialog header { display: flex; align-items: center; justify-content: space-between; }
+dialog h2 { font-size: 1.5rem; }
 .atlas ol { display: grid; grid-template-columns: repeat(auto-fill, minmax(min(12rem, 40%), 1fr)); gap: 0.5rem; margin: 0; padding: 0; list-style: none; }
 .atlas li { margin: 0; }
 .atlas li button { display: flex; flex-wrap: wrap; align-items: center; justify-content: space-between; gap: 0.3rem; width: 100%; padding: 0.4rem; border-radius: 12px; }
 .atlas li button:hover, .atlas [aria-current="true"] { background: #e6ddbc; }
 .atlas canvas { width: 100%; aspect-ratio: 3 / 2; border-radius: 8px; }
 
+.help { width: 38rem; }
+.help > svg { width: 100%; height: auto; }
+.help text { fill: #1d3517; font-size: 13px; font-weight: 700; }
+.help li + li { margin-top: 0.3rem; }
+.help .keys { --gap: 1.25rem; }
+
 /* A short window has no room for the hill beside the board. */
 @media (max-height: 740px) and (orientation: landscape) {
   .controls .wind-farm { display: none; }
+}
+
+/* A phone on its side only has room beside the board for the controls. */
+@media (max-height: 540px) and (orientation: landscape) {
+  .game { --board: min(100vw - var(--panel) - 3rem, (100dvh - 3.5rem) * 1.5); gap: 0.25rem; padding-top: 0.25rem; }
+  h1 { font-size: 1.25rem; }
+  main { grid-template-areas: "board controls" "briefing briefing"; }
+  .controls { gap: 0.35rem; }
+  .score { padding-block: 0.15rem; }
+  .score dd { font-size: 1.2rem; }
+  .report { min-height: 2.8rem; padding-block: 0.15rem; font-size: 0.85rem; }
+  .pad small { display: none; }
 }
 
 /* On a narrow screen, the panel goes above and below the board. */
@@ -170,7 +191,9 @@ dialog::backdrop { background: rgb(30 45 25 / 0.45); }
   .controls { gap: 0.5rem; }
   .score { padding-block: 0.25rem; border-top: 0; }
   .score dd { font-size: 1.3rem; }
-  .report { min-height: 2.3rem; }
+  .report { min-height: 3.2rem; padding-block: 0.25rem; }
+  .advice { min-height: 2lh; }
+  .game > header button span { display: none; }
   .pads { justify-content: space-around; }
 }
 

@@ -4,18 +4,23 @@ import ./arrival { Arrival }
 import ./atlas { Atlas }
 import ./board { Board }
 import ./commands
+import ./help { Help }
 import ./panel { Briefing, Controls }
 import ./play
 import ./sound
 
 view Page() {
   var shows_atlas = false
+  var shows_help = false
 
   <div class="game light" on.keydown={commands.press(event)}>
     <header>
       <h1>"Long Blade, " <span>"Small Village"</span></h1>
       <button class="ghost" aria-label="Villages" on.click={@shows_atlas = true}>
         <Icon name={icons.map}/><span>"Villages"</span>
+      </button>
+      <button class="ghost" aria-label="How to play" on.click={@shows_help = true}>
+        <Icon name={icons.circle_help}/><span>"How to play"</span>
       </button>
       <button
         class="ghost icon"
@@ -33,5 +38,6 @@ view Page() {
     </main>
     if play.has_arrived { <Arrival/> }
     if @shows_atlas { <Atlas on.close={@shows_atlas = false}/> }
+    if @shows_help { <Help on.close={@shows_help = false}/> }
   </div>
 }

@@ -126,3 +126,23 @@ test "the sound stays off after a reload" {
   tab.reload()
   expect tab.attribute("Sound", "aria-pressed") == "false"
 }
+
+test "the first screen says what to do, and the help opens and closes" {
+  tab = open_game()
+  expect report(tab) == "Drag either carrier along its lane, or use its arrows."
+  tab.click("How to play")
+  expect tab.texts(css(".help .keys > span")) == ["Z Undo", "Y Redo", "R Restart", "H Hint"]
+  tab.click("Close")
+  expect tab.count(css("dialog")) == 0
+}
+
+test "the board and the buttons fit a phone, a tablet and a laptop without scrolling" {
+  (width, height) = each((375, 740), (844, 390), (820, 1180), (1024, 640), (1920, 1080))
+  tab = open_game()
+  tab.resize(width, height)
+  expect not tab.overflows_horizontally(css("html"))
+  for part in [css(".board"), css(".tools")] {
+    box = tab.bounding_box(part)
+    expect box.y + box.height <= F64(height)
+  }
+}

@@ -30,7 +30,13 @@ pub view Controls() {
       </div>
     </dl>
     <p class="report" class.refused={play.is_refused} role="status">
-      if play.has_arrived { "The blade is on the hill road." } else { {play.report} }
+      if play.has_arrived {
+        "The blade is on the hill road."
+      } else if play.report.is_empty() and play.journey.move_count == 0 {
+        "Drag either carrier along its lane, or use its arrows."
+      } else {
+        {play.report}
+      }
     </p>
     <div class="pads">
       <Pad end={:rear} keys="W A S D"/>

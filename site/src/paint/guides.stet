@@ -4,8 +4,9 @@ import browser
 import math { tau }
 import ../handles
 import ../motion
-import ../rules/geometry { Point }
+import ../rules/geometry { Block, Point }
 import ../rules/moves { Swing }
+import ../rules/props { Prop }
 import ../rules/rig { Rig }
 import ../rules/steering { Move }
 import ./brush { Pen, disc, placed, ring }
@@ -33,12 +34,10 @@ pub fn paint_ghost(pen: Pen, swing: Swing) {
     if is_refused { "rgb(224 35 27 / 0.25)" } else { "rgb(255 255 255 / 0.38)" },
   )
 
-  pen.global_alpha = 0.55
   for index, prop in swing.last().props {
-    if prop != swing.frames[0].props[index] { pieces.paint(pen, prop, motion.pose_of(prop)) }
+    if prop != swing.frames[0].props[index] { paint_landing(pen, prop) }
   }
 
-  pen.global_alpha = 1
   if swing.frames.size == 1 { return }
   convoy.paint_silhouette(
     pen,
@@ -46,6 +45,26 @@ pub fn paint_ghost(pen: Pen, swing: Swing) {
     if is_refused { "rgb(255 130 120 / 0.65)" } else { "rgb(255 255 255 / 0.6)" },
     edge: if is_refused { alarm } else { "#4c5866" },
   )
+}
+
+// A faint copy of a prop, in a dashed frame so that it isn't taken for another one.
+fn paint_landing(pen: Pen, prop: Prop) {
+  pen.save()
+  pen.global_alpha = 0.5
+  pieces.paint(pen, prop, motion.pose_of(prop))
+  pen.global_alpha = 1
+  Block { center, half } = prop.block()
+  pen.set_line_dash([0.1, 0.11])
+  pen.begin_path()
+  pen.round_rect(
+    center.x - half.x - 0.1,
+    center.y - half.y - 0.1,
+    2.0 * half.x + 0.2,
+    2.0 * half.y + 0.2,
+    0.12,
+  )
+  brush.stroke(pen, 0.045, "#ffffff")
+  pen.restore()
 }
 
 // The lines are stroked as one path, so the places where they overlap are no darker than the rest.

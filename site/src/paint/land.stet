@@ -123,16 +123,16 @@ fn paint_hill_road(pen: Pen, village: Village) {
 // The name stands on the grass beside the road, where every map leaves room for it.
 fn paint_hill_sign(pen: Pen, village: Village) {
   beside = if way_out(village).axis == :down {
-    Point { x: 1.08 }
+    Point { x: 1.0 }
   } else {
     Point { x: -0.15, y: -0.95 }
   }
 
   placed(pen, village.hill_road.center() + beside, 0.0, () => {
-    slab(pen, 0.0, 0.0, 1.0, 0.72, "#ffffff", corner: 0.12)
-    slab(pen, 0.0, 0.0, 0.93, 0.65, "#23623a", corner: 0.09)
-    brush.label(pen, "HILL", 0.0, -0.12, 0.25, "#ffffff")
-    brush.label(pen, "ROAD", 0.0, 0.15, 0.25, "#ffffff")
+    slab(pen, 0.0, 0.0, 0.92, 0.72, "#ffffff", corner: 0.12)
+    slab(pen, 0.0, 0.0, 0.85, 0.65, "#23623a", corner: 0.09)
+    brush.label(pen, "HILL", 0.0, -0.12, 0.24, "#ffffff")
+    brush.label(pen, "ROAD", 0.0, 0.15, 0.24, "#ffffff")
   })
 }
 

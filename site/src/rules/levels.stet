@@ -34,7 +34,7 @@ pub const all: List<Level> = [
   },
   Level {
     name: "Haywain End",
-    advice: "Only the blade's ends can shove a wagon. Sweep these aside before the low girder meets them.",
+    advice: "Only the blade's ends can shove a wagon. Sweep these aside before the striped girder meets them.",
     par: 16,
     map: """
       ...HH.TTHHH.X..TT.
@@ -224,7 +224,7 @@ pub const all: List<Level> = [
   },
   Level {
     name: "The Last Straw",
-    advice: "The turbine is in sight. Everything that you've learned is in the way.",
+    advice: "Three wagons, two gates and one last blade. Almost everything has to move.",
     par: 32,
     map: """
       .T..HHH####HH.X.HH
