@@ -47,6 +47,9 @@ fn pull(held: Drag, point: Point) {
   if wanted == held.refused { return }
   play.drive(wanted)
   @drag = Drag { ..held, refused: if play.is_refused { wanted } else { none } }
+
+  // The arrival's card is about to cover the board, which then might not hear the pointer lift.
+  if play.has_arrived { @drag = none }
 }
 
 pub fn release(event: PointerEvent) {

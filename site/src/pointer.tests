@@ -1,5 +1,5 @@
 import test_tabs { BrowserTab, css, wait }
-import ./player { color_on, open_game, pixels_at, report, score, whereabouts }
+import ./player { color_on, open_game, pixels_at, report, score, steer, whereabouts }
 
 with test_tabs
 
@@ -55,4 +55,17 @@ test "a second finger doesn't steal a drag, and a canceled touch ends it" {
   expect score(tab)[0] == "1" and tab.count(css(".dragging")) == 1
   tab.cancel_touch()
   expect tab.count(css(".dragging")) == 0
+}
+
+test "a drag that ends on the hill road doesn't carry on into the next village" {
+  tab = open_game()
+  steer(tab, "Fe Fe Fe Fs Fs Fs Fs Rs Fe Fe Re Fs")
+  point_to(tab, 12.0, 10.0)
+  tab.pointer_down()
+  point_to(tab, 12.0, 11.0)
+  wait(1s)
+  expect tab.count(css(".dragging")) == 0
+  tab.press("enter")
+  point_to(tab, 9.0, 8.0)
+  expect tab.is_visible("Haywain End") and score(tab)[0] == "0"
 }
