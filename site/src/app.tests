@@ -1,5 +1,5 @@
 import test_tabs { css, wait }
-import ./player { color_on, open_game, report, score, steer, whereabouts }
+import ./player { choose, color_on, open_game, report, score, steer, whereabouts }
 
 with test_tabs
 
@@ -145,4 +145,41 @@ test "the board and the buttons fit a phone, a tablet and a laptop without scrol
     box = tab.bounding_box(part)
     expect box.y + box.height <= F64(height)
   }
+}
+
+test "a gate is drawn across the lane, and then along the verge" {
+  tab = open_game()
+  choose(tab, "Swinging Sodbury")
+  wait(300ms)
+
+  // The first gate's post is at (9, 7).
+  expect color_on(tab, ".action", 9.0, 8.0) != "" and color_on(tab, ".action", 10.0, 7.0) == ""
+  steer(tab, "Fe Fe Fe")
+  expect report(tab) == "A gate swings east."
+  steer(tab, "Fw Fw")
+  wait(2s)
+  expect color_on(tab, ".action", 9.0, 8.0) == "" and color_on(tab, ".action", 10.0, 7.0) != ""
+}
+
+test "the arrow on a junction points the way that its signpost does" {
+  tab = open_game()
+  choose(tab, "Fingerpost Cross")
+  wait(300ms)
+
+  // The junction is at (11, 7). An arrow's barbs are on the half that it points to.
+  (white, purple) = ("#ffffff", "#7b3fb8")
+  expect color_on(tab, ".action", 10.895, 6.895) == white
+  expect color_on(tab, ".action", 11.105, 7.105) == purple
+
+  steer(tab, "Fe Fe Fe Fe Fe Fe Fe Fe")
+  expect report(tab) == "The signpost won't let the front carrier go that way."
+  steer(tab, "Re Re")
+  expect report(tab) == "A signpost now points east."
+  wait(2s)
+  expect color_on(tab, ".action", 11.105, 7.105) == white
+}
+
+test "random clicks and keys never break the page" {
+  set_time_limit(120s)
+  open_game().run_random_steps(60)
 }

@@ -1,4 +1,7 @@
 import test_tabs { css, role, wait }
+import ./commands
+import ./rules/driving { moves_in }
+import ./rules/routes
 import ./player { first_route, open_game, report, score, steer }
 
 with test_tabs
@@ -51,4 +54,29 @@ test "saved text that makes no sense is passed over" {
   tab.store(:local, "long-blade", each("[[", `{"last_visited":"Atlantis"}`))
   tab.reload()
   expect tab.is_visible("Little Budging") and score(tab) == ["0", "13", "–"]
+}
+
+test "all twelve villages can be driven at par from the keyboard, and then every turbine turns" {
+  set_time_limit(180s)
+  tab = open_game()
+  tab.set_frame_rate(2)
+  for route in routes.shortest {
+    for move in moves_in(route) { tab.press(commands.keys_for(move.end, move.heading)) }
+    wait(1s)
+    expect tab.name_of(css(".arrival .stars")) == "3 of 3 stars"
+    expect tab.is_visible("Every blade is delivered!") == (route == routes.shortest[11])
+    tab.press("enter")
+  }
+
+  expect tab.count(role(:dialog)) == 0 and tab.count(css(".rotor.turning")) == 4
+}
+
+test "the next village is the first that still needs a blade" {
+  tab = open_game()
+  tab.store(:local, "long-blade", `{"fewest_moves":{"Haywain End":30}}`)
+  tab.reload()
+  steer(tab, first_route)
+  wait(1s)
+  tab.click("Next village")
+  expect tab.is_visible("Backwater")
 }

@@ -1,9 +1,10 @@
 // What a player does and sees, for the page tests.
 import test_tabs { BrowserTab, TestColor, css, open_tab, wait }
 import ./rules/driving { moves_in }
+import ./rules/routes
 import ./wording
 
-pub const first_route = "Fe Fe Fe Fs Fs Fs Fs Rs Fe Fe Re Fs Fs"
+pub const first_route = routes.shortest[0]
 
 pub fn open_game() -> BrowserTab {
   tab = open_tab("/")
