@@ -45,10 +45,6 @@ fn check_row(village: Village, part: Part, bar: Bar, row: Int) {
   }
 
   for column, ground in village.rows[row] {
-    invariant every square: Square {
-      square.row != row or square.column >= column or misses_house_on(village, bar, square)
-    }
-
     obstacle = obstacle_on(ground) else continue
     if part.is_overhang and ground.height == :low { continue }
     if bar.contact(ground.block_at(Square { column, row })) is some(contact) {

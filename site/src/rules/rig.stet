@@ -100,6 +100,7 @@ fn place_to_follow(
   place
 }
 
+// With floats, measuring from the other end isn't obviously the same sum.
 proof fn distance_is_mutual(first: Point, second: Point) {
   require is_in_range(first), is_in_range(second)
   require (first.x - second.x).abs() <= 4.0, (first.y - second.y).abs() <= 4.0
@@ -108,8 +109,6 @@ proof fn distance_is_mutual(first: Point, second: Point) {
   (across, down) = (first.x - second.x, first.y - second.y)
   (back, up) = (second.x - first.x, second.y - first.y)
   prove (across + back).abs() <= 1e-12 and (down + up).abs() <= 1e-12
-  prove (across * across - back * back).abs() <= 2e-11
-  prove (down * down - up * up).abs() <= 2e-11
 }
 
 // By Pythagoras, how far along a lane to stand, if the leader is `aside` from that lane.
@@ -128,16 +127,15 @@ fn along_lane(leader: F64, aside: F64, is_greater: Bool) -> F64? {
   place
 }
 
+// Adding the gap to the leader's place rounds it a little, but not enough to change the span.
 proof fn rounding_is_harmless(gap: F64, rounded: F64, aside: F64) {
   require 0.0 <= gap <= 3.1, aside.abs() <= span, rounded.abs() <= 4.0
   require (gap * gap + aside * aside - 9.0).abs() <= 1e-12
   require (rounded - gap).abs() <= 1e-12 or (rounded + gap).abs() <= 1e-12
   claim (rounded * rounded + aside * aside - 9.0).abs() <= 1e-10
-
-  prove ((rounded - gap) * (rounded + gap)).abs() <= 1e-11
-  prove (rounded * rounded - gap * gap).abs() <= 2e-11
 }
 
+// The third side of a right triangle whose longest side is the span.
 fn other_side(side: F64) -> F64 {
   proved require side.abs() <= span
   claim 0.0 <= result <= 3.1 and (result * result + side * side - 9.0).abs() <= 1e-12

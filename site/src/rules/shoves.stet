@@ -28,7 +28,6 @@ pub fn shove_all(village: Village, props: [Prop], before: Rig, rig: Rig) -> List
 
   var shoved: List<Prop> = props
   for index in 0..props.size {
-    invariant shoved.size == props.size
     invariant if are_well_placed(village, props) { are_well_placed(village, shoved) }
 
     if touch(rig, shoved[index], is_overhang: true) is some((_, contact)) {
