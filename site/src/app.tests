@@ -183,3 +183,23 @@ test "random clicks and keys never break the page" {
   set_time_limit(120s)
   open_game().run_random_steps(60)
 }
+
+test "the scenery is painted afresh for another village" {
+  tab = open_game()
+  wait(300ms)
+  expect color_on(tab, ".scenery", 3.0, 8.0) != "#fffdf4"
+  choose(tab, "Haywain End")
+  wait(300ms)
+  expect color_on(tab, ".scenery", 3.0, 8.0) == "#fffdf4"  // A road marker.
+}
+
+test "a preview shows the square that a wagon would land on" {
+  tab = open_game()
+  steer(tab, "Fe Fe Fe Fs Fs Fs")
+  tab.hover(css("h1"))
+  wait(2s)
+  expect color_on(tab, ".action", 8.0, 10.0) == ""
+  tab.hover("Front south")
+  wait(300ms)
+  expect color_on(tab, ".action", 8.0, 10.0) != ""
+}
