@@ -31,9 +31,9 @@ The brief leaves some things open, and these were decided here: the low girder, 
 These hold for every input, whenever the call returns.
 
 - **The blade never changes length.** In any pose that the rules can make, it's six squares long and the carriers are three apart, to within a millionth of a square.
-- **No pose of a swing touches a house,** as judged by the contact test, for every part of the rig and every house on the map. The contact test itself is only tested, and so is the spacing of the poses.
+- **No pose that a move takes the rig into touches a house,** as judged by the contact test, for every part of the rig and every house on the map. The contact test itself is only tested, and so is the spacing of the poses.
 - **A refused move leaves the position and the move count as they were.** Any other move counts once.
-- **No move loses a wagon, a gate or a signpost,** or leaves one on another, or anywhere but on grass or a lane, provided that they began that way. They're on whole squares because their type can't hold anything else.
+- **No move changes the number of props** (wagons, gates and signposts), or leaves one on another, or anywhere but on grass or a lane, provided that they began that way. They're on whole squares because their type can't hold anything else.
 - **Recording a delivery never makes a best score worse,** and changes no other village's.
 
 ## What's only tested

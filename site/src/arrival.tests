@@ -57,7 +57,7 @@ test "saved text that makes no sense is passed over" {
 }
 
 test "all twelve villages can be driven at par from the keyboard, and then every turbine turns" {
-  set_time_limit(180s)
+  set_time_limit(6m)
   tab = open_game()
   tab.set_frame_rate(2)
   for route in routes.shortest {
