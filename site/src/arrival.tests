@@ -56,6 +56,20 @@ test "saved text that makes no sense is passed over" {
   expect tab.is_visible("Little Budging") and score(tab) == ["0", "13", "–"]
 }
 
+test "a saved best that can't have been driven isn't shown, and a delivery replaces it" {
+  tab = open_game()
+  scores = "\"Little Budging\":{each(-4, 12)},\"Haywain End\":16"
+  tab.store(:local, "long-blade", "\{\"fewest_moves\":\{{scores}}}")
+  tab.reload()
+  expect score(tab) == ["0", "13", "–"]
+  expect tab.name_of(css(".wind-farm")) == "1 of 12 blades delivered"
+
+  steer(tab, "Fw Fe {first_route}")
+  tab.reload()
+  expect score(tab) == ["0", "13", "15"]
+  expect tab.name_of(css(".wind-farm")) == "2 of 12 blades delivered"
+}
+
 test "all twelve villages can be driven at par from the keyboard, and then every turbine turns" {
   set_time_limit(6m)
   tab = open_game()

@@ -6,7 +6,7 @@ import ./rules/records { Records }
 
 live saved = storage.slot("long-blade", Records {})
 
-pub fn best_in(level: Level) -> Int? { try @saved.value.fewest_moves.get(level.name) }
+pub fn best_in(level: Level) -> Int? { @saved.value.best_in(level) }
 
 // A village that hasn't had its blade yet has no stars.
 pub fn stars_in(level: Level) -> Int {
@@ -20,7 +20,7 @@ pub fn last_visited() -> Int {
 pub fn note_visit(level: Level) { @saved.change(it => it.last_visited = copy level.name) }
 
 pub fn note_delivery(level: Level, move_count: Int) {
-  @saved.change(it => it.note_delivery(level.name, move_count))
+  @saved.change(it => it.note_delivery(level, move_count))
 }
 
 // The first village after this one that's still waiting for its blade, going round to the start.

@@ -1,24 +1,50 @@
 // What the player has achieved. This is saved in the browser.
 import json { Json }
+import ./levels { Level }
 
 // Villages are known by name, so that reordering them doesn't mix up anyone's scores.
 pub data Records { fewest_moves: Map<Text, Int> = Map(), last_visited: Text = "" }
 pub Records is Json
 
-pub fn Records.note_delivery(edit self, village: Str, move_count: Int) {
-  claim @fewest_moves.get(village)
-    == min(move_count, (old @fewest_moves).get(village) else move_count)
+// Saved text can say anything. A score under par can't have been driven, and could never be beaten,
+// so it counts as none. Refusing it as it's read would lose the other villages' scores with it.
+pub fn Records.best_in(self, level: Level) -> Int? {
+  claim if result is some(best) { best >= level.par and @fewest_moves.get(level.name) == best }
+  claim if @fewest_moves.get(level.name) is some(saved) and saved >= level.par { result == saved }
 
-  // Playing again never costs the player a score, here or in any other village.
-  claim every name, best in old @fewest_moves {
-    @fewest_moves.get(name) is some(now) and now <= best and (name == village or now == best)
+  saved = try @fewest_moves.get(level.name)
+  if saved >= level.par { saved } else { none }
+}
+
+pub fn Records.note_delivery(edit self, level: Level, move_count: Int) {
+  claim @fewest_moves.get(level.name) == min(move_count, (old self).best_in(level) else move_count)
+
+  // Whatever was saved, a delivery leaves a best score to show, and one that's at least as good.
+  claim if move_count >= level.par { @best_in(level) is some(best) and best <= move_count }
+
+  // Playing again never costs the player a score, and no other village gains or loses one.
+  claim if (old self).best_in(level) is some(best) {
+    @fewest_moves.get(level.name) is some(now) and now <= best
+  }
+  claim every name: Text {
+    name == level.name or @fewest_moves.get(name) == (old @fewest_moves).get(name)
   }
 
-  @fewest_moves[village] = min(move_count, @fewest_moves.get(village) else move_count)
+  @fewest_moves[level.name] = min(move_count, @best_in(level) else move_count)
 }
+
+const hamlet = Level { name: "Hamlet", advice: "", par: 12, map: "" }
 
 test "only a better delivery replaces a score" {
   var records = Records {}
-  for move_count in [20, 15, 18] { records.note_delivery("Backwater", move_count) }
-  expect records.fewest_moves.get("Backwater") == 15
+  for move_count in [20, 15, 18] { records.note_delivery(hamlet, move_count) }
+  expect records.fewest_moves.get("Hamlet") == 15
+}
+
+test "a saved score that's under par counts as none, and any delivery replaces it" {
+  var records = Records {}
+  records.fewest_moves["Hamlet"] = each(Int.min_value(), -4, 0, 11)
+  expect records.best_in(hamlet) is none
+  records.note_delivery(hamlet, 40)
+  expect records.best_in(hamlet) == 40
 }
