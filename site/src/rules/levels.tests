@@ -1,6 +1,8 @@
 import ./clearance
+import ./moves
 import ./shoves
 import ./solver
+import ./tour { first_fault }
 
 test "par is the fewest moves that reach the hill road" {
   set_time_limit(120s)
@@ -9,6 +11,20 @@ test "par is the fewest moves that reach the hill road" {
   :route(route) = solver.solve(puzzle.village, puzzle.start) else panic("there's no way through")
   expect route.size == level.par
 }
+
+test "a tour, which doesn't use the solver, first reaches the hill road at par" {
+  set_time_limit(120s)
+  level = all[each(0..all.size)]
+  puzzle = level.puzzle()
+  route = first_fault(
+    puzzle,
+    (_, swing) => swing.refusal is not none or not moves.has_arrived(puzzle.village, swing.last()),
+  )
+  expect route.words().list().size == level.par
+}
+
+// Scores are saved by name.
+expect Set.of(all.map(level => level.name)).size == all.size
 
 // The proofs say that each move keeps these things true, so they have to be true to begin with.
 test "every village starts with the rig clear, and each prop on squares of its own" {

@@ -26,6 +26,7 @@ pub fn Records.note_delivery(edit self, level: Level, move_count: Int) {
   claim if (old self).best_in(level) is some(best) {
     @fewest_moves.get(level.name) is some(now) and now <= best
   }
+
   claim every name: Text {
     name == level.name or @fewest_moves.get(name) == (old @fewest_moves).get(name)
   }
