@@ -4,8 +4,8 @@ import ./ruler { Stance, Thing, stays_clear }
 import ./tour { first_fault }
 
 table may_pass_over(part: Part, kind: Obstacle) -> Bool {
-  :tip or :root | :wall or :signpost => true
-  _             | _                  => false
+  :tip or :root | :wall => true
+  _             | _     => false
 }
 
 fn misses_fixed_things(things: [Thing], swing: Swing) -> Bool {

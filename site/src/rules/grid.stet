@@ -52,4 +52,5 @@ expect Square.ahead_of(Point { x: 2.8, y: 5.0 }, :east) == Square { column: 3, r
 expect Square.ahead_of(Point { x: 2.8, y: 5.0 }, :west) == Square { column: 2, row: 5 }
 expect Square.ahead_of(Point { x: 2.0, y: 4.2 }, :north) == Square { column: 2, row: 4 }
 expect Heading.nearest_to(Point { x: 0.3, y: -0.4 }) == :north
+expect Heading.nearest_to(Point { x: -0.4, y: 0.4 }) == :west
 expect Heading.north.counterclockwise() == :west

@@ -68,6 +68,20 @@ pub fn Rig.led_by(self, end: End, leader: Carrier, heading: Heading) -> Rig? {
   }
 }
 
+// A pose that the rig passes through on its way to `next`, while both carriers go straight.
+pub fn Rig.partway_to(self, next: Rig, share: F64) -> Rig? {
+  (front, rear) = (next.front.at - @front.at, next.rear.at - @rear.at)
+  (faster, trailing) = if front.length() >= rear.length() {
+    (End.front, rear)
+  } else {
+    (End.rear, front)
+  }
+
+  leader = next.carrier(faster)
+  at = @carrier(faster).at.toward(leader.at, share)
+  @led_by(faster, Carrier { ..leader, at }, Heading.nearest_to(trailing))
+}
+
 // A line has two places that are a span from the leader. The follower takes the one on the side
 // that it was on, and if the two were level, the one that it's heading for.
 fn place_to_follow(

@@ -92,6 +92,17 @@ pub fn thing_for(prop: Prop) -> Thing {
   }
 }
 
+// The thing, less a hundred-thousandth of a square on each side.
+pub fn Thing.shaved(self) -> Thing {
+  Thing {
+    ..self,
+    west: @west + 1e-5,
+    east: @east - 1e-5,
+    north: @north + 1e-5,
+    south: @south - 1e-5,
+  }
+}
+
 // The shortest way from a spot to the thing.
 fn Thing.offset_from(self, spot: Spot) -> Spot {
   Spot { x: spot.x.clamp(@west, @east) - spot.x, y: spot.y.clamp(@north, @south) - spot.y }
@@ -142,6 +153,17 @@ pub fn stays_clear(from: Stance, to: Stance, part: Part, thing: Thing) -> Bool {
   if from.stride(to) < 1e-6 or not to.has_room(part, thing, 0.0) { return false }
   halfway = from.halfway(to)
   stays_clear(from, halfway, part, thing) and stays_clear(halfway, to, part, thing)
+}
+
+// The way from a part's center line to a thing, as they first touch between two stances.
+pub fn first_push(from: Stance, to: Stance, part: Part, thing: Thing) -> Spot {
+  if from.stride(to) < 1e-7 { return thing.offset_from(to.nearest_spot(part, thing)) }
+  halfway = from.halfway(to)
+  if halfway.gap(part, thing) > 0.0 {
+    first_push(halfway, to, part, thing)
+  } else {
+    first_push(from, halfway, part, thing)
+  }
 }
 
 test "the ruler sees a graze between two stances that are both clear" {

@@ -1,5 +1,5 @@
 // What the rig does to the props as it moves from one pose to the next.
-import ./geometry { Contact }
+import ./geometry { Contact, Point }
 import ./grid { Heading, Square }
 import ./props { Prop }
 import ./refusals { Obstacle, Refusal }
@@ -8,6 +8,9 @@ import ./village { Village }
 
 // A gate only swings if at least this share of the push is across it, and not along it.
 const least_leverage = 0.3
+
+// This many halvings of a step find the moment of a touch to within a billionth of a square.
+const halvings = 27
 
 // Every prop stands on grass or a lane, and no two share a square.
 pub spec fn are_well_placed(village: Village, props: [Prop]) -> Bool {
@@ -58,8 +61,9 @@ fn shove(
   }
 
   moved = match prop {
-    :wagon(square) => rolled_wagon(village, props, square, contact)
-    :gate(post, heading) => swung_gate(village, props, post, heading, contact)
+    :wagon(square) => rolled_wagon(village, props, square, first_push(prop, before, rig, contact))
+    :gate(post, heading) =>
+      swung_gate(village, props, post, heading, first_push(prop, before, rig, contact))
     :signpost(post, junction, heading) => {
       // The blade flicks the arm as it arrives, and can then stay over the post.
       is_arriving = touch(before, prop, is_overhang: true) is none
@@ -71,9 +75,26 @@ fn shove(
   fail Refusal { reason: :jammed(kind_of(prop)), at: contact.at }
 }
 
-// A wagon rolls one square away from the blade.
-fn rolled_wagon(village: Village, props: [Prop], square: Square, contact: Contact) -> Prop? {
-  landing = square.next(Heading.nearest_to(contact.push))
+// The way that an end pushes a prop as they first touch. By the next pose, where `contact` was
+// found, it has gone on a little, so the push there would depend on how the poses are spaced.
+fn first_push(prop: Prop, before: Rig, rig: Rig, contact: Contact) -> Point {
+  var apart = 0.0, touching = 1.0, push = contact.push
+  for _ in 0..halvings {
+    share = (apart + touching) / 2.0
+    pose = before.partway_to(rig, share) else panic("both ends are in reach between two poses")
+    if touch(pose, prop, is_overhang: true) is some((_, earlier)) {
+      (touching, push) = (share, earlier.push)
+    } else {
+      apart = share
+    }
+  }
+
+  push
+}
+
+// A wagon rolls one square, in the heading that's nearest to the push.
+fn rolled_wagon(village: Village, props: [Prop], square: Square, push: Point) -> Prop? {
+  landing = square.next(Heading.nearest_to(push))
   if is_free(village, props, landing) { :wagon(landing) } else { none }
 }
 
@@ -83,10 +104,10 @@ fn swung_gate(
   props: [Prop],
   post: Square,
   heading: Heading,
-  contact: Contact,
+  push: Point,
 ) -> Prop? {
-  leverage = contact.push.dot(heading.clockwise.vector())
-  if leverage.abs() <= least_leverage * contact.push.length() { return none }
+  leverage = push.dot(heading.clockwise.vector())
+  if leverage.abs() <= least_leverage * push.length() { return none }
   turned = if leverage > 0.0 { heading.clockwise } else { heading.counterclockwise() }
   has_room = is_free(village, props, post.next(turned))
     and is_free(village, props, post.next(turned).next(heading))
