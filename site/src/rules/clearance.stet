@@ -5,34 +5,39 @@ import ./refusals { Obstacle, Refusal }
 import ./rig { Part, Rig }
 import ./village { Ground, Village }
 
-pub spec fn is_clear_of_houses(village: Village, rig: Rig) -> Bool {
-  every part: Part { misses_houses(village, rig.shape_of(part)) }
+// No part of the rig touches a house or a tree, and only its ends touch a wall.
+pub spec fn is_clear(village: Village, rig: Rig) -> Bool {
+  every part: Part { misses_all(village, part, rig.shape_of(part)) }
 }
 
-spec fn misses_houses(village: Village, bar: Bar) -> Bool {
-  every square: Square { misses_house_on(village, bar, square) }
+spec fn misses_all(village: Village, part: Part, bar: Bar) -> Bool {
+  every square: Square { misses(village, part, bar, square) }
 }
 
-spec fn misses_house_on(village: Village, bar: Bar, square: Square) -> Bool {
-  if village.has(:house, square) { bar.contact(Block.square(square.center(), 0.5)) is none }
+spec fn misses(village: Village, part: Part, bar: Bar, square: Square) -> Bool {
+  (if village.has(:house, square) { bar.contact(Block.square(square.center(), 0.5)) is none })
+    and (if village.has(:tree, square) { bar.contact(Block.square(square.center(), 0.4)) is none })
+    and if village.has(:wall, square) and part is not :tip | :root {
+      bar.contact(Block.square(square.center(), 0.44)) is none
+    }
 }
 
 // Fails if the rig touches anything that's fixed, apart from low things under its ends.
 pub fn check_clear(village: Village, rig: Rig) {
-  claim if succeeds { is_clear_of_houses(village, rig) }
+  claim if succeeds { is_clear(village, rig) }
 
   for index, part in Part.all {
-    invariant every done in Part.all[..index] { misses_houses(village, rig.shape_of(done)) }
+    invariant every done in Part.all[..index] { misses_all(village, done, rig.shape_of(done)) }
 
     check_part(village, part, rig.shape_of(part))
   }
 }
 
 fn check_part(village: Village, part: Part, bar: Bar) {
-  claim if succeeds { misses_houses(village, bar) }
+  claim if succeeds { misses_all(village, part, bar) }
 
   for row in 0..village.height() {
-    invariant every square: Square { square.row >= row or misses_house_on(village, bar, square) }
+    invariant every square: Square { square.row >= row or misses(village, part, bar, square) }
 
     if not bar.is_wide_of_row(F64(row)) { check_row(village, part, bar, row) }
   }
@@ -41,7 +46,7 @@ fn check_part(village: Village, part: Part, bar: Bar) {
 fn check_row(village: Village, part: Part, bar: Bar, row: Int) {
   require 0 <= row < village.rows.size
   claim if succeeds {
-    every square: Square { square.row != row or misses_house_on(village, bar, square) }
+    every square: Square { square.row != row or misses(village, part, bar, square) }
   }
 
   for column, ground in village.rows[row] {

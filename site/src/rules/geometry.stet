@@ -71,6 +71,16 @@ fn Bar.is_far_from(self, block: Block) -> Bool {
 
 // Whether the bar is wholly above or below the row of squares whose centers are at `y`.
 pub fn Bar.is_wide_of_row(self, y: F64) -> Bool {
+  claim every block: Block {
+    if result and identical(block.center.y, y) and y.abs() <= 1e19 and 0.0 <= block.half.y <= 0.5 {
+      @contact(block) is none
+    }
+  }
+
+  prove every half: F64 {
+    if y.abs() <= 1e19 and 0.0 <= half <= 0.5 { y + half <= y + 0.5 and y - half >= y - 0.5 }
+  }
+
   y + 0.5 < min(@from.y, @to.y) - @radius or y - 0.5 > max(@from.y, @to.y) + @radius
 }
 

@@ -39,6 +39,19 @@ pub fn Square.around(point: Point) -> Square {
 
 // The first center that's reached by going this way from a point on a lane.
 pub fn Square.ahead_of(point: Point, heading: Heading) -> Square {
+  // It's ahead by no more than a square, so no marker is skipped, and it's in the same lane.
+  claim if point.x.abs() <= 1000.0 and point.y.abs() <= 1000.0 {
+    (across, down) = (result.center().x - point.x, result.center().y - point.y)
+    (ahead, aside) = match heading {
+      :north => (-down, across)
+      :east => (across, down)
+      :south => (down, across)
+      :west => (-across, down)
+    }
+
+    0.0 < ahead <= 1.000001 and aside.abs() <= 0.500001
+  }
+
   nearest = Square.around(point)
   if (nearest.center() - point).dot(heading.vector()) > 0.0 {
     nearest

@@ -1,5 +1,5 @@
 // One attempt at a village: where things stand, and how many moves it has taken.
-import ./clearance { is_clear_of_houses }
+import ./clearance { is_clear }
 import ./maps { Position }
 import ./moves { Swing }
 import ./steering { Move }
@@ -17,10 +17,8 @@ pub fn Journey.drive(edit self, village: Village, move: Move) -> Swing {
     identical(@position, result.last()) and @move_count == old @move_count + 1
   }
 
-  // A move that's made never leaves the rig touching a house.
-  claim if is_clear_of_houses(village, old @position.rig) {
-    is_clear_of_houses(village, @position.rig)
-  }
+  // A move that's made never leaves the rig touching something fixed that should stop it.
+  claim if is_clear(village, old @position.rig) { is_clear(village, @position.rig) }
 
   swing = moves.attempt(village, @position, move)
   if swing.refusal is none {

@@ -1,5 +1,6 @@
 // Plays out one move, pose by pose, and decides whether it can be made.
-import ./clearance { is_clear_of_houses }
+import ./clearance { is_clear }
+import ./grid { Square }
 import ./maps { Position }
 import ./refusals { Refusal }
 import ./shoves { are_well_placed }
@@ -18,12 +19,29 @@ pub fn has_arrived(village: Village, position: Position) -> Bool {
   position.rig.front.at == village.hill_road.center()
 }
 
+// Each pose of a swing is close to the one before it, and clear of what's fixed.
+spec fn is_fair_step(village: Village, before: Position, after: Position) -> Bool {
+  opaque
+
+  before.rig.tip().squared_distance(after.rig.tip()) < 0.01
+    and before.rig.root().squared_distance(after.rig.root()) < 0.01
+    and is_clear(village, after.rig)
+}
+
+spec fn next_marker(start: Position, move: Move) -> Square {
+  Square.ahead_of(start.rig.carrier(move.end).at, move.heading)
+}
+
 pub fn attempt(village: Village, start: Position, move: Move) -> Swing {
   claim identical(result.frames[0], start)
 
-  // No part of the rig touches a house, at any pose along the swing.
   claim every index in 1..result.frames.size {
-    is_clear_of_houses(village, result.frames[index].rig)
+    is_fair_step(village, result.frames[index - 1], result.frames[index])
+  }
+
+  // A move that's made leaves its carrier on the next marker.
+  claim if result.refusal is none {
+    result.last().rig.carrier(move.end).at == next_marker(start, move).center()
   }
 
   // No prop is lost, or ends up on another, or on a wall, a pond, a tree or a house.
@@ -39,6 +57,9 @@ pub fn attempt(village: Village, start: Position, move: Move) -> Swing {
 fn play_out(village: Village, start: Position, move: Move, edit frames: List<Position>) {
   proved require frames.size == 1 and identical(frames[0], start)
   claim is_sound(village, start, frames)
+  claim if succeeds {
+    frames.last()?.rig.carrier(move.end).at == next_marker(start, move).center()
+  }
 
   marker = steering.destination(village, start.props, start.rig, move)
   while frames[frames.size - 1].rig.carrier(move.end).at != marker.center() {
@@ -54,6 +75,9 @@ fn play_out(village: Village, start: Position, move: Move, edit frames: List<Pos
 }
 
 fn advanced(village: Village, before: Position, pose: Rig) -> Position {
+  claim if succeeds { is_fair_step(village, before, result) }
+
+  if not before.rig.is_a_step_from(pose) { panic("the poses of a swing are close together") }
   clearance.check_clear(village, pose)
   Position { rig: pose, props: shoves.shove_all(village, before.props, before.rig, pose) }
 }
@@ -64,5 +88,5 @@ spec fn is_sound(village: Village, start: Position, frames: [Position]) -> Bool 
   identical(frames[0], start)
     and last.props.size == start.props.size
     and (not are_well_placed(village, start.props) or are_well_placed(village, last.props))
-    and every index in 1..frames.size { is_clear_of_houses(village, frames[index].rig) }
+    and every index in 1..frames.size { is_fair_step(village, frames[index - 1], frames[index]) }
 }

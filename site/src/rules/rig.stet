@@ -68,6 +68,11 @@ pub fn Rig.led_by(self, end: End, leader: Carrier, heading: Heading) -> Rig? {
   }
 }
 
+// Whether both ends of the blade are less than a tenth of a square from where they are in `next`.
+pub fn Rig.is_a_step_from(self, next: Rig) -> Bool {
+  @tip().squared_distance(next.tip()) < 0.01 and @root().squared_distance(next.root()) < 0.01
+}
+
 // A pose that the rig passes through on its way to `next`, while both carriers go straight.
 pub fn Rig.partway_to(self, next: Rig, share: F64) -> Rig? {
   (front, rear) = (next.front.at - @front.at, next.rear.at - @rear.at)

@@ -109,7 +109,7 @@ test "in every village, the props land in the same places with poses seven times
 }
 
 // Whether a step does to a prop what the rules say, going by the ruler alone.
-fn is_fair_step(from: Stance, to: Stance, before: Prop, after: Prop) -> Bool {
+fn is_fair_to_prop(from: Stance, to: Stance, before: Prop, after: Prop) -> Bool {
   (thing, landed) = (thing_for(before), thing_for(after))
   if not [Part.girder, :front_carrier, :rear_carrier].all(
     part => stays_clear(from, to, part, landed)
@@ -145,7 +145,7 @@ test "in every village, a prop moves just when an end touches it, and straight a
   fault = first_fault(puzzle, (_, swing) => every step in 1..swing.frames.size {
     (before, after) = (swing.frames[step - 1], swing.frames[step])
     every index, prop in before.props {
-      is_fair_step(Stance(before.rig), Stance(after.rig), prop, after.props[index])
+      is_fair_to_prop(Stance(before.rig), Stance(after.rig), prop, after.props[index])
     }
   })
 
