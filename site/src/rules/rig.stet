@@ -172,6 +172,8 @@ pub table Part  | is_overhang: Bool {
 }
 
 pub fn Rig.shape_of(self, part: Part) -> Bar {
+  claim result.is_modest() and result.radius >= 0.14
+
   match part {
     :tip => Bar { from: @front.at, to: @tip(), radius: 0.14 }
     :root => Bar { from: @rear.at, to: @root(), radius: 0.2 }
