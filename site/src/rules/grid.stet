@@ -17,6 +17,15 @@ pub fn Heading.vector(self) -> Point { Point { x: F64(@columns), y: F64(@rows) }
 
 // The heading that's most like this direction. An exact diagonal counts as east or west.
 pub fn Heading.nearest_to(direction: Point) -> Heading {
+  claim if direction.x.abs() <= 1.0 and direction.y.abs() <= 1.0 {
+    match result {
+      :north => -direction.y > direction.x.abs()
+      :east => direction.x >= direction.y.abs()
+      :south => direction.y > direction.x.abs()
+      :west => -direction.x >= direction.y.abs()
+    }
+  }
+
   if direction.x.abs() >= direction.y.abs() {
     if direction.x > 0.0 { :east } else { :west }
   } else {

@@ -3,7 +3,7 @@ import ./clearance { is_clear }
 import ./grid { Square }
 import ./maps { Position }
 import ./refusals { Refusal }
-import ./shoves { are_well_placed }
+import ./shoves { are_fairly_shoved, are_well_placed }
 import ./rig { Rig }
 import ./steering { Move }
 import ./village { Village }
@@ -19,13 +19,15 @@ pub fn has_arrived(village: Village, position: Position) -> Bool {
   position.rig.front.at == village.hill_road.center()
 }
 
-// Each pose of a swing is close to the one before it, and clear of what's fixed.
+// Each pose of a swing is close to the one before it, is clear of what's fixed, and moves just the
+// props that it touches.
 spec fn is_fair_step(village: Village, before: Position, after: Position) -> Bool {
   opaque
 
   before.rig.tip().squared_distance(after.rig.tip()) < 0.01
     and before.rig.root().squared_distance(after.rig.root()) < 0.01
     and is_clear(village, after.rig)
+    and are_fairly_shoved(before.rig, after.rig, before.props, after.props)
 }
 
 spec fn next_marker(start: Position, move: Move) -> Square {

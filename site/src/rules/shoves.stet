@@ -24,14 +24,57 @@ pub spec fn are_well_placed(village: Village, props: [Prop]) -> Bool {
   }
 }
 
+spec fn is_under_an_end(rig: Rig, prop: Prop) -> Bool {
+  rig.shape_of(:tip).contact(prop.block()) is not none
+    or rig.shape_of(:root).contact(prop.block()) is not none
+}
+
+spec fn is_clear_of_low_parts(rig: Rig, prop: Prop) -> Bool {
+  every part: Part {
+    part is :tip | :root or rig.shape_of(part).contact(prop.block()) is none
+  }
+}
+
+// A prop that no end touches stays put. Otherwise a wagon goes one square, and a gate a quarter
+// turn on its post, both to where no end touches them. A signpost only turns as an end arrives.
+spec fn gives_way(before: Rig, rig: Rig, prop: Prop, after: Prop) -> Bool {
+  if not is_under_an_end(rig, prop) { return after == prop }
+  match prop {
+    :wagon(from) => after is :wagon(to)
+      and (to.column - from.column).abs() + (to.row - from.row).abs() == 1
+      and not is_under_an_end(rig, after)
+    :gate(post, heading) => after is :gate(hinge, turned)
+      and hinge == post
+      and turned.axis != heading.axis
+      and not is_under_an_end(rig, after)
+    :signpost(post, junction, heading) => if is_under_an_end(before, prop) {
+      after == prop
+    } else {
+      after == :signpost(post, junction, heading.clockwise)
+    }
+  }
+}
+
+// What one step of a swing may do to the props.
+pub spec fn are_fairly_shoved(before: Rig, rig: Rig, props: [Prop], after: [Prop]) -> Bool {
+  after.size == props.size and every index in 0..props.size {
+    gives_way(before, rig, props[index], after[index]) and is_clear_of_low_parts(rig, after[index])
+  }
+}
+
 // The props once the rig has gone from `before` to `rig`. It fails if one of them won't give way.
 pub fn shove_all(village: Village, props: [Prop], before: Rig, rig: Rig) -> List<Prop> {
-  claim if succeeds { result.size == props.size }
+  claim if succeeds { are_fairly_shoved(before, rig, props, result) }
   claim if succeeds and are_well_placed(village, props) { are_well_placed(village, result) }
 
   var shoved: List<Prop> = props
   for index in 0..props.size {
     invariant if are_well_placed(village, props) { are_well_placed(village, shoved) }
+    invariant shoved.size == props.size
+    invariant every later in index..props.size { shoved[later] == props[later] }
+    invariant every done in 0..index {
+      gives_way(before, rig, props[done], shoved[done]) and is_clear_of_low_parts(rig, shoved[done])
+    }
 
     if touch(rig, shoved[index], is_overhang: true) is some((_, contact)) {
       shoved[index] = shove(village, shoved, shoved[index], contact, before, rig)
@@ -53,6 +96,8 @@ fn shove(
   before: Rig,
   rig: Rig,
 ) -> Prop {
+  claim if succeeds and is_under_an_end(rig, prop) { gives_way(before, rig, prop, result) }
+
   // A prop only ever takes up a square that it had already, or that was free.
   claim if succeeds {
     every square: Square {
@@ -121,6 +166,9 @@ fn is_free(village: Village, props: [Prop], square: Square) -> Bool {
 
 // The first of the overhanging parts, or of the low ones, that touches a prop.
 fn touch(rig: Rig, prop: Prop, is_overhang: Bool = true) -> (Part, Contact)? {
+  claim if is_overhang { (result is not none) == is_under_an_end(rig, prop) }
+  claim if not is_overhang and result is none { is_clear_of_low_parts(rig, prop) }
+
   block = prop.block()
   for part in Part.all {
     if part.is_overhang == is_overhang and rig.shape_of(part).contact(block) is some(contact) {
