@@ -22,9 +22,25 @@ spec fn misses(village: Village, part: Part, bar: Bar, square: Square) -> Bool {
     }
 }
 
+// The part that's named meets a thing of the kind that's named, at the point that's shown, and that
+// thing should stop it.
+pub spec fn is_a_real_hit(village: Village, rig: Rig, refusal: Refusal) -> Bool {
+  refusal.reason is :hits(part, _) and is_hit_by(village, part, rig.shape_of(part), refusal)
+}
+
+spec fn is_hit_by(village: Village, part: Part, bar: Bar, refusal: Refusal) -> Bool {
+  refusal.reason is :hits(named, obstacle) and named == part and any square: Square {
+    village.ground_at(square) is some(ground)
+      and (ground, obstacle) is (:house, :house) | (:tree, :tree) | (:wall, :wall)
+      and not misses(village, part, bar, square)
+      and bar.meets(ground.block_at(square), refusal.at)
+  }
+}
+
 // Fails if the rig touches anything that's fixed, apart from low things under its ends.
 pub fn check_clear(village: Village, rig: Rig) {
   claim if succeeds { is_clear(village, rig) }
+  claim if fails refusal { is_a_real_hit(village, rig, refusal) }
 
   for index, part in Part.all {
     invariant every done in Part.all[..index] { misses_all(village, done, rig.shape_of(done)) }
@@ -35,6 +51,7 @@ pub fn check_clear(village: Village, rig: Rig) {
 
 fn check_part(village: Village, part: Part, bar: Bar) {
   claim if succeeds { misses_all(village, part, bar) }
+  claim if fails refusal { is_hit_by(village, part, bar, refusal) }
 
   for row in 0..village.height() {
     invariant every square: Square { square.row >= row or misses(village, part, bar, square) }
@@ -45,6 +62,7 @@ fn check_part(village: Village, part: Part, bar: Bar) {
 
 fn check_row(village: Village, part: Part, bar: Bar, row: Int) {
   require 0 <= row < village.rows.size
+  claim if fails refusal { is_hit_by(village, part, bar, refusal) }
   claim if succeeds {
     every square: Square { square.row != row or misses(village, part, bar, square) }
   }

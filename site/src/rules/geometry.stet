@@ -108,6 +108,10 @@ fn Bar.closest_approach(self, block: Block) -> Contact {
   closest
 }
 
+pub spec fn Bar.meets(self, block: Block, at: Point) -> Bool {
+  @contact(block) is some(contact) and identical(contact.at, at)
+}
+
 // A contact is never made up: its point is on the block, and on the bar.
 pub proof fn contact_is_on_both(bar: Bar, block: Block) {
   require bar.is_modest(), block.is_modest()

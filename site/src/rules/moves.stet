@@ -24,10 +24,29 @@ pub fn has_arrived(village: Village, position: Position) -> Bool {
 spec fn is_fair_step(village: Village, before: Position, after: Position) -> Bool {
   opaque
 
-  before.rig.tip().squared_distance(after.rig.tip()) < 0.01
-    and before.rig.root().squared_distance(after.rig.root()) < 0.01
+  are_close(before.rig, after.rig)
     and is_clear(village, after.rig)
     and are_fairly_shoved(before.rig, after.rig, before.props, after.props)
+}
+
+// A carrier can't go on from `last`, or else the rig would meet something within a step of there.
+spec fn has_cause(village: Village, last: Position, move: Move, refusal: Refusal) -> Bool {
+  steering.is_stuck(village, last.props, last.rig, move, refusal)
+    or any pose: Rig { is_blocked(village, last, pose, refusal) }
+}
+
+spec fn is_blocked(village: Village, last: Position, pose: Rig, refusal: Refusal) -> Bool {
+  opaque
+
+  are_close(last.rig, pose)
+    and (clearance.is_a_real_hit(village, pose, refusal)
+      or any prop in last.props { shoves.is_in_the_way(prop, last.rig, pose, refusal) })
+}
+
+// Neither end of the blade goes as much as a tenth of a square.
+spec fn are_close(before: Rig, after: Rig) -> Bool {
+  before.tip().squared_distance(after.tip()) < 0.01
+    and before.root().squared_distance(after.root()) < 0.01
 }
 
 spec fn next_marker(start: Position, move: Move) -> Square {
@@ -46,6 +65,8 @@ pub fn attempt(village: Village, start: Position, move: Move) -> Swing {
     result.last().rig.carrier(move.end).at == next_marker(start, move).center()
   }
 
+  claim if result.refusal is some(refusal) { has_cause(village, result.last(), move, refusal) }
+
   // No prop is lost, or ends up on another, or on a wall, a pond, a tree or a house.
   claim result.last().props.size == start.props.size
   claim if are_well_placed(village, start.props) { are_well_placed(village, result.last().props) }
@@ -59,6 +80,10 @@ pub fn attempt(village: Village, start: Position, move: Move) -> Swing {
 fn play_out(village: Village, start: Position, move: Move, edit frames: List<Position>) {
   proved require frames.size == 1 and identical(frames[0], start)
   claim is_sound(village, start, frames)
+  claim if fails refusal {
+    frames.size > 0 and has_cause(village, frames[frames.size - 1], move, refusal)
+  }
+
   claim if succeeds {
     frames.last()?.rig.carrier(move.end).at == next_marker(start, move).center()
   }
@@ -78,6 +103,7 @@ fn play_out(village: Village, start: Position, move: Move, edit frames: List<Pos
 
 fn advanced(village: Village, before: Position, pose: Rig) -> Position {
   claim if succeeds { is_fair_step(village, before, result) }
+  claim if fails refusal { is_blocked(village, before, pose, refusal) }
 
   if not before.rig.is_a_step_from(pose) { panic("the poses of a swing are close together") }
   clearance.check_clear(village, pose)

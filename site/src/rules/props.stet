@@ -35,6 +35,16 @@ pub fn Prop.block(self) -> Block {
 
 // The way that a signpost sends carriers from this square, if there is one.
 pub fn signed_way(props: [Prop], square: Square) -> Heading? {
+  claim if result is some(way) {
+    any prop in props {
+      prop is :signpost(_, junction, heading) and junction == square and heading == way
+    }
+  } else {
+    every prop in props {
+      if prop is :signpost(_, junction, _) { junction != square }
+    }
+  }
+
   for prop in props {
     if prop is :signpost(_, junction, heading) and junction == square { return heading }
   }

@@ -62,10 +62,36 @@ pub spec fn are_fairly_shoved(before: Rig, rig: Rig, props: [Prop], after: [Prop
   }
 }
 
+// An end meets a wagon or a gate that's said to be jammed, or a low part meets a prop, at the point
+// that's shown.
+pub spec fn is_in_the_way(prop: Prop, before: Rig, rig: Rig, refusal: Refusal) -> Bool {
+  match refusal.reason {
+    :jammed(kind) =>
+      is_a(kind, prop) and kind != :signpost and is_met_by_an_end(rig, prop, refusal.at)
+    :hits(part, kind) => part is not :tip | :root and any landed: Prop {
+      gives_way(before, rig, prop, landed)
+        and is_a(kind, landed)
+        and rig.shape_of(part).meets(landed.block(), refusal.at)
+    }
+    else => false
+  }
+}
+
+spec fn is_met_by_an_end(rig: Rig, prop: Prop, at: Point) -> Bool {
+  rig.shape_of(:tip).meets(prop.block(), at) or rig.shape_of(:root).meets(prop.block(), at)
+}
+
+spec fn is_a(kind: Obstacle, prop: Prop) -> Bool {
+  (kind, prop) is (:wagon, :wagon(_)) | (:gate, :gate(_, _)) | (:signpost, :signpost(_, _, _))
+}
+
 // The props once the rig has gone from `before` to `rig`. It fails if one of them won't give way.
 pub fn shove_all(village: Village, props: [Prop], before: Rig, rig: Rig) -> List<Prop> {
   claim if succeeds { are_fairly_shoved(before, rig, props, result) }
   claim if succeeds and are_well_placed(village, props) { are_well_placed(village, result) }
+  claim if fails refusal {
+    any prop in props { is_in_the_way(prop, before, rig, refusal) }
+  }
 
   var shoved: List<Prop> = props
   for index in 0..props.size {
@@ -97,6 +123,9 @@ fn shove(
   rig: Rig,
 ) -> Prop {
   claim if succeeds and is_under_an_end(rig, prop) { gives_way(before, rig, prop, result) }
+  claim if fails refusal and is_met_by_an_end(rig, prop, contact.at) {
+    is_in_the_way(prop, before, rig, refusal)
+  }
 
   // A prop only ever takes up a square that it had already, or that was free.
   claim if succeeds {
@@ -168,6 +197,9 @@ fn is_free(village: Village, props: [Prop], square: Square) -> Bool {
 fn touch(rig: Rig, prop: Prop, is_overhang: Bool = true) -> (Part, Contact)? {
   claim if is_overhang { (result is not none) == is_under_an_end(rig, prop) }
   claim if not is_overhang and result is none { is_clear_of_low_parts(rig, prop) }
+  claim if result is some((part, contact)) {
+    (part is :tip | :root) == is_overhang and rig.shape_of(part).meets(prop.block(), contact.at)
+  }
 
   block = prop.block()
   for part in Part.all {

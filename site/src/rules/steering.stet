@@ -21,6 +21,8 @@ pub fn moves_on_offer(village: Village, rig: Rig) -> List<Move> {
 }
 
 fn lanes_from(village: Village, carrier: Carrier) -> List<Heading> {
+  claim every way: Heading { result.has(way) == has_lane(village, carrier, way) }
+
   if carrier.marker() is some(square) {
     Heading.all.filter(heading => village.has(:lane, square.next(heading)))
   } else {
@@ -28,8 +30,52 @@ fn lanes_from(village: Village, carrier: Carrier) -> List<Heading> {
   }
 }
 
+spec fn has_lane(village: Village, carrier: Carrier, way: Heading) -> Bool {
+  if carrier.marker() is some(square) {
+    village.has(:lane, square.next(way))
+  } else {
+    way.axis == carrier.axis
+  }
+}
+
+spec fn can_follow(village: Village, rig: Rig, move: Move, way: Heading) -> Bool {
+  has_lane(village, rig.carrier(move.end.other), way) and keeps_distance(rig, move, way)
+}
+
+// The lanes and the signposts really are as the refusal says, for the carrier that it names.
+pub spec fn is_stuck(
+  village: Village,
+  props: [Prop],
+  rig: Rig,
+  move: Move,
+  refusal: Refusal,
+) -> Bool {
+  match refusal.reason {
+    :no_lane(end) => end == move.end and not has_lane(village, rig.carrier(end), move.heading)
+    :against_sign(end) => rig.carrier(end).marker() is some(square)
+      and signed_way(props, square) is some(way)
+      and if end == move.end {
+        way != move.heading
+      } else {
+        not can_follow(village, rig, move, way)
+      }
+    :cannot_follow(end) => end != move.end
+      and every way: Heading { not can_follow(village, rig, move, way) }
+    :fork(end) => end != move.end and any first: Heading {
+      any second: Heading {
+        first != second
+          and can_follow(village, rig, move, first)
+          and can_follow(village, rig, move, second)
+      }
+    }
+    else => false
+  }
+}
+
 // The marker that a move takes its carrier to.
 pub fn destination(village: Village, props: [Prop], rig: Rig, move: Move) -> Square {
+  claim if fails refusal { is_stuck(village, props, rig, move, refusal) }
+
   driver = rig.carrier(move.end)
   if not lanes_from(village, driver).has(move.heading) {
     fail Refusal { reason: :no_lane(move.end), at: driver.at + move.heading.vector() * 0.5 }
@@ -49,6 +95,8 @@ fn obeys_signs(props: [Prop], carrier: Carrier, heading: Heading) -> Bool {
 
 // The poses that the rig goes through in the next leg of a move, not counting the one that it's in.
 pub fn next_leg(village: Village, props: [Prop], rig: Rig, move: Move) -> List<Rig> {
+  claim if fails refusal { is_stuck(village, props, rig, move, refusal) }
+
   following = Move { end: move.end.other, heading: way_to_follow(village, props, rig, move) }
   last = end_of_leg(rig, move, following)
 
@@ -74,6 +122,8 @@ pub fn next_leg(village: Village, props: [Prop], rig: Rig, move: Move) -> List<R
 
 // The follower keeps to its own lane if that will do, and otherwise takes the only one that will.
 fn way_to_follow(village: Village, props: [Prop], rig: Rig, move: Move) -> Heading {
+  claim if fails refusal { is_stuck(village, props, rig, move, refusal) }
+
   end = move.end.other
   follower = rig.carrier(end)
   workable = lanes_from(village, follower).filter(way => keeps_distance(rig, move, way))
@@ -85,8 +135,11 @@ fn way_to_follow(village: Village, props: [Prop], rig: Rig, move: Move) -> Headi
   if allowed.is_empty() { fail Refusal { reason: :against_sign(end), at: follower.at } }
 
   own_lane = allowed.filter(way => way.axis == follower.axis)
-  [way] = (if own_lane.is_empty() { allowed } else { own_lane })
-    else fail Refusal { reason: :fork(end), at: follower.at }
+  choices = if own_lane.is_empty() { allowed } else { own_lane }
+  way = choices[0]
+  prove every other in choices { can_follow(village, rig, move, other) }
+  prove can_follow(village, rig, move, way)
+  if choices.any(other => other != way) { fail Refusal { reason: :fork(end), at: follower.at } }
   way
 }
 
