@@ -1,9 +1,9 @@
 // The state of the game that's being played.
-import extra/undo { History }
 import ./motion { Motion, frames_between }
 import ./progress
 import ./rules/journey { Journey }
 import ./rules/levels
+import ./rules/logbook { Logbook }
 import ./rules/moves { Swing }
 import ./rules/solver { Search }
 import ./rules/steering { Move }
@@ -15,8 +15,8 @@ pub live level = levels.all[@level_index]
 live puzzle = @level.puzzle()
 pub live village = @puzzle.village
 
-pub var journey = Journey(@puzzle.start)
-var history = History<Journey>.new()
+var logbook = Logbook(@puzzle.start)
+pub live journey = @logbook.journey
 pub var motion = Motion(@puzzle.start)
 pub var report = ""
 
@@ -32,8 +32,8 @@ pub live preview = preview_of(if @aim is none { @hint } else { @aim })
 // The first move of a shortest route, once the player has asked for it.
 pub var hint: Move? = none
 
-pub live can_undo = @history.can_undo()
-pub live can_redo = @history.can_redo()
+pub live can_undo = @logbook.can_undo()
+pub live can_redo = @logbook.can_redo()
 pub live can_restart = @journey.move_count > 0
 pub live has_arrived = moves.has_arrived(@village, @journey.position)
 
@@ -45,9 +45,8 @@ pub live offered = if @has_arrived {
 
 pub fn visit(index: Int) {
   @level_index = index
-  @journey = Journey(@puzzle.start)
+  @logbook = Logbook(@puzzle.start)
   @motion = Motion(@puzzle.start)
-  @history.clear()
   @aim = none
   forget_last_move()
   progress.note_visit(@level)
@@ -55,8 +54,7 @@ pub fn visit(index: Int) {
 
 pub fn drive(move: Move) {
   if @has_arrived { return }
-  before = @journey
-  swing = @journey.drive(@village, move)
+  swing = @logbook.drive(@village, move)
   forget_last_move()
   @report = wording.report_on(swing)
   if swing.refusal is not none {
@@ -65,7 +63,6 @@ pub fn drive(move: Move) {
     return
   }
 
-  @history.record(before)
   @motion.play(swing.frames)
   sound.engine()
   if @has_arrived {
@@ -76,20 +73,18 @@ pub fn drive(move: Move) {
 
 pub fn undo() {
   before = @journey
-  if @history.undo(edit @journey) { show_change_from(before) }
+  if @logbook.undo() { show_change_from(before) }
 }
 
 pub fn redo() {
   before = @journey
-  if @history.redo(edit @journey) { show_change_from(before) }
+  if @logbook.redo() { show_change_from(before) }
 }
 
-// Starting over is a step like any other, so a slip of the finger can be undone.
 pub fn restart() {
   if not @can_restart { return }
   before = @journey
-  @history.record(before)
-  @journey = Journey(@puzzle.start)
+  @logbook.restart(@puzzle.start)
   show_change_from(before)
 }
 
