@@ -7,7 +7,24 @@ import ./commands
 import ./help { Help }
 import ./panel { Briefing, Controls }
 import ./play
+import ./progress
+import ./rules/logbook { Logbook }
+import ./rules/records { Records }
 import ./sound
+
+// A score is only recorded for a move that has just reached the hill road, and it's that journey's
+// count. The other three claims leave no way round this one.
+claim before progress.note_delivery(_, score) {
+  any Logbook.drive(book, village, _) returned swing {
+    swing.refusal is none
+      and book.journey.position.rig.front.at == village.hill_road.center()
+      and score == book.journey.move_count
+  }
+}
+
+claim never uses progress.note_delivery except [play.drive]
+claim never uses Records.note_delivery except [progress.note_delivery]
+claim never uses Storage.set except [progress.note_delivery, progress.note_visit, sound.toggle]
 
 view Page() {
   var shows_atlas = false

@@ -2,7 +2,7 @@ import test_tabs { css, role, wait }
 import ./commands
 import ./rules/driving { moves_in }
 import ./rules/routes
-import ./player { first_route, open_game, report, score, steer }
+import ./player { choose, first_route, open_game, report, score, steer }
 
 with test_tabs
 
@@ -36,6 +36,19 @@ test "a slower delivery earns fewer stars, and the best score outlasts it and a 
 
   tab.reload()
   expect score(tab) == ["0", "13", "13"]
+}
+
+test "two tabs that play at once keep each other's scores" {
+  (first, second) = (open_game(), open_game())
+  choose(second, "Haywain End")
+  steer(first, "Fw Fe")
+  steer(second, routes.shortest[1])
+  steer(first, first_route)
+
+  first.reload()
+  expect first.is_visible("Haywain End") and score(first) == ["0", "16", "16"]
+  choose(first, "Little Budging")
+  expect score(first) == ["0", "13", "15"]
 }
 
 test "undoing the last move before the card opens calls it off" {

@@ -54,7 +54,9 @@ pub fn visit(index: Int) {
 
 pub fn drive(move: Move) {
   if @has_arrived { return }
-  swing = @logbook.drive(@village, move)
+  here = @village
+  swing = @logbook.drive(here, move)
+  driven = @logbook.journey
   forget_last_move()
   @report = wording.report_on(swing)
   if swing.refusal is not none {
@@ -65,8 +67,8 @@ pub fn drive(move: Move) {
 
   @motion.play(swing.frames)
   sound.engine()
-  if @has_arrived {
-    progress.note_delivery(@level, @journey.move_count)
+  if moves.has_arrived(here, driven.position) {
+    progress.note_delivery(@level, driven.move_count)
     sound.fanfare()
   }
 }
@@ -106,6 +108,14 @@ const positions_per_frame = 60
 pub action find_hint() {
   skip if running
 
+  // A hint makes no move, takes none back, and saves nothing.
+  claim never uses visit
+  claim never uses Logbook.drive
+  claim never uses Logbook.undo
+  claim never uses Logbook.redo
+  claim never uses Logbook.restart
+  claim never uses Storage.set
+
   if @has_arrived { return }
   (@setback, @report) = (none, "Walking the lanes with a tape measure…")
   var search = Search(@journey.position)
@@ -121,7 +131,13 @@ pub action find_hint() {
   }
 }
 
-pub fn aim_at(move: Move?) { @aim = move }
+// The preview itself is a live value, which can't change any var.
+pub fn aim_at(move: Move?) {
+  claim identical(@logbook, old @logbook) and @level_index == old @level_index
+  claim never uses Storage.set
+
+  @aim = move
+}
 
 fn preview_of(aim: Move?) -> Swing? {
   move = try aim

@@ -1,5 +1,5 @@
 import test_tabs { BrowserTab, becomes_true, css, wait }
-import ./player { choose, open_game, report, score, steer }
+import ./player { choose, first_route, open_game, report, score, steer, whereabouts }
 
 with test_tabs
 
@@ -19,6 +19,23 @@ test "following the hints reaches the hill road at par" {
   }
 
   expect score(tab) == ["13", "13", "13"] and tab.is_disabled("Hint")
+}
+
+test "a hint and a preview of the winning move change nothing, and record no score" {
+  tab = open_game()
+  steer(tab, "{try first_route.strip_suffix("Fs")} Fn")
+  tab.press("z")
+  before = whereabouts(tab)
+
+  expect ask(tab) == "Drive the front carrier south. The hill road is 1 move away."
+  tab.hover("Front south")
+  tab.press("shift+down")
+  wait(2s)
+  expect whereabouts(tab) == before and score(tab) == ["12", "13", "–"]
+  expect tab.is_enabled("Redo")
+
+  tab.reload()
+  expect score(tab) == ["0", "13", "–"]
 }
 
 test "a hint says when the position is hopeless" {
