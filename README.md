@@ -13,38 +13,61 @@ It's written in Stet, whose pages are experimental, and it has only been tried i
 
 Drag a carrier, click its arrows, or use the arrow keys for the front one and W, A, S and D for the rear. To preview a move, point at its arrow or press its key with Shift. Z undoes, Y redoes, R restarts and H gives a hint.
 
-Par is the fewest moves possible. It earns three stars, up to five moves more earn two, and any delivery earns one. Undone moves and hints cost nothing. Your best scores and your current village are kept in the browser, but a reload starts that village over.
+Par is the fewest moves possible. It earns three stars, up to five moves more earn two, and any delivery earns one. Undone moves and hints cost nothing. Your best scores and your current village are kept in the browser, but a reload starts that village over. A saved best that's under par can't have been driven, so it's passed over.
 
 ## The rules
 
 - A move drives one carrier to the next road marker, and the other rolls along its lane to stay three squares away. The one that rolls keeps to its own lane if it can, and follows a bend. If it has two equal choices, or none, the move is refused.
 - The blade is always six squares long. Collisions are checked along the swing as well as at its end.
-- A move that would touch a house or a tree is refused, and its point of contact is shown. A refused move changes nothing.
+- A move that would touch a house or a tree is refused, and its point of contact is shown. If it would meet two things within one step, either may be shown. A refused move changes nothing.
 - The tip and the root pass over garden walls. The girder between the carriers is low, so walls, wagons, gates and signposts all stop it.
 - An end shoves a wagon a whole square at a time, and swings a gate a quarter turn. If there's no free grass or lane for it, the move is refused.
+- The push is straight out from the blade at the moment that they first touch. A wagon rolls north, east, south or west, whichever is nearest to the push, and an exact diagonal counts as east or west. A gate swings away from the push, and jams if it's pushed nearly end on, or would still be touching the blade.
 - A carrier can only leave a signposted junction by the way that the sign points. The sign turns a quarter clockwise each time that an end arrives over it.
 
-The brief leaves some things open, and these were decided here: the low girder, what a signpost does, and that the blade has to arrive tip first.
+The brief leaves some things open, and these were decided here: the low girder, which way a shove goes, what a signpost does, and that the blade has to arrive tip first.
 
 ## What's proved
 
-These hold for every input, whenever the call returns.
+These hold for every input, whenever the call returns. A swing is a series of poses, and the proofs are about those poses, and not what lies between them. "Touches" means that the contact test says so. Lengths are good to a millionth of a square, on any map up to a thousand squares across.
 
-- **The blade never changes length.** In any pose that the rules can make, it's six squares long and the carriers are three apart, to within a millionth of a square.
-- **No pose that a move takes the rig into touches a house,** as judged by the contact test, for every part of the rig and every house on the map. The contact test itself is only tested, and so is the spacing of the poses.
-- **A refused move leaves the position and the move count as they were.** Any other move counts once.
-- **No move changes the number of props** (wagons, gates and signposts), or leaves one on another, or anywhere but on grass or a lane, provided that they began that way. They're on whole squares because their type can't hold anything else.
-- **Recording a delivery never makes a best score worse,** and changes no other village's.
+- **The blade never changes length.** In any pose that the rules can make, it's six squares long and the carriers are three apart.
+- **No pose that a move takes the rig into touches a house or a tree,** and in none do the girder or the carriers touch a wall or a prop (a wagon, a gate or a signpost).
+- **In those poses, no point of the blade's center line is inside a house,** from root to tip. This one doesn't take the contact test or the shapes of the parts on trust. That the test also finds a touch by a part's edge is only tested.
+- **A move that's made leaves its carrier on the next marker,** which is ahead of it by no more than a square. That the carriers keep to the lanes is only tested.
+- **A move is only refused for a cause.**
+  - For a hit or a jam, there's a pose within a tenth of a square of the last one in which the part that's named (for a jam, an end) touches a thing of the kind that's named. The point that's given is on both. It's only tested that this pose is on the rig's way, and that a jammed prop really couldn't give way.
+  - Otherwise the driver has no lane, or a signpost points a way that won't do, or the follower has no lane that keeps the distance, or has two. Which lanes keep the distance is only tested, and so is its choice between them.
+- **A prop only moves when an end touches it.** One shove takes a wagon to a square beside it, and turns a gate a quarter on its post. A signpost stays put, and turns a quarter clockwise just when an end arrives. One move can shove a prop several times. Which way a wagon or a gate goes is only tested.
+- **No move changes the number of props,** or leaves one on another, or anywhere but on grass or a lane, provided that they began that way. They're on whole squares because their type can't hold anything else.
+- **A refused move leaves the position, the move count, and the steps to undo and redo as they were.** Any other move counts once.
+- **Undo, straight after a move or a restart, brings back exactly the position and the count from before it,** and redo then brings back those from after it. Longer runs of them are only tested.
+- **Aiming a preview changes neither the game nor what's saved. A hint never drives, undoes, redoes, restarts or saves.**
+- **The page only records a delivery for a move that has just reached the hill road,** and the score is that journey's count. It's only tested that it always does, that it's under the right village's name, and that saving the current village leaves the scores alone.
+- **Recording a delivery never makes a best score worse,** and changes no other village's. A saved score that's under par counts as none, so a delivery replaces it.
+
+## What's checked as it runs
+
+Neither end of the blade goes a tenth of a square between poses. This is checked at every step of every move, which panics otherwise, and it's proved that no step gets past that check.
 
 ## What's only tested
 
-- The contact test agrees with measuring from a thousand points along the blade.
-- On random routes, the carriers stay on the lanes, neither end of the blade moves a tenth of a square between poses, and a separate measure finds the blade clear of the houses halfway between them. The thinnest part is 0.28 of a square wide, so a house can't slip through, though a graze of a few hundredths could go unseen.
-- The right moves are allowed, the carriers and the props go the right way, and walls and trees stop what they should. The proofs alone would accept a game that refused everything.
-- Every village starts in a sound position, and its par is what the solver finds. The solver uses the game's own rules.
-- The page: buttons, keys, drags, previews, undo, hints, saved scores, the layout on five screens, and all twelve villages driven at par. Tests read pixels back for the rig, the props, the ghosts and the point of contact.
+The twelve villages have some 16,000 positions between them, so the tests try all eight moves from every one (rules/tour.tests). They measure with a ruler that has its own sizes and geometry (rules/ruler.tests). A village that's added gets the same tests. For each of those moves:
 
-Nothing checks how the sounds sound, or the smoke and the ducks.
+- Nothing panics, and the poses are less than a tenth of a square apart.
+- Every part, at its full width, misses whatever should stop it, between the poses as well as at them. On another map the game could miss a graze of a few hundredths of a square, and these tests would then fail.
+- Both carriers go and stop as a plain model of the steering says.
+- Each hit and each jam is real, and its point is on the thing and beside the rig.
+- Props go the way that they're first pushed. In a move that's made, they land in the same places with poses seven times as close.
+
+The other tests cover these:
+
+- Every village starts in a sound position, and both the solver and the tour find its par. Both use the game's own rules.
+- The contact test agrees with measuring from a thousand points along the blade, and random routes on a made-up map keep to the lanes and off the houses.
+- Random runs of moves, undos, redos and restarts agree with a plain list of routes.
+- The page: buttons, keys, drags, previews, undo, hints, saved scores, two tabs at once, the layout on five screens, and all twelve villages driven at par. Tests read pixels back for the rig, the props, the ghosts and the point of contact.
+
+Nothing checks how the sounds sound, or the smoke and the ducks, or that the painted rig stays inside the shapes that the rules test.
 
 ## The code
 
@@ -52,7 +75,7 @@ Everything is in site/src.
 
 | Where | What |
 |-|-|
-| rules/ | The game, with no vars or views. Start at moves.stet. The villages are text maps in levels.stet, and routes.tests has their solutions |
+| rules/ | The game, with no vars or views. Start at moves.stet, whose claims safety.stet follows through to the houses. The villages are text maps in levels.stet, and routes.tests has their solutions |
 | paint/ | Drawing on the canvas, in units of one square |
 | play.stet, progress.stet | The state of the game, and what's saved |
 | motion.stet | The picture, as it catches up with the game |
