@@ -98,12 +98,7 @@ fn Bar.closest_approach(self, block: Block) -> Contact {
   claim if @is_modest() and block.is_modest() { block.holds(result.at, 1e-6) }
 
   var closest = closer(@approach(block.nearest_to(@from)), @approach(block.nearest_to(@to)))
-  for corner in block.corners() {
-    invariant identical(closest, @approach(closest.at))
-    invariant if @is_modest() and block.is_modest() { block.holds(closest.at, 1e-6) }
-
-    closest = closer(closest, @approach(corner))
-  }
+  for corner in block.corners() { closest = closer(closest, @approach(corner)) }
 
   closest
 }
@@ -160,12 +155,10 @@ fn Bar.entry_into(self, block: Block) -> Point? {
   (enters_y, leaves_y) = try stretch_within(start.y, along.y, block.half.y)
   enters = max(0.0, max(enters_x, enters_y))
   if not (enters <= min(1.0, min(leaves_x, leaves_y))) { return none }
-  prove 0.0 <= enters <= 1.0 and enters_x <= enters <= leaves_x and enters_y <= enters <= leaves_y
   proof if @is_modest() and block.is_modest() {
     stays_within(@from.x, @to.x, block.center.x, block.half.x, enters)
     stays_within(@from.y, @to.y, block.center.y, block.half.y, enters)
     at = @from.toward(@to, enters)
-    prove at.x - at.x == 0.0 and at.y - at.y == 0.0
     prove (at - at).length() <= @radius
   }
 
@@ -181,8 +174,6 @@ proof fn measured_from_center(from: F64, to: F64, center: F64, share: F64) {
   claim min(from, to) - 1e-10 <= place <= max(from, to) + 1e-10
   claim ((place - center) - ((from - center) + (to - from) * share)).abs() <= 1e-10
   claim (from - center).abs() <= 20000.0 and (to - from).abs() <= 20000.0
-
-  cases from <= to
 }
 
 // `entry_into` measures from the center of the block, and its answer is rounded another way.

@@ -138,7 +138,6 @@ fn way_to_follow(village: Village, props: [Prop], rig: Rig, move: Move) -> Headi
   choices = if own_lane.is_empty() { allowed } else { own_lane }
   way = choices[0]
   prove every other in choices { can_follow(village, rig, move, other) }
-  prove can_follow(village, rig, move, way)
   if choices.any(other => other != way) { fail Refusal { reason: :fork(end), at: follower.at } }
   way
 }
