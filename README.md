@@ -29,7 +29,7 @@ The brief leaves some things open, and these were decided here: the low girder, 
 
 ## What's proved
 
-These hold for every input, whenever the call returns. A swing is a series of poses, and the proofs are about those poses, and not what lies between them. "Touches" means that the contact test says so. Lengths are good to a millionth of a square, on any map up to a thousand squares across.
+These hold for every input, whenever the call returns. A swing is a series of poses, and the proofs are about those poses, and not what lies between them. "Touches" means that the contact test says so. Lengths are good to a millionth of a square, on any map up to a thousand squares across. The claims about the page rest on Stet's experimental model of one.
 
 - **The blade never changes length.** In any pose that the rules can make, it's six squares long and the carriers are three apart.
 - **No pose that a move takes the rig into touches a house or a tree,** and in none do the girder or the carriers touch a wall or a prop (a wagon, a gate or a signpost).

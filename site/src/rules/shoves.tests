@@ -46,6 +46,18 @@ test "near a diagonal, a wagon rolls the way that it was pushed as the blade fir
   expect props_after(backwater.map, route) == [:wagon(at(8, 4))]
 }
 
+test "the first push is found closely enough to settle a much nearer diagonal" {
+  backwater = try levels.all.first_where(level => level.name == "Backwater")
+  frames = drive(backwater.map, "Fe Fs Fs Fs Rw Fn Rw Fe Fe Fe Rs Fw Fw Fe Fe Fn Re").frames
+  step = try frames.find_where(frame => frame.props == [:wagon(at(8, 4))])
+  (wagon, before, rig) = (frames[step - 1].props[0], frames[step - 1].rig, frames[step].rig)
+  (end, contact) = try touch(rig, wagon, is_overhang: true)
+
+  push = first_push(wagon, before, rig, contact)
+  measured = ruler.first_push(Stance(before), Stance(rig), end, thing_for(wagon))
+  expect push.x.is_near(measured.x, 1e-6) and push.y.is_near(measured.y, 1e-6)
+}
+
 test "the girder doesn't shove" {
   map = """
     R++F
