@@ -1,4 +1,4 @@
-import test_tabs { css, wait }
+import test_tabs { css, open_blank_tab, wait }
 import ./player { choose, color_on, open_game, report, score, steer, whereabouts }
 
 with test_tabs
@@ -145,6 +145,15 @@ test "the board and the buttons fit a phone, a tablet and a laptop without scrol
     box = tab.bounding_box(part)
     expect box.y + box.height <= F64(height)
   }
+}
+
+test "a board that's 300 pixels wide shows the hill road, in its bottom row" {
+  tab = open_blank_tab()
+  tab.resize(316, 700)
+  tab.visit("/")
+  wait(300ms)
+  expect tab.bounding_box(css(".board")).width == 300.0
+  expect color_on(tab, ".scenery", 12.0, 11.35) == "#59616b"
 }
 
 test "a gate is drawn across the lane, and then along the verge" {
