@@ -14,12 +14,11 @@ pub const sunlight = Point { x: 0.7, y: 1.0 }
 // Wipes a canvas, and sizes it to match the screen's pixels.
 pub fn prepare(canvas: HTMLCanvasElement) -> Pen? {
   pen = try canvas.get_context("2d")
-  pixels = (F64(canvas.client_width) * window.device_pixel_ratio).round()
-  scale = pixels / F64(levels.columns)
-  if canvas.width != pixels.to_int_clamped() {
-    canvas.width = pixels
-    canvas.height = (scale * F64(levels.rows)).round()
-  }
+  width = (F64(canvas.client_width) * window.device_pixel_ratio).round()
+  scale = width / F64(levels.columns)
+  height = (scale * F64(levels.rows)).round()
+  if F64(canvas.width) != width { canvas.width = width }
+  if F64(canvas.height) != height { canvas.height = height }
 
   pen.set_transform(scale, 0, 0, scale, scale / 2.0, scale / 2.0)
   pen.clear_rect(-0.5, -0.5, levels.columns + 1, levels.rows + 1)
