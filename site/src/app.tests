@@ -84,6 +84,16 @@ test "pointing at a button, or pressing its key with Shift, previews the move wi
   expect color_on(tab, ".action", 7.8, 3.0) == ""
 }
 
+test "a preview that's held doesn't become a move when Shift is let go first" {
+  tab = open_game()
+  tab.key_down("shift")
+  tab.key_down("right")
+  tab.key_up("shift")
+  tab.key_repeat("right")
+  tab.key_up("right")
+  expect score(tab)[0] == "0"
+}
+
 test "undo takes back a move and its shove, and redo makes them again" {
   tab = open_game()
   expect tab.is_disabled("Undo") and tab.is_disabled("Redo") and tab.is_disabled("Restart")
