@@ -47,11 +47,17 @@ live all = @driving + general + habitual
 
 var listener = shortcuts.Listener()
 
-pub fn press(event: KeyEvent) {
-  order = @listener.press(event, @all) else return
+// What the last key meant as it went down.
+var pressed: Order? = none
 
-  // A held key waits for the picture, so that the rig doesn't run away from the player.
-  if event.repeat and play.motion.is_playing() { return }
+pub fn press(event: KeyEvent) {
+  meant = @listener.press(event, @all)
+  if not event.repeat { @pressed = meant }
+  order = meant else return
+
+  // A held key keeps its meaning, so a preview isn't driven if Shift is let go first. It also waits
+  // for the picture, so that the rig doesn't run away from the player.
+  if event.repeat and (order != @pressed or play.motion.is_playing()) { return }
   play.aim_at(none)
   match order {
     :drive(move) => play.drive(move)
