@@ -45,6 +45,15 @@ test "a move into the church is refused, costs nothing, and shows the point of c
   expect report(tab) == "The front carrier has no lane that way."
 }
 
+test "the point of contact is shown even if another move was being previewed" {
+  tab = open_game()
+  for key in ["right", "right", "right", "shift+down"] { tab.press(key) }
+  tab.press_in("Front east", "enter")
+  wait(2s)
+  expect report(tab) == "The tip would hit a house."
+  expect color_on(tab, ".action", 10.5, 3.0) == "#e0231b"
+}
+
 test "a wagon that's shoved is drawn on its new square" {
   tab = open_game()
   steer(tab, "Fe Fe Fe Fs Fs Fs Fs")
