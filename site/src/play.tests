@@ -1,5 +1,7 @@
 import test_tabs { BrowserTab, becomes_true, css, wait }
-import ./player { choose, first_route, open_game, report, score, steer, whereabouts }
+import ./player {
+  choose, color_on, first_route, open_game, point_to, report, score, steer, whereabouts,
+}
 
 with test_tabs
 
@@ -59,4 +61,50 @@ test "the longest search finds its route" {
   tab = open_game()
   choose(tab, "Market Muddle")
   expect ask(tab).ends_with("The hill road is 30 moves away.")
+}
+
+// The ways to preview the front carrier's move west, with the rig on the first village's top lane.
+type Aiming = shift_key | over_button | over_arrow
+
+fn look_west(tab: BrowserTab, aiming: Aiming, front: F64) {
+  match aiming {
+    :shift_key => tab.press("shift+left")
+    :over_button => tab.hover("Front west")
+    :over_arrow => point_to(tab, front - 0.8, 3.0)
+  }
+}
+
+type Input = shortcut | enter | click | tap
+
+fn ask_for(tab: BrowserTab, input: Input, button: Str, key: Str) {
+  match input {
+    :shortcut => tab.press(key)
+    :enter => tab.press_in(button, "enter")
+    :click => tab.click(button)
+    :tap => tab.tap(button)
+  }
+}
+
+test "whatever was being previewed, the board shows the hint or the refusal that's reported" {
+  set_time_limit(120s)
+  aiming = each(Aiming.shift_key, :over_button, :over_arrow)
+  tab = open_game()
+  var unseen = List<Text>()
+  for input in Input.all {
+    look_west(tab, aiming, 5.0)
+    ask_for(tab, input, "Hint", "h")
+    wait(1s)
+    expect report(tab).starts_with("Drive the front carrier east.")
+    if color_on(tab, ".action", 7.8, 3.0) != "#ffffff" { unseen.push("hint by {input.name}") }
+
+    for _ in 0..3 { tab.press("right") }
+    look_west(tab, aiming, 8.0)
+    ask_for(tab, input, "Front east", "right")
+    wait(2s)
+    expect report(tab) == "The tip would hit a house."
+    if color_on(tab, ".action", 10.5, 3.0) != "#e0231b" { unseen.push("refusal by {input.name}") }
+    tab.press("r")
+  }
+
+  expect unseen == []
 }

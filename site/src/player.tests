@@ -32,6 +32,11 @@ pub fn pixels_at(tab: BrowserTab, x: F64, y: F64) -> (F64, F64) {
   ((x + 0.5) * square, (y + 0.5) * square)
 }
 
+pub fn point_to(tab: BrowserTab, x: F64, y: F64) {
+  (across, down) = pixels_at(tab, x, y)
+  tab.point_at(css(".action"), across, down)
+}
+
 // The color that one of the board's canvases has at a place on the map, or "" if it's clear there.
 pub fn color_on(tab: BrowserTab, canvas: Str, x: F64, y: F64) -> Text {
   (across, down) = pixels_at(tab, x, y)

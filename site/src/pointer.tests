@@ -1,12 +1,7 @@
-import test_tabs { BrowserTab, css, wait }
-import ./player { color_on, open_game, pixels_at, report, score, steer, whereabouts }
+import test_tabs { css, wait }
+import ./player { color_on, open_game, pixels_at, point_to, report, score, steer, whereabouts }
 
 with test_tabs
-
-fn point_to(tab: BrowserTab, x: F64, y: F64) {
-  (across, down) = pixels_at(tab, x, y)
-  tab.point_at(css(".action"), across, down)
-}
 
 test "an arrow on the board previews its move, and a click makes it" {
   tab = open_game()
