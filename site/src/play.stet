@@ -58,6 +58,9 @@ pub fn drive(move: Move) {
   swing = @logbook.drive(here, move)
   driven = @logbook.journey
   forget_last_move()
+
+  // A preview of another move would hide this one's point of contact.
+  if @aim != move { @aim = none }
   @report = wording.report_on(swing)
   if swing.refusal is not none {
     @setback = Setback { swing }
@@ -117,7 +120,7 @@ pub action find_hint() {
   claim never uses Storage.set
 
   if @has_arrived { return }
-  (@setback, @report) = (none, "Walking the lanes with a tape measure…")
+  (@aim, @setback, @report) = (none, none, "Walking the lanes with a tape measure…")
   var search = Search(@journey.position)
   loop {
     for _ in 0..positions_per_frame {
