@@ -2,6 +2,7 @@ import random
 import ./driving { drive, places }
 import ./geometry { Bar, Point }
 import ./grid { Square }
+import ./levels
 
 test "the tip stops at a house, and the refusal says where" {
   swing = drive("R++FX.H", "Fe")
@@ -53,6 +54,24 @@ test "the girder cuts a corner, over a pond but not over a wall" {
     """
   expect drive(map.replace("#", "~"), "Fs Fs").refusal is none
   expect drive(map, "Fs").refusal?.reason == :hits(:girder, :wall)
+}
+
+fn refusal_in(village: Str, route: Str) -> Refusal? {
+  level = try levels.all.first_where(level => level.name == village)
+  drive(level.map, route).refusal
+}
+
+test "of two things that are met within one step, the first is shown" {
+  // The tip would reach a house a moment later.
+  refusal = try refusal_in("The Last Straw", "Fe Fe Fe Fe Fe Fe Fe Fe Fe Fe Rn")
+  expect refusal.reason == :hits(:girder, :wagon)
+  expect refusal.at.x.is_near(11.64, 1e-9) and refusal.at.y.is_near(5.36, 1e-9)
+}
+
+test "a tip that swings against a long house is shown where its very end touches" {
+  // With the front 0.216 east of its junction, the tip is at (11.36, 8.995).
+  refusal = try refusal_in("Fingerpost Cross", "Fe Fe Fs Fs Fs Re Fn Re Fe Fe Fe Rn Fe")
+  expect refusal.at.x == 11.5 and refusal.at.y.is_near(8.995, 0.001)
 }
 
 // A village with a bit of everything, and room enough to get into odd positions.
