@@ -76,3 +76,43 @@ test "in every village, each hit and each jam is real, and is shown on the thing
   expect fault == ""
   expect contacts > 0
 }
+
+// Whether the rig can get as far as this stance, where at most it's touching things.
+fn is_within_reach(stance: Stance, fixed: [Thing], props: [Prop]) -> Bool {
+  every part in Part.all {
+    is_end = part is :tip | :root
+    (every thing in fixed {
+      (is_end and thing.kind == :wall) or stance.has_room(part, thing, -1e-3)
+    }) and every prop in props { is_end or stance.has_room(part, thing_for(prop), -1e-3) }
+  }
+}
+
+test "in every village, the point that's shown is the first that the rig would touch" {
+  set_time_limit(120s)
+  puzzle = levels.all[each(0..levels.all.size)].puzzle()
+  fixed = ruler.fixed_things(puzzle.village)
+  fault = first_fault(puzzle, (move, swing) => {
+    refusal = swing.refusal else return true
+    (parts, kind): (List<Part>, Obstacle) = match refusal.reason {
+      :hits(part, kind) => ([part], kind)
+      :jammed(kind) => ([:tip, :root], kind)
+      else => return true
+    }
+
+    (last, at) = (swing.last(), refusal.at)
+    speck = Thing { kind, west: at.x, east: at.x, north: at.y, south: at.y }
+    any part in parts {
+      any thing in fixed + last.props.map(thing_for) {
+        thing.kind == kind
+          and is_shown_between(last, part, thing, at)
+          and meeting(puzzle.village, last, move, part, thing) is some(beyond)
+          and {
+            stance = ruler.first_touch(Stance(last.rig), beyond, part, thing)
+            stance.gap(part, speck) < 1e-3 and is_within_reach(stance, fixed, last.props)
+          }
+      }
+    }
+  })
+
+  expect fault == ""
+}

@@ -155,15 +155,20 @@ pub fn stays_clear(from: Stance, to: Stance, part: Part, thing: Thing) -> Bool {
   stays_clear(from, halfway, part, thing) and stays_clear(halfway, to, part, thing)
 }
 
-// The way from a part's center line to a thing, as they first touch between two stances.
-pub fn first_push(from: Stance, to: Stance, part: Part, thing: Thing) -> Spot {
-  if from.stride(to) < 1e-7 { return thing.offset_from(to.nearest_spot(part, thing)) }
+// The stance in which a part first touches a thing, on the way from one stance to another.
+pub fn first_touch(from: Stance, to: Stance, part: Part, thing: Thing) -> Stance {
+  if from.stride(to) < 1e-7 { return to }
   halfway = from.halfway(to)
   if halfway.gap(part, thing) > 0.0 {
-    first_push(halfway, to, part, thing)
+    first_touch(halfway, to, part, thing)
   } else {
-    first_push(from, halfway, part, thing)
+    first_touch(from, halfway, part, thing)
   }
+}
+
+// The way from a part's center line to a thing, as they first touch between two stances.
+pub fn first_push(from: Stance, to: Stance, part: Part, thing: Thing) -> Spot {
+  thing.offset_from(first_touch(from, to, part, thing).nearest_spot(part, thing))
 }
 
 test "the ruler sees a graze between two stances that are both clear" {
