@@ -3,7 +3,7 @@ import ./clearance { is_clear }
 import ./grid { Square }
 import ./maps { Position }
 import ./refusals { Refusal }
-import ./shoves { are_fairly_shoved, are_well_placed }
+import ./shoves { are_fairly_shoved, are_well_placed, halvings }
 import ./rig { Rig }
 import ./steering { Move }
 import ./village { Village }
@@ -96,7 +96,12 @@ fn play_out(village: Village, start: Position, move: Move, edit frames: List<Pos
     for pose in steering.next_leg(village, now.props, now.rig, move) {
       invariant is_sound(village, start, frames)
 
-      frames.push(advanced(village, frames[frames.size - 1], pose))
+      before = frames[frames.size - 1]
+      after = advanced(village, before, pose) catch refusal {
+        fail first_refusal(village, before, pose, refusal)
+      }
+
+      frames.push(after)
     }
   }
 }
@@ -108,6 +113,30 @@ fn advanced(village: Village, before: Position, pose: Rig) -> Position {
   if not before.rig.is_a_step_from(pose) { panic("the poses of a swing are close together") }
   clearance.check_clear(village, pose)
   Position { rig: pose, props: shoves.shove_all(village, before.props, before.rig, pose) }
+}
+
+// What stops the rig first on its way to a pose that's refused. In that pose it has gone on a
+// little, so it may be touching other things, or the same thing in another place.
+fn first_refusal(village: Village, before: Position, refused: Rig, latest: Refusal) -> Refusal {
+  proved require is_blocked(village, before, refused, latest)
+  claim any pose: Rig { is_blocked(village, before, pose, result) }
+
+  var clear = 0.0, stopped = 1.0, first = latest
+  for _ in 0..halvings {
+    invariant any pose: Rig { is_blocked(village, before, pose, first) }
+
+    share = (clear + stopped) / 2.0
+    pose =
+      before.rig.partway_to(refused, share) else panic("both ends are in reach between two poses")
+    _ = advanced(village, before, pose) catch earlier {
+      (stopped, first) = (share, earlier)
+      continue
+    }
+
+    clear = share
+  }
+
+  first
 }
 
 // What `attempt` promises, said of the frames so far.

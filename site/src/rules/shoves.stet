@@ -10,7 +10,7 @@ import ./village { Village }
 const least_leverage = 0.3
 
 // This many halvings of a step find the moment of a touch to within a billionth of a square.
-const halvings = 27
+pub const halvings = 27
 
 // Every prop stands on grass or a lane, and no two share a square.
 pub spec fn are_well_placed(village: Village, props: [Prop]) -> Bool {
