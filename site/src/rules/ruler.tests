@@ -4,7 +4,7 @@ import ./grid { Square }
 import ./props { Prop }
 import ./refusals { Obstacle }
 import ./rig { Part, Rig }
-import ./village { Village }
+import ./village { Ground, Village }
 
 pub data Spot { x: F64, y: F64 }
 
@@ -70,10 +70,17 @@ fn thing_on(square: Square, kind: Obstacle, width: F64) -> Thing {
   Thing { kind, west: x - half, east: x + half, north: y - half, south: y + half }
 }
 
+pub table fixed_thing(ground: Ground, square: Square) -> Thing? {
+  :house | _ => thing_on(square, :house, 1.0)
+  :tree  | _ => thing_on(square, :tree, 0.8)
+  :wall  | _ => thing_on(square, :wall, 0.88)
+  _      | _ => none
+}
+
 pub fn fixed_things(village: Village) -> List<Thing> {
-  village.squares_of(:house).map(square => thing_on(square, :house, 1.0))
-    + village.squares_of(:tree).map(square => thing_on(square, :tree, 0.8))
-    + village.squares_of(:wall).map(square => thing_on(square, :wall, 0.88))
+  Ground.all.flat_map(
+    ground => village.squares_of(ground).filter_map(square => fixed_thing(ground, square))
+  )
 }
 
 pub fn thing_for(prop: Prop) -> Thing {
