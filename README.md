@@ -9,9 +9,19 @@ It's written in Stet, whose pages are experimental, and it has only been tried i
     stet prove          # proves the claims
     stet release        # writes the site to site/dist
 
+## Questions for the owner
+
+The brief doesn't settle these.
+
+- **Should a journey that's under way be kept?** A reload, or choosing another village, drops it without asking. It could be saved as a list of moves.
+- **What should happen to scores if a village's par is ever raised?** An older best under the new par is hidden, and the next delivery replaces it, however slow. It could be kept, and shown as three stars.
+- **Should one unreadable score cost the others?** If saved text is damaged, as by a score that isn't a whole number, every village starts afresh, and the old text is set aside in the browser. Scores could be read one by one.
+- **Should a quick drag catch up?** Each movement of the pointer makes one move at most, so a flick over three markers may drive only one. Catching up would also count every marker that was overshot.
+- **Do the smallest phones matter on their side?** At 568 by 320 the board is taller than the window, and a finger on it doesn't scroll. Beside the buttons, it would be only 216 pixels wide.
+
 ## Playing
 
-Drag a carrier, click its arrows, or use the arrow keys for the front one and W, A, S and D for the rear. To preview a move, point at its arrow or press its key with Shift. Z undoes, Y redoes, R restarts and H gives a hint.
+Drag a carrier, click its arrows, or use the arrow keys for the front one and W, A, S and D for the rear. To preview a move, point at its arrow or press its key with Shift. Z undoes, as far as a thousand steps back. Y redoes, R restarts and H gives a hint. A key that's held repeats only the command that it began as. Asking for a hint or another move ends a preview.
 
 Par is the fewest moves possible. It earns three stars, up to five moves more earn two, and any delivery earns one. Undone moves and hints cost nothing. Your best scores and your current village are kept in the browser, but a reload starts that village over. A saved best that's under par can't have been driven, so it's passed over.
 
@@ -19,7 +29,7 @@ Par is the fewest moves possible. It earns three stars, up to five moves more ea
 
 - A move drives one carrier to the next road marker, and the other rolls along its lane to stay three squares away. The one that rolls keeps to its own lane if it can, and follows a bend. If it has two equal choices, or none, the move is refused.
 - The blade is always six squares long. Collisions are checked along the swing as well as at its end.
-- A move that would touch a house or a tree is refused, and its point of contact is shown. If it would meet two things within one step, either may be shown. A refused move changes nothing.
+- A move that would touch a house or a tree is refused, and its point of contact is shown. If several things are in its way, that's the first that it would touch. A refused move changes nothing.
 - The tip and the root pass over garden walls. The girder between the carriers is low, so walls, wagons, gates and signposts all stop it.
 - An end shoves a wagon a whole square at a time, and swings a gate a quarter turn. If there's no free grass or lane for it, the move is refused.
 - The push is straight out from the blade at the moment that they first touch. A wagon rolls north, east, south or west, whichever is nearest to the push, and an exact diagonal counts as east or west. A gate swings away from the push, and jams if it's pushed nearly end on, or would still be touching the blade.
@@ -36,15 +46,15 @@ These hold for every input, whenever the call returns. A swing is a series of po
 - **In those poses, no point of the blade's center line is inside a house,** from root to tip. This one doesn't take the contact test or the shapes of the parts on trust. That the test also finds a touch by a part's edge is only tested.
 - **A move that's made leaves its carrier on the next marker,** which is ahead of it by no more than a square. That the carriers keep to the lanes is only tested.
 - **A move is only refused for a cause.**
-  - For a hit or a jam, there's a pose within a tenth of a square of the last one in which the part that's named (for a jam, an end) touches a thing of the kind that's named. The point that's given is on both. It's only tested that this pose is on the rig's way, and that a jammed prop really couldn't give way.
+  - For a hit or a jam, there's a pose within a tenth of a square of the last one in which the part that's named (for a jam, an end) touches a thing of the kind that's named. The point that's given is on both. It's only tested that this pose is on the rig's way, that it's the first touch, and that a jammed prop really couldn't give way.
   - Otherwise the driver has no lane, or a signpost points a way that won't do, or the follower has no lane that keeps the distance, or has two. Which lanes keep the distance is only tested, and so is its choice between them.
 - **A prop only moves when an end touches it.** One shove takes a wagon to a square beside it, and turns a gate a quarter on its post. A signpost stays put, and turns a quarter clockwise just when an end arrives. One move can shove a prop several times. Which way a wagon or a gate goes is only tested.
 - **No move changes the number of props,** or leaves one on another, or anywhere but on grass or a lane, provided that they began that way. They're on whole squares because their type can't hold anything else.
 - **A refused move leaves the position, the move count, and the steps to undo and redo as they were.** Any other move counts once.
 - **Undo, straight after a move or a restart, brings back exactly the position and the count from before it,** and redo then brings back those from after it. Longer runs of them are only tested.
-- **Aiming a preview changes neither the game nor what's saved. A hint never drives, undoes, redoes, restarts or saves.**
+- **Aiming a preview changes neither the game nor what's saved. A hint never drives, undoes, redoes, restarts or saves.** It's only tested that the keys and the pointer aim when they should, and that a hint doesn't swap in another journey.
 - **The page only records a delivery for a move that has just reached the hill road,** and the score is that journey's count. It's only tested that it always does, that it's under the right village's name, and that saving the current village leaves the scores alone.
-- **Recording a delivery never makes a best score worse,** and changes no other village's. A saved score that's under par counts as none, so a delivery replaces it.
+- **Recording a delivery of par or more never makes a best score worse,** and changes no other village's. A saved score that's under par counts as none, so a delivery replaces it. A delivery under par would wipe out the best in that way, and it's only tested that there can't be one.
 
 ## What's checked as it runs
 
@@ -55,19 +65,21 @@ Neither end of the blade goes a tenth of a square between poses. This is checked
 The twelve villages have some 16,000 positions between them, so the tests try all eight moves from every one (rules/tour.tests). They measure with a ruler that has its own sizes and geometry (rules/ruler.tests). A village that's added gets the same tests. For each of those moves:
 
 - Nothing panics, and the poses are less than a tenth of a square apart.
-- Every part, at its full width, misses whatever should stop it, between the poses as well as at them. On another map the game could miss a graze of a few hundredths of a square, and these tests would then fail.
+- Every part, at its full width, misses whatever should stop it, between the poses as well as at them.
 - Both carriers go and stop as a plain model of the steering says.
-- Each hit and each jam is real, and its point is on the thing and beside the rig.
+- Each hit and each jam is real, and its point is the first that the rig would touch.
 - Props go the way that they're first pushed. In a move that's made, they land in the same places with poses seven times as close.
+
+On any map, a move is made of legs that have only 320 shapes, and rules/legs.tests tries each against every kind of thing on every square in reach. The poses are always less than a tenth of a square apart, and whatever a part would touch between them is also touched in a pose of that leg.
 
 The other tests cover these:
 
 - Every village starts in a sound position, and both the solver and the tour find its par. Both use the game's own rules.
 - The contact test agrees with measuring from a thousand points along the blade, and random routes on a made-up map keep to the lanes and off the houses.
 - Random runs of moves, undos, redos and restarts agree with a plain list of routes.
-- The page: buttons, keys, drags, previews, undo, hints, saved scores, two tabs at once, the layout on five screens, and all twelve villages driven at par. Tests read pixels back for the rig, the props, the ghosts and the point of contact.
+- The page: buttons, keys, held keys, drags, previews, undo, hints, saved scores, two tabs at once, the layout on five screens, the size of the canvases, and all twelve villages driven at par. Tests read pixels back for the rig, the props, the ghosts and the point of contact.
 
-Nothing checks how the sounds sound, or the smoke and the ducks, or that the painted rig stays inside the shapes that the rules test.
+Nothing checks how the sounds sound, or the smoke and the ducks, or that the painted blade stays inside the shapes that the rules test. The carriers' corners, the gates' posts and the trees' crowns are painted about a tenth of a square beyond theirs.
 
 ## The code
 

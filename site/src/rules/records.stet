@@ -22,7 +22,7 @@ pub fn Records.note_delivery(edit self, level: Level, move_count: Int) {
   // Whatever was saved, a delivery leaves a best score to show, and one that's at least as good.
   claim if move_count >= level.par { @best_in(level) is some(best) and best <= move_count }
 
-  // Playing again never costs the player a score, and no other village gains or loses one.
+  // The saved count never rises from one that's shown, and no other village gains or loses one.
   claim if (old self).best_in(level) is some(best) {
     @fewest_moves.get(level.name) is some(now) and now <= best
   }
