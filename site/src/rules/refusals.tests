@@ -83,7 +83,10 @@ fn is_within_reach(stance: Stance, fixed: [Thing], props: [Prop]) -> Bool {
     is_end = part is :tip | :root
     (every thing in fixed {
       (is_end and thing.kind == :wall) or stance.has_room(part, thing, -1e-3)
-    }) and every prop in props { is_end or stance.has_room(part, thing_for(prop), -1e-3) }
+    })
+      and every prop in props {
+        (is_end and prop is :signpost(_, _, _)) or stance.has_room(part, thing_for(prop), -1e-3)
+      }
   }
 }
 
