@@ -15,7 +15,6 @@ The brief doesn't settle these.
 
 - **Should a journey that's under way be kept?** A reload, or choosing another village, drops it without asking. It could be saved as a list of moves.
 - **What should happen to scores if a village's par is ever raised?** An older best under the new par is hidden, and the next delivery replaces it, however slow. It could be kept, and shown as three stars.
-- **Should one unreadable score cost the others?** If saved text is damaged, as by a score that isn't a whole number, every village starts afresh, and the old text is set aside in the browser. Scores could be read one by one.
 - **Should a quick drag catch up?** Each movement of the pointer makes one move at most, so a flick over three markers may drive only one. Catching up would also count every marker that was overshot.
 - **Do the smallest phones matter on their side?** At 568 by 320 the board is taller than the window, and a finger on it doesn't scroll. Beside the buttons, it would be only 216 pixels wide.
 
@@ -23,7 +22,7 @@ The brief doesn't settle these.
 
 Drag a carrier, click its arrows, or use the arrow keys for the front one and W, A, S and D for the rear. To preview a move, point at its arrow or press its key with Shift. Z undoes, as far as a thousand steps back. Y redoes, R restarts and H gives a hint. A key that's held repeats only the command that it began as. Asking for a hint or another move ends a preview.
 
-Par is the fewest moves possible. It earns three stars, up to five moves more earn two, and any delivery earns one. Undone moves and hints cost nothing. Your best scores and your current village are kept in the browser, but a reload starts that village over. A saved best that's under par can't have been driven, so it's passed over.
+Par is the fewest moves possible. It earns three stars, up to five moves more earn two, and any delivery earns one. Undone moves and hints cost nothing. Your best scores and your current village are kept in the browser, but a reload starts that village over. A saved best that can't be read counts as none, and so does one that's under par, which can't have been driven. Neither costs any other score, or the current village. Those only start afresh if their saved text can't be read at all.
 
 ## The rules
 

@@ -4,7 +4,7 @@ import ./rules/journey { stars_for }
 import ./rules/levels { Level }
 import ./rules/records { Records }
 
-live saved = storage.slot("long-blade", Records {})
+live saved = storage.slot("long-blade", Records {}, from_text: Records.read)
 
 pub fn best_in(level: Level) -> Int? { @saved.value.best_in(level) }
 

@@ -6,8 +6,24 @@ import ./levels { Level }
 pub data Records { fewest_moves: Map<Text, Int> = Map(), last_visited: Text = "" }
 pub Records is Json
 
-// Saved text can say anything. A score under par can't have been driven, and could never be beaten,
-// so it counts as none. Refusing it as it's read would lose the other villages' scores with it.
+pub fn Records.read(text: Str) -> Records? { json.try_decode<Records>(text) else salvage(text) }
+
+// Saved text can say anything, so this reads each part by itself, and leaves out any that it can't.
+// It's none only if the text isn't a JSON object at all.
+fn salvage(text: Str) -> Records? {
+  options = json.Options { allow_duplicates: true, keep_deeper_raw: true }
+  saved = json.parse_with(text, options) catch _ { return none }
+  _ = try saved.root().as_object()
+
+  var records = Records { last_visited: saved.at("last_visited").as_text() else "" }
+  for score in saved.at("fewest_moves").as_object() else json.no_members {
+    records.fewest_moves[score.name] = json.try_decode<Int>(score.value.json()) else continue
+  }
+
+  records
+}
+
+// A score under par can't have been driven, and could never be beaten, so it counts as none.
 pub fn Records.best_in(self, level: Level) -> Int? {
   claim if result is some(best) { best >= level.par and @fewest_moves.get(level.name) == best }
   claim if @fewest_moves.get(level.name) is some(saved) and saved >= level.par { result == saved }
@@ -49,3 +65,10 @@ test "a saved score that's under par counts as none, and any delivery replaces i
   records.note_delivery(hamlet, 40)
   expect records.best_in(hamlet) == 40
 }
+
+test "salvaging what the game has saved loses nothing" (records: Records) {
+  expect salvage(json.encode(records)) == records
+}
+
+expect Records.read(each("", "[[", "[]", "13", `{"fewest_moves":{"Hamlet":13}`)) is none
+expect Records.read(`{"fewest_moves":{"Hamlet":16.0,"Thorp":16.5}}`)?.best_in(hamlet) == 16
