@@ -1,4 +1,4 @@
-import test_tabs { css, wait }
+import test_tabs { BrowserTab, css, wait }
 import ./player { color_on, open_game, pixels_at, point_to, report, score, steer, whereabouts }
 
 with test_tabs
@@ -63,4 +63,25 @@ test "a drag that ends on the hill road doesn't carry on into the next village" 
   tab.press("enter")
   point_to(tab, 9.0, 8.0)
   expect tab.is_visible("Haywain End") and score(tab)[0] == "0"
+}
+
+// Drags the first village's front carrier two markers east, and keeps the button down.
+fn drag_two_markers(tab: BrowserTab) {
+  point_to(tab, 5.0, 3.0)
+  tab.pointer_down()
+  for x in [6.0, 7.0] { point_to(tab, x, 3.0) }
+}
+
+test "a restart or an undo isn't followed by a move when the pointer stirs" {
+  (key, count, way_back) = each(("r", "0", "Undo"), ("z", "1", "Redo"))
+  tab = open_game()
+  drag_two_markers(tab)
+  expect score(tab)[0] == "2"
+  tab.press(key)
+  point_to(tab, 7.05, 3.0)
+  expect score(tab)[0] == count
+
+  tab.pointer_up()
+  tab.click(way_back)
+  expect score(tab)[0] == "2"
 }
