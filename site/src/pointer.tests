@@ -85,3 +85,66 @@ test "a restart or an undo isn't followed by a move when the pointer stirs" {
   tab.click(way_back)
   expect score(tab)[0] == "2"
 }
+
+// Whether the drag that's under way still pulls its carrier. This lets go, and starts over.
+fn still_pulls(tab: BrowserTab) -> Bool {
+  before = whereabouts(tab)
+  for x in [4.0, 8.0] {
+    point_to(tab, x, 3.0)
+    if whereabouts(tab) != before { break }
+  }
+
+  has_pulled = whereabouts(tab) != before or tab.count(css(".dragging")) > 0
+  tab.pointer_up()
+  tab.press("r")
+  has_pulled
+}
+
+test "a drag ends at any key that drives, undoes, redoes or restarts, and at no other" {
+  set_time_limit(120s)
+  ending: List<Text> = ["up", "right", "down", "left", "w", "a", "s", "d", "z", "ctrl+z", "y", "r"]
+  others: List<Text> = ["shift+right", "shift+a", "h", "q"]
+  tab = open_game()
+  var survived = List<Text>()
+  for key in ending + others {
+    drag_two_markers(tab)
+    tab.press(key)
+    if still_pulls(tab) { survived.push(key) }
+  }
+
+  expect survived == others
+}
+
+test "a drag ends at any button that changes the game, when that's pressed from the keyboard" {
+  set_time_limit(120s)
+  tab = open_game()
+  var survived = List<Text>()
+  for button in ["Front east", "Rear west", "Front north", "Undo", "Redo", "Restart"] {
+    steer(tab, "Fe Fe")
+    tab.press("z")
+    point_to(tab, 6.0, 3.0)
+    tab.pointer_down()
+    tab.press_in(button, "enter")
+    if still_pulls(tab) { survived.push(button) }
+  }
+
+  expect survived == []
+}
+
+test "a drag doesn't carry on into a village that's chosen from the keyboard" {
+  tab = open_game()
+  drag_two_markers(tab)
+  tab.press_in("Villages", "enter")
+  tab.press_in(css(".atlas li:nth-child(8) button"), "enter")
+  expect tab.is_visible("Latchkey Parva") and not still_pulls(tab)
+}
+
+test "a drag that's let go behind a dialog is over" {
+  tab = open_game()
+  drag_two_markers(tab)
+  tab.press_in(each("Villages", "How to play"), "enter")
+  tab.pointer_up()
+  tab.press("escape")
+  point_to(tab, 8.0, 3.0)
+  expect tab.count(css("dialog")) == 0 and score(tab)[0] == "2"
+}
