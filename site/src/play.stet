@@ -5,6 +5,7 @@ import ./rules/journey { Journey }
 import ./rules/levels
 import ./rules/logbook { Logbook }
 import ./rules/moves { Swing }
+import ./rules/rig { End }
 import ./rules/solver { Search }
 import ./rules/steering { Move }
 import ./sound
@@ -25,6 +26,12 @@ pub data Setback { swing: Swing, seconds_old: F64 = 0.0 }
 pub var setback: Setback? = none
 pub live is_refused = @setback is not none
 
+// The carrier that a pointer has hold of. Anything else that's asked of the journey ends the drag,
+// which would otherwise pull against it. A move that was refused isn't tried again until the drag
+// has made another.
+pub data Drag { pointer_id: Int, end: End, refused: Move? = none }
+pub var drag: Drag? = none
+
 // The move that the player is thinking about.
 pub var aim: Move? = none
 pub live preview = preview_of(if @aim is none { @hint } else { @aim })
@@ -44,6 +51,7 @@ pub live offered = if @has_arrived {
 }
 
 pub fn visit(index: Int) {
+  @drag = none
   @level_index = index
   @logbook = Logbook(@puzzle.start)
   @motion = Motion(@puzzle.start)
@@ -53,6 +61,7 @@ pub fn visit(index: Int) {
 }
 
 pub fn drive(move: Move) {
+  @drag = none
   if @has_arrived { return }
   here = @village
   swing = @logbook.drive(here, move)
@@ -77,16 +86,19 @@ pub fn drive(move: Move) {
 }
 
 pub fn undo() {
+  @drag = none
   before = @journey
   if @logbook.undo() { show_change_from(before) }
 }
 
 pub fn redo() {
+  @drag = none
   before = @journey
   if @logbook.redo() { show_change_from(before) }
 }
 
 pub fn restart() {
+  @drag = none
   if not @can_restart { return }
   before = @journey
   @logbook.restart(@puzzle.start)
@@ -141,6 +153,8 @@ pub fn aim_at(move: Move?) {
 
   @aim = move
 }
+
+pub fn hold(drag: Drag?) { @drag = drag }
 
 fn preview_of(aim: Move?) -> Swing? {
   move = try aim

@@ -1,18 +1,12 @@
 // Clicking the arrows on the board, and dragging the carriers.
 import ./handles { Handle }
-import ./play
+import ./play { Drag }
 import ./rules/geometry { Point }
 import ./rules/levels
-import ./rules/rig { End }
-import ./rules/steering { Move }
 
-// A move that was refused isn't tried again until the drag has made another.
-data Drag { pointer_id: Int, end: End, refused: Move? = none }
-
-var drag: Drag? = none
 var hovered: Handle? = none
 
-pub live is_dragging = @drag is not none
+pub live is_dragging = play.drag is not none
 pub live is_over_arrow = @hovered is some(:arrow(_))
 pub live is_over_carrier = @hovered is some(:carrier(_))
 
@@ -30,12 +24,12 @@ pub fn press(event: PointerEvent) {
   hover(none)
   match handle {
     :arrow(move) => play.drive(move)
-    :carrier(end) => @drag = Drag { pointer_id: event.id, end }
+    :carrier(end) => play.hold(Drag { pointer_id: event.id, end })
   }
 }
 
 pub fn move(event: PointerEvent) {
-  if @drag is some(drag) {
+  if play.drag is some(drag) {
     if drag.pointer_id == event.id { pull(drag, point_of(event)) }
   } else if not event.touch {
     hover(handle_under(event))
@@ -46,14 +40,15 @@ fn pull(held: Drag, point: Point) {
   wanted = handles.move_toward(point, held.end, play.journey.position.rig, play.offered) else return
   if wanted == held.refused { return }
   play.drive(wanted)
-  @drag = Drag { ..held, refused: if play.is_refused { wanted } else { none } }
 
-  // The arrival's card is about to cover the board, which then might not hear the pointer lift.
-  if play.has_arrived { @drag = none }
+  // Driving ends a drag, so this takes hold again, except at the hill road. There the arrival's
+  // card is about to cover the board, which then might not hear the pointer lift.
+  if play.has_arrived { return }
+  play.hold(Drag { ..held, refused: if play.is_refused { wanted } else { none } })
 }
 
 pub fn release(event: PointerEvent) {
-  if @drag?.pointer_id == event.id { @drag = none }
+  if play.drag?.pointer_id == event.id { play.hold(none) }
 }
 
 pub fn hover(handle: Handle?) {
