@@ -107,3 +107,21 @@ test "the next village is the first that still needs a blade" {
   tab.click("Next village")
   expect tab.is_visible("Backwater")
 }
+
+test "the card waits until Villages is closed, and doesn't come if another village is chosen" {
+  tab = open_game()
+  steer(tab, first_route)
+  tab.click("Villages")
+  wait(3s)
+  expect tab.count(css("dialog")) == 1 and tab.count(css("dialog.atlas")) == 1
+  expect tab.name_of(css(".atlas li:nth-child(1) .stars")) == "3 of 3 stars"
+
+  if each(true, false) {
+    tab.click("Close")
+    expect tab.texts(css(".verdict")) == ["13 moves. It can't be done in fewer."]
+  } else {
+    tab.click(css(".atlas b", text: "Backwater"))
+    wait(3s)
+    expect tab.is_visible("Backwater") and tab.count(css("dialog")) == 0
+  }
+}
