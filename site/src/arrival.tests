@@ -125,3 +125,45 @@ test "the card waits until Villages is closed, and doesn't come if another villa
     expect tab.is_visible("Backwater") and tab.count(css("dialog")) == 0
   }
 }
+
+type Exit = button | escape | same_village
+
+test "whichever dialog is open, for however long, the card comes after it, and only once" {
+  set_time_limit(180s)
+  (opener, exit) = each(
+    ("Villages", Exit.button),
+    ("Villages", :escape),
+    ("Villages", :same_village),
+    ("How to play", :button),
+    ("How to play", :escape),
+  )
+  tab = open_game()
+  steer(tab, first_route)
+  for time_open in [100ms, 2s] {
+    always(
+      () => tab.count(css("dialog")) <= 1,
+      () => {
+        tab.click(opener)
+        wait(time_open)
+        expect tab.name_of(css("dialog")) == opener
+        match exit {
+          :button => tab.click("Close")
+          :escape => tab.press("escape")
+          :same_village => tab.click(css(".atlas b", text: "Little Budging"))
+        }
+
+        wait(1s)
+      },
+    )
+
+    expect tab.name_of(css("dialog")) == "Delivered" and tab.is_focused("Next village")
+    tab.press("escape")
+    tab.click(opener)
+    tab.click("Close")
+    wait(1s)
+    expect tab.count(css("dialog")) == 0
+
+    // Arrive again.
+    for key in ["z", "y"] { tab.press(key) }
+  }
+}
