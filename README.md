@@ -22,7 +22,9 @@ The brief doesn't settle these.
 
 Drag a carrier, click its arrows, or use the arrow keys for the front one and W, A, S and D for the rear. To preview a move, point at its arrow or press its key with Shift. Z undoes, as far as a thousand steps back. Y redoes, R restarts and H gives a hint. A key that's held repeats only the command that it began as. Asking for a hint or another move ends a preview. A key or a button that drives, undoes, redoes or restarts ends a drag, even if it has nothing to do, and so does choosing another village.
 
-Par is the fewest moves possible. It earns three stars, up to five moves more earn two, and any delivery earns one. Undone moves and hints cost nothing. Your best scores and your current village are kept in the browser, but a reload starts that village over. A saved best that can't be read counts as none, and so does one that's under par, which can't have been driven. Neither costs any other score, or the current village. Those only start afresh if their saved text can't be read at all.
+Par is the fewest moves possible. It earns three stars, up to five moves more earn two, and any delivery earns one. Undone moves and hints cost nothing. The card that greets a delivery waits until Villages or How to play is closed, and doesn't come if you choose another village.
+
+Your best scores and your current village are kept in the browser, but a reload starts that village over. A saved best that can't be read counts as none, and so does one that's under par, which can't have been driven. Neither costs any other score, or the current village. Those only start afresh if their saved text can't be read at all.
 
 ## The rules
 

@@ -53,7 +53,7 @@ view Page() {
       <Board/>
       <Controls/>
     </main>
-    if play.has_arrived { <Arrival/> }
+    if play.has_arrived { <Arrival must_wait={@shows_atlas or @shows_help}/> }
     if @shows_atlas { <Atlas on.close={@shows_atlas = false}/> }
     if @shows_help { <Help on.close={@shows_help = false}/> }
   </div>

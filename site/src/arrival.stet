@@ -7,7 +7,8 @@ import ./rules/journey { stars_for }
 import ./stars { Stars }
 import ./wind_farm { WindFarm }
 
-pub view Arrival() {
+// `must_wait` is true while another dialog is open.
+pub view Arrival(must_wait: Bool) {
   var is_open = false
   live moves = play.journey.move_count
   live next = progress.next_undelivered(play.level_index)
@@ -18,7 +19,7 @@ pub view Arrival() {
     @is_open = true
   }
 
-  if @is_open {
+  if @is_open and not must_wait {
     <dialog.Dialog class="arrival" aria-label="Delivered" on.close={@is_open = false}>
       <WindFarm/>
       <h2>
