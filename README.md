@@ -9,22 +9,30 @@ It's written in Stet, whose pages are experimental, and it has only been tried i
     stet prove          # proves the claims
     stet release        # writes the site to site/dist
 
-## Questions for the owner
-
-The brief doesn't settle these.
-
-- **Should a journey that's under way be kept?** A reload, or choosing another village, drops it without asking. It could be saved as a list of moves.
-- **What should happen to scores if a village's par is ever raised?** An older best under the new par is hidden, and the next delivery replaces it, however slow. It could be kept, and shown as three stars.
-- **Should a quick drag catch up?** Each movement of the pointer makes one move at most, so a flick over three markers may drive only one. Catching up would also count every marker that was overshot.
-- **Do the smallest phones matter on their side?** At 568 by 320 the board is taller than the window, and a finger on it doesn't scroll. Beside the buttons, it would be only 216 pixels wide.
-
 ## Playing
 
-Drag a carrier, click its arrows, or use the arrow keys for the front one and W, A, S and D for the rear. To preview a move, point at its arrow or press its key with Shift. Z undoes, as far as a thousand steps back. Y redoes, R restarts and H gives a hint. A key that's held repeats only the command that it began as. Asking for a hint or another move ends a preview. A key or a button that drives, undoes, redoes or restarts ends a drag, even if it has nothing to do, and so does choosing another village.
+Drag a carrier, click its arrows, or use the arrow keys for the front one and W, A, S and D for the rear. To preview a move, point at its arrow or press its key with Shift. Z undoes, as far as a thousand steps back. Y redoes, R restarts and H gives a hint. A key that's held repeats only the command that it began as. Asking for a hint or another move ends a preview.
+
+A drag catches up with the pointer: one movement makes all the moves that trembling at that spot would make, as far as the first refusal or the hill road. Each counts once, and is undone on its own. A key or a button that drives, undoes, redoes or restarts ends a drag, even if it has nothing to do, and so does choosing another village.
 
 Par is the fewest moves possible. It earns three stars, up to five moves more earn two, and any delivery earns one. Undone moves and hints cost nothing. The card that greets a delivery waits until Villages or How to play is closed, and doesn't come if you choose another village.
 
-Your best scores and your current village are kept in the browser, but a reload starts that village over. A saved best that can't be read counts as none, and so does one that's under par, which can't have been driven. Neither costs any other score, or the current village. Those only start afresh if their saved text can't be read at all.
+## What's kept
+
+Your best scores, your current village and each village's journey are kept in the browser.
+
+- A journey is kept as it stood after the last move, undo, redo or restart in its village. After a reload, or on coming back, it appears at once and with no sound, exactly as its moves would leave things if they were driven from the start.
+- Undo then takes those moves back one by one, within its thousand steps. Steps to redo, and the journey from before a restart, aren't kept.
+- A journey that stands at the hill road is finished, so that village next opens at its start.
+- A saved journey that can't be read, has a move that would be refused, or reaches the hill road is passed over whole. That village opens at its start, and nothing else is lost.
+- Keeping a journey or bringing one back never earns, changes or loses a best score.
+- With two tabs open, the last one to change a village's journey decides what's kept for it. Neither tab's board moves because of the other, and neither loses the other's scores or its journeys in other villages.
+- A saved best that can't be read counts as none, and so does one that's under par, which can't have been driven. Neither costs any other score, or the current village. Those only start afresh if their saved text can't be read at all.
+
+## Limits
+
+- A par is never raised, since that would hide older bests. Scores and journeys are kept by the village's name, so a village whose map changes gets a new name.
+- A window of 568 by 320 isn't supported. Such a phone has to be held upright.
 
 ## The rules
 
