@@ -36,15 +36,21 @@ pub fn move(event: PointerEvent) {
   }
 }
 
+// Drives until the carrier catches up with the pointer, is refused, or reaches the hill road, where
+// no move is on offer. It can't go to and fro, since each move that's made takes it nearer.
 fn pull(held: Drag, point: Point) {
-  wanted = handles.move_toward(point, held.end, play.journey.position.rig, play.offered) else return
-  if wanted == held.refused { return }
-  play.drive(wanted)
+  var refused = held.refused
+  loop {
+    rig = play.journey.position.rig
+    wanted = handles.move_toward(point, held.end, rig, play.offered) else break
+    if wanted == refused { break }
+    play.drive(wanted)
+    refused = if play.is_refused { wanted } else { none }
+  }
 
   // Driving ends a drag, so this takes hold again, except at the hill road. There the arrival's
   // card is about to cover the board, which then might not hear the pointer lift.
-  if play.has_arrived { return }
-  play.hold(Drag { ..held, refused: if play.is_refused { wanted } else { none } })
+  if not play.has_arrived { play.hold(Drag { ..held, refused }) }
 }
 
 pub fn release(event: PointerEvent) {

@@ -65,6 +65,57 @@ test "a drag that ends on the hill road doesn't carry on into the next village" 
   expect tab.is_visible("Haywain End") and score(tab)[0] == "0"
 }
 
+fn flick(tab: BrowserTab, from: (F64, F64), to: (F64, F64)) {
+  point_to(tab, from.0, from.1)
+  tab.pointer_down()
+  point_to(tab, to.0, to.1)
+}
+
+test "a flick over three markers drives all three, and each is undone on its own" {
+  tab = open_game()
+  flick(tab, (5.0, 3.0), (8.0, 3.0))
+  expect score(tab)[0] == "3" and report(tab) == ""
+  tab.pointer_up()
+  tab.click("Undo")
+  expect score(tab)[0] == "2"
+  expect whereabouts(tab).starts_with("The front carrier is at column 8, row 4,")
+}
+
+test "a flick stops at the first refusal, and shows its point of contact" {
+  tab = open_game()
+  flick(tab, (5.0, 3.0), (10.0, 3.0))
+  expect score(tab)[0] == "3" and report(tab) == "The tip would hit a house."
+  wait(2s)
+  expect color_on(tab, ".action", 10.5, 3.0) == "#e0231b"
+}
+
+test "a flick stops at the hill road, and its moves are the score" {
+  tab = open_game()
+  steer(tab, "Fe Fe Fe Fs Fs Fs Fs Rs Fe Fe Re")
+  flick(tab, (12.0, 9.0), (12.0, 12.2))
+  expect score(tab) == ["13", "13", "13"] and tab.count(css(".dragging")) == 0
+}
+
+test "wherever a flick ends, trembling there makes no more moves" {
+  set_time_limit(120s)
+  tab = open_game()
+  var counts = List<Text>()
+  for carrier in [5.0, 2.0] {
+    for (x, y) in [(0.0, 3.0), (5.6, 3.0), (8.0, 6.0), (8.0, 0.0), (17.0, 5.0), (9.0, 11.0)] {
+      flick(tab, (carrier, 3.0), (x, y))
+      before = (score(tab), whereabouts(tab), report(tab))
+      for tremble in [0.02, 0.0] { point_to(tab, x + tremble, y) }
+      expect (score(tab), whereabouts(tab), report(tab)) == before
+      counts.push(score(tab)[0])
+      tab.pointer_up()
+      tab.press("r")
+    }
+  }
+
+  // These were counted by trembling at each spot, with one move to a tremble.
+  expect counts.join(" ") == "2 0 6 3 3 8 2 3 3 3 3 3"
+}
+
 // Drags the first village's front carrier two markers east, and keeps the button down.
 fn drag_two_markers(tab: BrowserTab) {
   point_to(tab, 5.0, 3.0)

@@ -11,7 +11,13 @@ var audio: AudioContext? = none
 
 pub fn toggle() { @muted.set(not @is_muted) }
 
-pub fn engine() { tone(:triangle, 70.0, 105.0, 0.22, volume: 0.16) }
+// A quick drag makes several moves at once, whose tones would add up to a roar.
+pub action engine() {
+  skip if running
+
+  tone(:triangle, 70.0, 105.0, 0.22, volume: 0.16)
+  _ = await Window.next_frame()
+}
 
 pub fn horn() {
   for pitch in [233.0, 294.0] { tone(:square, pitch, pitch, 0.2, volume: 0.03) }
