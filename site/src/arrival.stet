@@ -10,7 +10,7 @@ import ./wind_farm { WindFarm }
 // `must_wait` is true while another dialog is open.
 pub view Arrival(must_wait: Bool) {
   var is_open = false
-  live moves = play.journey.move_count
+  live moves = play.journey.move_count()
   live next = progress.next_undelivered(play.level_index)
 
   // The last move gets a moment to play out before anything covers it.

@@ -20,7 +20,7 @@ pub view Briefing() {
 pub view Controls() {
   <section class="controls" aria-label="Controls">
     <dl class="score">
-      <div><dt>"Moves"</dt><dd>{play.journey.move_count}</dd></div>
+      <div><dt>"Moves"</dt><dd>{play.journey.move_count()}</dd></div>
       <div><dt>"Par"</dt><dd>{play.level.par}</dd></div>
       <div>
         <dt>"Your best"</dt>
@@ -32,7 +32,7 @@ pub view Controls() {
     <p class="report" class.refused={play.is_refused} role="status">
       if play.has_arrived {
         "The blade is on the hill road."
-      } else if play.report.is_empty() and play.journey.move_count == 0 {
+      } else if play.report.is_empty() and play.journey.move_count() == 0 {
         "Drag either carrier along its lane, or use its arrows."
       } else {
         {play.report}

@@ -41,7 +41,7 @@ pub var hint: Move? = none
 
 pub live can_undo = @logbook.can_undo()
 pub live can_redo = @logbook.can_redo()
-pub live can_restart = @journey.move_count > 0
+pub live can_restart = @journey.move_count() > 0
 pub live has_arrived = moves.has_arrived(@village, @journey.position)
 
 pub live offered = if @has_arrived {
@@ -80,7 +80,7 @@ pub fn drive(move: Move) {
   @motion.play(swing.frames)
   sound.engine()
   if moves.has_arrived(here, driven.position) {
-    progress.note_delivery(@level, driven.move_count)
+    progress.note_delivery(@level, driven.move_count())
     sound.fanfare()
   }
 }

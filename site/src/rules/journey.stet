@@ -1,20 +1,22 @@
-// One attempt at a village: where things stand, and how many moves it has taken.
+// One attempt at a village: where things stand, and the moves that led there.
 import ./clearance { is_clear }
 import ./maps { Position }
 import ./moves { Swing }
 import ./steering { Move }
 import ./village { Village }
 
-pub type Journey { pub readonly position: Position, pub readonly move_count: Int }
+pub type Journey { pub readonly position: Position, pub readonly route: List<Move> }
 
-pub fn Journey.new(take start: Position) -> Journey { Journey { position: start, move_count: 0 } }
+pub fn Journey.new(take start: Position) -> Journey { Journey { position: start, route: [] } }
+
+pub fn Journey.move_count(self) -> Int { @route.size }
 
 // Makes a move unless it's refused, and returns what happened either way.
 pub fn Journey.drive(edit self, village: Village, move: Move) -> Swing {
   // A refused move changes nothing and costs nothing. Any other counts once.
   claim if result.refusal is not none { identical(self, old self) }
   claim if result.refusal is none {
-    identical(@position, result.last()) and @move_count == old @move_count + 1
+    identical(@position, result.last()) and @route == old @route + [move]
   }
 
   // A move that's made never leaves the rig touching something fixed that should stop it.
@@ -23,7 +25,7 @@ pub fn Journey.drive(edit self, village: Village, move: Move) -> Swing {
   swing = moves.attempt(village, @position, move)
   if swing.refusal is none {
     @position = swing.last()
-    @move_count += 1
+    @route.push(move)
   }
 
   swing

@@ -13,5 +13,5 @@ test "a move that shoves a wagon and then meets a house is taken back whole" {
 
   expect swing.refusal?.reason == :hits(:tip, :house)
   expect swing.last().props != before.position.props
-  expect journey == before and journey.move_count == 1
+  expect journey == before and journey.move_count() == 1
 }

@@ -1,5 +1,5 @@
 // A journey, with the steps that can be undone and redone. A step is a whole Journey, which other
-// files can't take apart, so a position never comes back without its count.
+// files can't take apart, so a position never comes back without its route.
 import extra/undo { History }
 import ./journey { Journey }
 import ./maps { Position }
@@ -11,10 +11,38 @@ pub type Logbook { pub readonly journey: Journey, history: History<Journey> }
   claim @history.max_steps > 0
 
 pub fn Logbook.new(start: Position) -> Logbook {
-  claim identical(result.journey.position, start) and result.journey.move_count == 0
+  claim identical(result.journey.position, start) and result.journey.move_count() == 0
   claim not result.can_undo() and not result.can_redo()
 
   Logbook { journey: Journey(start), history: History<Journey>.new() }
+}
+
+// Where a route leads, unless one of its moves is refused or reaches the hill road.
+pub spec fn end_of(village: Village, start: Position, route: [Move]) -> Position? {
+  move = route.last() else return start
+  swing = moves.attempt(village, try end_of(village, start, route[..route.size - 1]), move)
+  if swing.refusal is not none or moves.has_arrived(village, swing.last()) { return none }
+  swing.last()
+}
+
+// Brings back a journey by driving its route again, so that each move can be undone. A route that
+// can't be driven, or that's finished, is passed over whole.
+pub fn Logbook.resume(village: Village, start: Position, route: [Move]) -> Logbook {
+  claim if end_of(village, start, route) is some(end) {
+    identical(result.journey.position, end) and result.journey.route == route
+  } else {
+    identical(result, Logbook(start))
+  }
+
+  var book = Logbook(start)
+  for move in route {
+    swing = book.drive(village, move)
+    if swing.refusal is not none or moves.has_arrived(village, swing.last()) {
+      return Logbook(start)
+    }
+  }
+
+  book
 }
 
 pub fn Logbook.can_undo(self) -> Bool { @history.can_undo() }
@@ -24,8 +52,7 @@ pub fn Logbook.drive(edit self, village: Village, move: Move) -> Swing {
   // A refused move leaves nothing to undo, and whatever could be redone still can.
   claim if result.refusal is not none { identical(self, old self) }
   claim if result.refusal is none {
-    identical(@journey.position, result.last())
-      and @journey.move_count == old @journey.move_count + 1
+    identical(@journey.position, result.last()) and @journey.route == old @journey.route + [move]
   }
 
   before = @journey
@@ -36,7 +63,7 @@ pub fn Logbook.drive(edit self, village: Village, move: Move) -> Swing {
 
 // Starting over is a step like any other, so a slip of the finger can be undone.
 pub fn Logbook.restart(edit self, start: Position) {
-  claim identical(@journey.position, start) and @journey.move_count == 0
+  claim identical(@journey.position, start) and @journey.move_count() == 0
 
   @history.record(@journey)
   @journey = Journey(start)
