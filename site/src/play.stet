@@ -16,9 +16,9 @@ pub live level = levels.all[@level_index]
 live puzzle = @level.puzzle()
 pub live village = @puzzle.village
 
-var logbook = Logbook(@puzzle.start)
+var logbook = kept_logbook()
 pub live journey = @logbook.journey
-pub var motion = Motion(@puzzle.start)
+pub var motion = Motion(@journey.position)
 pub var report = ""
 
 // The move that was just refused, which stays on show until the player does something else.
@@ -53,11 +53,27 @@ pub live offered = if @has_arrived {
 pub fn visit(index: Int) {
   @drag = none
   @level_index = index
-  @logbook = Logbook(@puzzle.start)
-  @motion = Motion(@puzzle.start)
+  @logbook = kept_logbook()
+  @motion = Motion(@journey.position)
   @aim = none
   forget_last_move()
   progress.note_visit(@level)
+}
+
+fn kept_logbook() -> Logbook {
+  // Bringing a journey back saves nothing, and so leaves the scores alone.
+  claim never uses Storage.set
+
+  Logbook.resume(@village, @puzzle.start, progress.kept_route(@level))
+}
+
+// A journey that stands at the hill road is finished, so none of it is kept.
+fn keep_journey() {
+  claim never uses Storage.set except [progress.keep_route]
+
+  if not progress.keep_route(@level, if @has_arrived { [] } else { @journey.route }) {
+    @report = "{@report} {wording.not_kept}".trim()
+  }
 }
 
 pub fn drive(move: Move) {
@@ -77,6 +93,7 @@ pub fn drive(move: Move) {
     return
   }
 
+  keep_journey()
   @motion.play(swing.frames)
   sound.engine()
   if moves.has_arrived(here, driven.position) {
@@ -88,13 +105,13 @@ pub fn drive(move: Move) {
 pub fn undo() {
   @drag = none
   before = @journey
-  if @logbook.undo() { show_change_from(before) }
+  if @logbook.undo() { follow_change_from(before) }
 }
 
 pub fn redo() {
   @drag = none
   before = @journey
-  if @logbook.redo() { show_change_from(before) }
+  if @logbook.redo() { follow_change_from(before) }
 }
 
 pub fn restart() {
@@ -102,12 +119,13 @@ pub fn restart() {
   if not @can_restart { return }
   before = @journey
   @logbook.restart(@puzzle.start)
-  show_change_from(before)
+  follow_change_from(before)
 }
 
-fn show_change_from(before: Journey) {
+fn follow_change_from(before: Journey) {
   @motion.play(frames_between(@village, before.position, @journey.position))
   forget_last_move()
+  keep_journey()
 }
 
 fn forget_last_move() {
@@ -125,7 +143,7 @@ pub action find_hint() {
 
   // A hint makes no move, takes none back, and saves nothing.
   claim never uses visit
-  claim never uses Logbook.drive
+  claim Logbook.drive never called
   claim never uses Logbook.undo
   claim never uses Logbook.redo
   claim never uses Logbook.restart

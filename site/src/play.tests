@@ -37,7 +37,7 @@ test "a hint and a preview of the winning move change nothing, and record no sco
   expect tab.is_enabled("Redo")
 
   tab.reload()
-  expect score(tab) == ["0", "13", "–"]
+  expect whereabouts(tab) == before and score(tab) == ["12", "13", "–"]
 }
 
 test "a hint says when the position is hopeless" {

@@ -1,10 +1,14 @@
-// The player's records, kept in the browser between visits.
+// The player's records and journeys, kept in the browser between visits.
 import storage
 import ./rules/journey { stars_for }
 import ./rules/levels { Level }
+import ./rules/notation
 import ./rules/records { Records }
+import ./rules/steering { Move }
 
-live saved = storage.slot("long-blade", Records {}, from_text: Records.read)
+const records_key = "long-blade"
+
+live saved = storage.slot(records_key, Records {}, from_text: Records.read)
 
 pub fn best_in(level: Level) -> Int? { @saved.value.best_in(level) }
 
@@ -28,4 +32,26 @@ pub fn next_undelivered(after: Int) -> Int? {
   List
     .filled_by(levels.all.size, step => (after + 1 + step) % levels.all.size)
     .first_where(index => best_in(levels.all[index]) is none)
+}
+
+// Each journey has a key to itself, so neither damage to one nor a save from another tab can cost
+// anything else. It's only read as its village opens, so another tab never moves this one's board.
+fn journey_key(level: Level) -> Text { "long-blade-journey/{level.name}" }
+
+// A route that can't be read counts as one with no moves.
+pub fn kept_route(level: Level) -> List<Move> {
+  text = Storage.get(:local, journey_key(level)) else return []
+  notation.read(text) else []
+}
+
+// Returns false if the browser's storage is full or turned off.
+pub fn keep_route(level: Level, route: [Move]) -> Bool {
+  // It writes nowhere but under this village's key, and that's never where the scores are.
+  claim before Storage.set(_, key, _) { key == journey_key(level) and key != records_key }
+
+  Storage.set(
+    :local,
+    journey_key(level),
+    if route.is_empty() { none } else { notation.write(route) },
+  )
 }

@@ -1,5 +1,5 @@
-import test_tabs { css }
-import ./player { choose, open_game, score, steer }
+import test_tabs { BrowserTab, css, wait }
+import ./player { choose, color_on, first_route, open_game, report, score, steer, whereabouts }
 
 with test_tabs
 
@@ -75,4 +75,114 @@ test "a score that's saved twice costs no other" {
   tab.store(:local, "long-blade", "\{\"fewest_moves\":{scores}}")
   tab.reload()
   expect score(tab) == ["0", "13", "13"]
+}
+
+test "a journey outlasts a reload, wagons and all, and can be undone or finished" {
+  set_time_limit(120s)
+  tab = open_game()
+  choose(tab, "Haywain End")
+  (start, wagons_at_start) = (whereabouts(tab), wagons_in(tab))
+  steer(tab, "Fe Fe Fn Fn Fn")
+  wagons_as_left = wagons_in(tab)
+  expect wagons_as_left != wagons_at_start
+
+  // The first frame shows it, so nothing was replayed.
+  tab.reload()
+  wait(200ms)
+  expect score(tab) == ["5", "16", "–"] and tab.is_disabled("Redo")
+  expect whereabouts(tab)
+    == "The front carrier is at column 7, row 6, and the rear one is at column 7, row 9."
+  expect color_on(tab, ".action", 6.0, 5.0) == "#e8641b"
+  expect wagons_painted(tab) == wagons_as_left
+
+  if each(true, false) {
+    for count in reverse 0..5 {
+      tab.click("Undo")
+      expect score(tab)[0] == "{count}"
+    }
+
+    expect whereabouts(tab) == start and wagons_in(tab) == wagons_at_start
+    expect tab.is_disabled("Undo")
+  } else {
+    steer(tab, "Re Fn Fn Rn Fe Fe Fe Fe Re Fn Fn")
+    wait(1s)
+    expect score(tab) == ["16", "16", "16"]
+    expect tab.name_of(css(".arrival .stars")) == "3 of 3 stars"
+  }
+}
+
+// The squares at the top of Haywain End's first lane that have a wagon painted on them.
+fn wagons_painted(tab: BrowserTab) -> List<(F64, F64)> {
+  [(4.0, 4.0), (5.0, 4.0), (5.0, 3.0), (6.0, 3.0), (6.0, 2.0), (5.0, 2.0)].filter(
+    ((x, y)) => color_on(tab, ".action", x - 0.365, y) == "#9a4a2a"
+  )
+}
+
+fn wagons_in(tab: BrowserTab) -> List<(F64, F64)> {
+  tab.hover(css("h1"))
+  wait(3s)
+  wagons_painted(tab)
+}
+
+test "each village keeps its own journey, and a restart clears only that one" {
+  tab = open_game()
+  steer(tab, "Fe Fe Fe Fs")
+  choose(tab, "Backwater")
+  expect score(tab)[0] == "0"
+  steer(tab, "Fe")
+  choose(tab, "Little Budging")
+  expect score(tab)[0] == "4"
+  expect whereabouts(tab).starts_with("The front carrier is at column 9, row 5,")
+  wait(200ms)
+  expect color_on(tab, ".action", 8.0, 4.0) == "#e8641b"
+
+  tab.click("Restart")
+  tab.reload()
+  expect score(tab)[0] == "0" and tab.is_disabled("Undo")
+  choose(tab, "Backwater")
+  expect score(tab)[0] == "1"
+}
+
+test "a finished journey isn't kept, unless its last move is undone" {
+  tab = open_game()
+  steer(tab, first_route)
+  tab.reload()
+  wait(2s)
+  expect score(tab) == ["0", "13", "13"] and tab.count(css("dialog")) == 0
+
+  steer(tab, first_route)
+  tab.press("z")
+  tab.reload()
+  expect score(tab) == ["12", "13", "13"]
+}
+
+test "a saved journey that's unreadable, refused or finished is passed over, and costs nothing else" {
+  set_time_limit(120s)
+  tab = open_game()
+  tab.store(:local, "long-blade", `{"fewest_moves":{"Backwater":25}}`)
+  tab.store(:local, "long-blade-journey/Backwater", "Fe")
+  for text in ["Fe Fe Fe Fe", first_route, "{first_route} Fn", "Fe Fe banana", "[[", ""] {
+    tab.store(:local, "long-blade-journey/Little Budging", text)
+    tab.reload()
+    wait(1s)
+    expect tab.is_visible("Little Budging") and score(tab) == ["0", "13", "–"]
+    expect tab.is_disabled("Undo") and tab.count(css("dialog")) == 0
+  }
+
+  choose(tab, "Backwater")
+  expect score(tab) == ["1", "22", "25"]
+}
+
+test "a journey that can't be saved goes on, and the player is told" {
+  tab = open_game()
+  tab.set_storage_full(true)
+  steer(tab, "Fe Fe Fe Fs Fs Fs Fs")
+  expect score(tab)[0] == "7"
+  expect report(tab) == "A hay wagon trundles off. This browser couldn't save the journey."
+
+  tab.set_storage_full(false)
+  steer(tab, "Rs")
+  expect not report(tab).contains("couldn't save")
+  tab.reload()
+  expect score(tab)[0] == "8"
 }

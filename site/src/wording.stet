@@ -13,6 +13,8 @@ pub table title_of(end: End) -> Str {
   :rear  => "Rear"
 }
 
+pub const not_kept = "This browser couldn't save the journey."
+
 pub fn name_of(move: Move) -> Text { "{title_of(move.end)} {move.heading.name}" }
 
 pub fn report_on(swing: Swing) -> Text {
