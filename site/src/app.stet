@@ -24,7 +24,13 @@ claim before progress.note_delivery(_, score) {
 
 claim never uses progress.note_delivery except [play.drive]
 claim never uses Records.note_delivery except [progress.note_delivery]
-claim never uses Storage.set except [progress.note_delivery, progress.note_visit, progress.keep_route, sound.toggle]
+
+claim never uses Storage.set except [
+  progress.note_delivery,
+  progress.note_visit,
+  progress.keep_route,
+  sound.toggle,
+]
 
 view Page() {
   var shows_atlas = false

@@ -71,7 +71,7 @@ fn kept_logbook() -> Logbook {
 fn keep_journey() {
   claim never uses Storage.set except [progress.keep_route]
 
-  if not progress.keep_route(@level, if @has_arrived { [] } else { @journey.route }) {
+  if not progress.keep_route(@level, if @has_arrived { [] } else { @journey.route() }) {
     @report = "{@report} {wording.not_kept}".trim()
   }
 }

@@ -5,18 +5,34 @@ import ./moves { Swing }
 import ./steering { Move }
 import ./village { Village }
 
-pub type Journey { pub readonly position: Position, pub readonly route: List<Move> }
+// Undo keeps a copy of the journey for each step. The copies share the earlier part of a long
+// route, and each has no more than this many moves to itself.
+const most_recent_moves = 1000
 
-pub fn Journey.new(take start: Position) -> Journey { Journey { position: start, route: [] } }
+pub type Journey {
+  pub readonly position: Position,
+  earlier: Frozen<List<Move>>,
+  recent: List<Move>,
+}
 
-pub fn Journey.move_count(self) -> Int { @route.size }
+pub fn Journey.new(take start: Position) -> Journey {
+  Journey { position: start, earlier: Frozen.of(List<Move>()), recent: [] }
+}
+
+pub fn Journey.route(self) -> List<Move> { @earlier.value + @recent }
+
+pub fn Journey.move_count(self) -> Int {
+  claim result == @route().size
+
+  @earlier.size + @recent.size
+}
 
 // Makes a move unless it's refused, and returns what happened either way.
 pub fn Journey.drive(edit self, village: Village, move: Move) -> Swing {
   // A refused move changes nothing and costs nothing. Any other counts once.
   claim if result.refusal is not none { identical(self, old self) }
   claim if result.refusal is none {
-    identical(@position, result.last()) and @route == old @route + [move]
+    identical(@position, result.last()) and @route() == old @route() + [move]
   }
 
   // A move that's made never leaves the rig touching something fixed that should stop it.
@@ -25,7 +41,8 @@ pub fn Journey.drive(edit self, village: Village, move: Move) -> Swing {
   swing = moves.attempt(village, @position, move)
   if swing.refusal is none {
     @position = swing.last()
-    @route.push(move)
+    if @recent.size >= most_recent_moves { (@earlier, @recent) = (Frozen.of(@route()), []) }
+    @recent.push(move)
   }
 
   swing

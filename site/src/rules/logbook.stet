@@ -29,7 +29,7 @@ pub spec fn end_of(village: Village, start: Position, route: [Move]) -> Position
 // can't be driven, or that's finished, is passed over whole.
 pub fn Logbook.resume(village: Village, start: Position, route: [Move]) -> Logbook {
   claim if end_of(village, start, route) is some(end) {
-    identical(result.journey.position, end) and result.journey.route == route
+    identical(result.journey.position, end) and result.journey.route() == route
   } else {
     identical(result, Logbook(start))
   }
@@ -52,7 +52,8 @@ pub fn Logbook.drive(edit self, village: Village, move: Move) -> Swing {
   // A refused move leaves nothing to undo, and whatever could be redone still can.
   claim if result.refusal is not none { identical(self, old self) }
   claim if result.refusal is none {
-    identical(@journey.position, result.last()) and @journey.route == old @journey.route + [move]
+    identical(@journey.position, result.last())
+      and @journey.route() == old @journey.route() + [move]
   }
 
   before = @journey

@@ -25,7 +25,7 @@ test "after any moves, undos, redos, restarts and resumptions, the journey is on
       :undo => if book.undo() { now -= 1 }
       :redo => if book.redo() { now += 1 }
       :resume => {
-        book = Logbook.resume(puzzle.village, puzzle.start, book.journey.route)
+        book = Logbook.resume(puzzle.village, puzzle.start, book.journey.route())
 
         // All that's left to undo is each move of this route.
         words = routes[now].words().list().map(word => copy word)
@@ -42,7 +42,7 @@ test "after any moves, undos, redos, restarts and resumptions, the journey is on
 
     expect book.journey.position == driving.drive(map, routes[now]).last()
     expect book.journey.move_count() == driving.moves_in(routes[now]).size
-    expect book.journey.route == driving.moves_in(routes[now])
+    expect book.journey.route() == driving.moves_in(routes[now])
     expect book.can_undo() == (now > 0) and book.can_redo() == (now < routes.size - 1)
   }
 }
@@ -72,8 +72,9 @@ test "a route that's refused or reaches the hill road is passed over whole, what
 }
 
 test "a long journey comes back whole, with its last thousand moves to undo" {
-  var book = resumed(0, "Fe Fw ".repeat(600))
-  expect book.journey.move_count() == 1200
+  route = "Fe Fw ".repeat(600) + "Re Rw ".repeat(500)
+  var book = resumed(0, route)
+  expect book.journey.route() == driving.moves_in(route) and book.journey.move_count() == 2200
   while book.undo() {}
-  expect book.journey.route == driving.moves_in("Fe Fw ".repeat(100))
+  expect book.journey.route() == driving.moves_in("Fe Fw ".repeat(600))
 }
