@@ -1,5 +1,9 @@
+import random
 import test_tabs { BrowserTab, css, wait }
 import ./player { choose, color_on, first_route, open_game, report, score, steer, whereabouts }
+import ./rules/driving
+import ./rules/levels
+import ./wording
 
 with test_tabs
 
@@ -185,4 +189,98 @@ test "a journey that can't be saved goes on, and the player is told" {
   expect not report(tab).contains("couldn't save")
   tab.reload()
   expect score(tab)[0] == "8"
+}
+
+test "of two tabs, the last to change a journey decides what's kept, and neither board moves" {
+  set_time_limit(120s)
+  (first, second) = (open_game(), open_game())
+  steer(first, "Fe Fe Fe")
+  expect score(second)[0] == "0"
+  steer(second, "Fw")
+  expect score(first)[0] == "3"
+
+  // A refused move, a redo with nothing to redo, a preview and a hint change no journey.
+  for key in ["right", "y", "shift+left", "h"] { first.press(key) }
+  choose(first, "Backwater")
+  steer(first, "Fe")
+  expect second.is_visible("Little Budging") and score(second)[0] == "1"
+  steer(second, "Fw")
+
+  first.reload()
+  expect first.is_visible("Backwater") and score(first)[0] == "1"
+  choose(first, "Little Budging")
+  expect score(first)[0] == "2" and whereabouts(first) == whereabouts(second)
+}
+
+// A plain model of a tab in one of the first two villages: its routes, oldest first, and which of
+// them is on the board.
+data Model { village: Int, routes: List<Text>, now: Int }
+
+fn opened(village: Int, kept: Str) -> Model {
+  words = kept.words().list()
+  routes = List.filled_by(words.size + 1, count => words[..count].join(" "))
+  Model { village, routes, now: words.size }
+}
+
+type Act = east | west | undo | redo | restart | reload | other_village
+
+test "whatever two tabs do in turn, each shows what a plain list of routes says" {
+  set_time_limit(240s)
+  var dice = random.new(each(1, 2))
+  tabs = [open_game(), open_game()]
+  var models = [opened(0, ""), opened(0, "")], kept: List<Text> = ["", ""], last_visited = 0
+  for _ in 0..60 {
+    which = dice.below(2)
+    tab = tabs[which]
+    edit model = models[which]
+    before = copy model.routes[model.now]
+    act = Act.all[dice.below(Act.all.size)]
+    var next: Text? = none
+    match act {
+      :east | :west => {
+        word = if act == :east { "Fe" } else { "Fw" }
+        steer(tab, word)
+        longer = "{before} {word}"
+        if driving.drive(levels.all[model.village].map, longer).refusal is none { next = longer }
+      }
+      :restart => {
+        tab.press("r")
+        if before != "" { next = "" }
+      }
+      :undo => {
+        tab.press("z")
+        model.now = max(model.now - 1, 0)
+      }
+      :redo => {
+        tab.press("y")
+        model.now = min(model.now + 1, model.routes.size - 1)
+      }
+      :reload => tab.reload()
+      :other_village => {
+        last_visited = 1 - model.village
+        choose(tab, levels.all[last_visited].name)
+      }
+    }
+
+    if next is some(route) {
+      model.now += 1
+      model.routes.truncate(model.now)
+      model.routes.push(route)
+    }
+
+    if act is :reload | :other_village {
+      model = opened(last_visited, kept[last_visited])
+    } else if model.routes[model.now] != before {
+      kept[model.village] = model.routes[model.now]
+    }
+
+    for index, shown in tabs { expect_to_show(shown, models[index]) }
+  }
+}
+
+fn expect_to_show(tab: BrowserTab, model: Model) {
+  (level, route) = (levels.all[model.village], model.routes[model.now])
+  expect score(tab) == ["{driving.moves_in(route).size}", "{level.par}", "–"]
+  expect whereabouts(tab) == wording.describe(driving.drive(level.map, route).last())
+  expect tab.is_enabled("Undo") == (model.now > 0)
 }
