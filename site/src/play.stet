@@ -51,6 +51,9 @@ pub live offered = if @has_arrived {
 }
 
 pub fn visit(index: Int) {
+  // Opening a village saves only that it's the current one.
+  claim never uses Storage.set except [progress.note_visit]
+
   @drag = none
   @level_index = index
   @logbook = kept_logbook()

@@ -20,7 +20,12 @@ pub fn Logbook.new(start: Position) -> Logbook {
 // Where a route leads, unless one of its moves is refused or reaches the hill road.
 pub spec fn end_of(village: Village, start: Position, route: [Move]) -> Position? {
   move = route.last() else return start
-  swing = moves.attempt(village, try end_of(village, start, route[..route.size - 1]), move)
+  after_move(village, try end_of(village, start, route[..route.size - 1]), move)
+}
+
+// This isn't a spec function, because one of those can only call `attempt` by way of an optional.
+fn after_move(village: Village, before: Position, move: Move) -> Position? {
+  swing = moves.attempt(village, before, move)
   if swing.refusal is not none or moves.has_arrived(village, swing.last()) { return none }
   swing.last()
 }
@@ -35,14 +40,28 @@ pub fn Logbook.resume(village: Village, start: Position, route: [Move]) -> Logbo
   }
 
   var book = Logbook(start)
-  for move in route {
+  for index, move in route {
+    invariant book.journey.route() == route[..index]
+    invariant end_of(village, start, route[..index]) is some(end)
+      and identical(book.journey.position, end)
+
     swing = book.drive(village, move)
     if swing.refusal is not none or moves.has_arrived(village, swing.last()) {
+      proof nothing_mends_a_route(village, start, route, index + 1)
       return Logbook(start)
     }
   }
 
   book
+}
+
+proof fn nothing_mends_a_route(village: Village, start: Position, route: [Move], count: Int) {
+  require 0 <= count <= route.size and end_of(village, start, route[..count]) is none
+  claim end_of(village, start, route) is none
+
+  if count < route.size {
+    nothing_mends_a_route(village, start, route[..route.size - 1], count)
+  }
 }
 
 pub fn Logbook.can_undo(self) -> Bool { @history.can_undo() }
