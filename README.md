@@ -23,16 +23,19 @@ Your best scores, your current village and each village's journey are kept in th
 
 - A journey is kept as it stood after the last move, undo, redo or restart in its village. After a reload, or on coming back, it appears at once and with no sound, exactly as its moves would leave things if they were driven from the start.
 - Undo then takes those moves back one by one, within its thousand steps. Steps to redo, and the journey from before a restart, aren't kept.
+- If the browser's storage is full or turned off, the status line says that the journey couldn't be saved. Play goes on, and what was saved before stays.
 - A journey that stands at the hill road is finished, so that village next opens at its start.
 - A saved journey that can't be read, has a move that would be refused, or reaches the hill road is passed over whole. That village opens at its start, and nothing else is lost.
 - Keeping a journey or bringing one back never earns, changes or loses a best score.
-- With two tabs open, the last one to change a village's journey decides what's kept for it. Neither tab's board moves because of the other, and neither loses the other's scores or its journeys in other villages.
+- With two tabs open, the last one to change a village's journey decides what's kept for it. Neither tab's board moves because of the other, and neither loses the other's scores or its journeys in other villages. They share the current village, so a reload opens the one that was chosen last in either.
 - A saved best that can't be read counts as none, and so does one that's under par, which can't have been driven. Neither costs any other score, or the current village. Those only start afresh if their saved text can't be read at all.
 
 ## Limits
 
 - A par is never raised, since that would hide older bests. Scores and journeys are kept by the village's name, so a village whose map changes gets a new name.
 - A window of 568 by 320 isn't supported. Such a phone has to be held upright.
+- A journey may be of any length. Bringing one back takes about a quarter of a second for each 10,000 moves, so saved text that's been made to hold millions would stall the page.
+- Journeys take three bytes a move from the five megabytes that they share with the scores. A finished journey gives up its room before its score is saved, but other villages' journeys don't.
 
 ## The rules
 
@@ -63,6 +66,8 @@ These hold for every input, whenever the call returns. A swing is a series of po
 - **Undo, straight after a move or a restart, brings back exactly the position and the count from before it,** and redo then brings back those from after it. Longer runs of them are only tested.
 - **Aiming a preview changes neither the game nor what's saved. A hint never drives, undoes, redoes, restarts or saves.** It's only tested that the keys and the pointer aim when they should, and that a hint doesn't swap in another journey.
 - **The page only records a delivery for a move that has just reached the hill road,** and the score is that journey's count. It's only tested that it always does, that it's under the right village's name, and that saving the current village leaves the scores alone.
+- **A journey that's brought back has exactly the moves that were read, and stands where they lead from the start.** If one of them would be refused or reaches the hill road, it's a fresh start, with nothing to undo. Each move that's made adds just itself to its journey's route. It's only tested that the page saves that route after each change, that its text reads back the same, that the page resumes it in the right village, and that Undo then takes its moves back.
+- **Bringing a journey back saves nothing, and keeping one writes only under a journey's key, which is never the scores'.** So neither can record, change or erase a best score.
 - **Recording a delivery of par or more never makes a best score worse,** and changes no other village's. A saved score that's under par counts as none, so a delivery replaces it. A delivery under par would wipe out the best in that way, and it's only tested that there can't be one.
 
 ## What's checked as it runs
@@ -85,10 +90,12 @@ The other tests cover these:
 
 - Every village starts in a sound position, and both the solver and the tour find its par. Both use the game's own rules.
 - The contact test agrees with measuring from a thousand points along the blade, and random routes on a made-up map keep to the lanes and off the houses.
-- Random runs of moves, undos, redos and restarts agree with a plain list of routes.
-- The page: buttons, keys, held keys, drags, previews, undo, hints, saved scores, two tabs at once, the layout on five screens, the size of the canvases, and all twelve villages driven at par. Tests read pixels back for the rig, the props, the ghosts and the point of contact.
+- Random runs of moves, undos, redos, restarts and resumptions agree with a plain list of routes, and so do two tabs that take turns at random.
+- Damage to any one part of the saved scores costs only that part, and a saved journey that's no good costs nothing else.
+- Each move that a drag wants takes its carrier nearer to the pointer, all along the twelve par routes, so catching up comes to an end.
+- The page: buttons, keys, held keys, drags and flicks, keys during a drag, previews, undo, hints, the card and the other dialogs, saved scores and journeys, two tabs at once, the layout on five screens, the size of the canvases, and all twelve villages driven at par. Tests read pixels back for the rig, the props, the ghosts and the point of contact.
 
-Nothing checks how the sounds sound, or the smoke and the ducks, or that the painted blade stays inside the shapes that the rules test. The carriers' corners, the gates' posts and the trees' crowns are painted about a tenth of a square beyond theirs.
+Nothing checks how the sounds sound or when they're played, or the smoke and the ducks, or that the painted blade stays inside the shapes that the rules test. The carriers' corners, the gates' posts and the trees' crowns are painted about a tenth of a square beyond theirs.
 
 ## The code
 
@@ -98,7 +105,7 @@ Everything is in site/src.
 |-|-|
 | rules/ | The game, with no vars or views. Start at moves.stet, whose claims safety.stet follows through to the houses. The villages are text maps in levels.stet, and routes.tests has their solutions |
 | paint/ | Drawing on the canvas, in units of one square |
-| play.stet, progress.stet | The state of the game, and what's saved |
+| play.stet, progress.stet | The state of the game, and what's saved. A journey is saved as its moves, in the words of rules/notation.stet |
 | motion.stet | The picture, as it catches up with the game |
 | pointer.stet, handles.stet, commands.stet | The pointer and the keys |
 | app.stet and the other files | The views, their wording and the sounds |

@@ -96,6 +96,7 @@ pub fn drive(move: Move) {
     return
   }
 
+  // This comes before the score is saved, so that a finished journey makes room for it.
   keep_journey()
   @motion.play(swing.frames)
   sound.engine()
