@@ -17,9 +17,47 @@ A drag catches up with the pointer: one movement makes all the moves that trembl
 
 Par is the fewest moves possible. It earns three stars, up to five moves more earn two, and any delivery earns one. Undone moves and hints cost nothing. The card that greets a delivery waits until Villages or How to play is closed, and doesn't come if you choose another village.
 
+## The workshop
+
+The workshop holds one draft, 18 squares by 12, which outlasts a reload. New draft begins it again as plain grass, or as a copy of any village's start.
+
+- **Painting.** Choose grass, lane, pond, walled garden, house or tree, and click or drag. A quick drag leaves no gaps. Painting removes any piece that can no longer stand there.
+- **Placing.** A wagon or the hill road takes one square. The others take two, by two clicks or one drag: a gate's post and then the square that it lies across, a signpost's post and then the square that it governs, or the rig's rear carrier and then a square in the way that it faces. Placing the rig or the hill road again moves it. A piece that doesn't fit is refused, with the reason.
+- **Turning.** A gate goes clockwise to the next square that has room for it. A signpost begins by pointing east, and turns a quarter clockwise. The rig turns a quarter clockwise on its rear carrier, or end for end if there's no room for that.
+- **By keyboard.** The arrow keys move a cursor over the board, Space or Enter is a click, and holding either makes a drag. Each tool has its key on its button. Escape lets go of a piece that's half placed.
+- **Undo and redo,** by Z and Y, take a whole stroke at a time, and also cover beginning a new draft. They go back a thousand steps, and not past a reload.
+
+Where pieces can stand:
+
+- A wagon stands on grass or a lane. A gate has its post on grass, and lies across grass or a lane beside it. A signpost stands on grass, and governs one lane square that touches it at a side or a corner. No two of these share a square, or govern the same one. A wagon or a gate may be on a square that's governed, or on the hill road.
+- There's one rig, on four lane squares in a line. There's one hill road, on a lane at the board's edge, and not on one of those four.
+
+Check gives the first of these that applies. The page goes on meanwhile, and an edit stops the check and withdraws its answer.
+
+1. The rig or the hill road is missing.
+2. At its start the rig touches something that would stop it, or that it would shove or turn. The point is shown.
+3. There's no way through, or else the search gave up, having looked at 50,000 positions. A hint gives up at the same limit, and says so.
+4. The par.
+
+## Your villages, and links
+
+- A draft that has a par can be saved, and then opens for play. Its name has 1 to 30 characters (Unicode code points) once the spaces round it are trimmed. Names may repeat.
+- Villages lists yours after the twelve, oldest first, up to 50. One more is refused, and so is a save that the browser can't keep.
+- They play like the twelve, but never count toward the wind farm, and "Next village" never leads to one.
+- A saved village never changes. Saving a map that's already among yours opens that one, under its old name, even if you have 50.
+- Deleting one, in Villages, asks first, and takes its best and its journey too. If it was open, Little Budging opens. Another tab that has it open can drive on, but keeps nothing more for it.
+- Saved text isn't trusted, so one of yours is checked again the first time that it opens after each reload. If it fails, the game says why, and it can still be copied or deleted. One that can't be read isn't listed, and doesn't count toward the 50. Neither costs anything else.
+- Share, beside the name of one of yours, copies its link and shows it. The link holds the name and the map, and nothing else.
+- Opening a link checks its village, and then saves and opens it as above. The draft is left alone, and a reload doesn't follow the link again. A link that's cut short, can't be read or fails the check says why, and changes nothing that's kept.
+
+Two rules always hold:
+
+- Whatever a link or saved text says, any village that you can drive starts clear and can be finished, and its par is the fewest moves.
+- A best or a journey only ever shows in the village where it was driven.
+
 ## What's kept
 
-Your best scores, your current village and each village's journey are kept in the browser.
+Your best scores, your current village, each village's journey, your own villages and the draft are kept in the browser.
 
 - A journey is kept as it stood after the last move, undo, redo or restart in its village. After a reload, or on coming back, it appears at once and with no sound, exactly as its moves would leave things if they were driven from the start.
 - Undo then takes those moves back one by one, within its thousand steps. Steps to redo, and the journey from before a restart, aren't kept.
@@ -28,6 +66,7 @@ Your best scores, your current village and each village's journey are kept in th
 - A saved journey that can't be read, has a move that would be refused, or reaches the hill road is passed over whole. That village opens at its start, and nothing else is lost.
 - Keeping a journey or bringing one back never earns, changes or loses a best score.
 - With two tabs open, the last one to change a village's journey decides what's kept for it. Neither tab's board moves because of the other, and neither loses the other's scores or its journeys in other villages. They share the current village, so a reload opens the one that was chosen last in either.
+- Two tabs never lose each other's villages. The last to change the draft decides what's kept of it, and a draft that can't be read counts as plain grass. If the draft can't be saved, the workshop says so, and work goes on.
 - A saved best that can't be read counts as none, and so does one that's under par, which can't have been driven. Neither costs any other score, or the current village. Those only start afresh if their saved text can't be read at all.
 
 ## Limits
