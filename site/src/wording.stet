@@ -47,7 +47,13 @@ fn excuse_for(reason: Reason) -> Text {
   }
 }
 
+const gave_up = "gave up after {solver.most_positions.with_commas()} positions"
+
 pub fn advice_on(verdict: Verdict) -> Text {
+  if verdict is :gave_up {
+    return "The hint {gave_up}. There may still be a way through."
+  }
+
   :route(route) = verdict else return "There's no way through from here. Undo, or restart."
   move = route.first() else return ""
   "Drive the {move.end.name} carrier {move.heading.name}. The hill road is {route.size.with_noun("move", "moves")} away."

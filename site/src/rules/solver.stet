@@ -8,7 +8,10 @@ import ./rig { Carrier }
 import ./steering { Move }
 import ./village { Village }
 
-pub type Verdict = route(List<Move>) | no_way
+// A search gives up once it has looked at this many positions.
+pub const most_positions = 50_000
+
+pub type Verdict = route(List<Move>) | no_way | gave_up
 
 data Lead { position: Position, route: List<Move> }
 
@@ -17,10 +20,10 @@ data Lead { position: Position, route: List<Move> }
 data CarrierKey { x: Int, y: Int, axis: Axis }
 data Key { front: CarrierKey, rear: CarrierKey, props: List<Prop> }
 
-pub type Search { leads: Deque<Lead>, seen: Set<Key> }
+pub type Search { leads: Deque<Lead>, seen: Set<Key>, looks_left: Int }
 
-pub fn Search.new(start: Position) -> Search {
-  var search = Search { leads: Deque(), seen: Set() }
+pub fn Search.new(start: Position, limit: Int = most_positions) -> Search {
+  var search = Search { leads: Deque(), seen: Set(), looks_left: limit }
   search.add(Lead { position: start, route: [] })
   search
 }
@@ -28,6 +31,8 @@ pub fn Search.new(start: Position) -> Search {
 // Looks at one more position. It returns none until the search is over.
 pub fn Search.step(edit self, village: Village) -> Verdict? {
   lead = @leads.pop_front() else return :no_way
+  if @looks_left <= 0 { return :gave_up }
+  @looks_left -= 1
   if moves.has_arrived(village, lead.position) { return :route(lead.route) }
   for move in steering.moves_on_offer(village, lead.position.rig) {
     swing = moves.attempt(village, lead.position, move)
@@ -56,8 +61,8 @@ fn key_of(carrier: Carrier) -> CarrierKey {
   }
 }
 
-pub fn solve(village: Village, start: Position) -> Verdict {
-  var search = Search(start)
+pub fn solve(village: Village, start: Position, limit: Int = most_positions) -> Verdict {
+  var search = Search(start, limit: limit)
   loop {
     if search.step(village) is some(verdict) { return verdict }
   }

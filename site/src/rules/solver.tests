@@ -24,3 +24,13 @@ test "a position counts as new when only a prop has changed" {
     """
   expect verdict_on(map.replace("<", ">")) == :route(moves_in("Fe Fe Fe Fw Fe Fw Fe Fe Re Fn"))
 }
+
+test "a search only gives up while there's a position that it hasn't looked at" {
+  // The rig has three places here, and the hill road is the last of them or is out of reach.
+  (open, shut) = (maps.read("R++F+X"), maps.read("R++F++.X"))
+  expect solve(open.village, open.start, limit: 3) == :route(moves_in("Fe Fe"))
+  expect solve(shut.village, shut.start, limit: 3) == :no_way
+  for puzzle in [open, shut] {
+    expect solve(puzzle.village, puzzle.start, limit: 2) == :gave_up
+  }
+}
