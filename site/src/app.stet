@@ -17,7 +17,7 @@ import ./sound
 claim before progress.note_delivery(_, score) {
   any Logbook.drive(book, village, _) returned swing {
     swing.refusal is none
-      and book.journey.position.rig.front.at == village.hill_road.center()
+      and book.journey.position.rig.front.at == village.hill_road?.center()
       and score == book.journey.move_count()
   }
 }

@@ -10,8 +10,11 @@ const flower_colors: List<Text> = ["#fffbe8", "#ffe27a", "#f7b6cf"]
 pub fn paint(pen: Pen, village: Village) {
   paint_grass(pen, village)
   paint_lanes(pen, village)
-  paint_hill_road(pen, village)
-  paint_hill_sign(pen, village)
+  if village.hill_road is some(exit) {
+    paint_hill_road(pen, village, exit)
+    paint_hill_sign(pen, village, exit)
+  }
+
   paint_ponds(pen, village)
   paint_gardens(pen, village)
 }
@@ -94,14 +97,13 @@ fn paint_lanes(pen: Pen, village: Village) {
 }
 
 // The way off the map that the hill road takes.
-fn way_out(village: Village) -> Heading {
-  Heading.all.first_where(way => village.has(:lane, village.hill_road.next(way.opposite())))
-    else :east
+fn way_out(village: Village, exit: Square) -> Heading {
+  Heading.all.first_where(way => village.has(:lane, exit.next(way.opposite()))) else :east
 }
 
 // The hill road is tarmac, with a checkered line across it.
-fn paint_hill_road(pen: Pen, village: Village) {
-  placed(pen, village.hill_road.center(), way_out(village).vector().angle(), () => {
+fn paint_hill_road(pen: Pen, village: Village, exit: Square) {
+  placed(pen, exit.center(), way_out(village, exit).vector().angle(), () => {
     slab(pen, 0.1, 0.0, 1.1, 0.98, "#f6f3ea", corner: 0.1)
     slab(pen, 0.13, 0.0, 1.06, 0.88, "#59616b", corner: 0.06)
     for check in 0..12 {
@@ -121,14 +123,14 @@ fn paint_hill_road(pen: Pen, village: Village) {
 }
 
 // The name stands on the grass beside the road, where every map leaves room for it.
-fn paint_hill_sign(pen: Pen, village: Village) {
-  beside = if way_out(village).axis == :down {
+fn paint_hill_sign(pen: Pen, village: Village, exit: Square) {
+  beside = if way_out(village, exit).axis == :down {
     Point { x: 1.0 }
   } else {
     Point { x: -0.15, y: -0.95 }
   }
 
-  placed(pen, village.hill_road.center() + beside, 0.0, () => {
+  placed(pen, exit.center() + beside, 0.0, () => {
     slab(pen, 0.0, 0.0, 0.92, 0.72, "#ffffff", corner: 0.12)
     slab(pen, 0.0, 0.0, 0.85, 0.65, "#23623a", corner: 0.09)
     brush.label(pen, "HILL", 0.0, -0.12, 0.24, "#ffffff")

@@ -16,7 +16,7 @@ pub fn Swing.last(self) -> read Position { @frames[@frames.size - 1] }
 
 // The blade has to go up the hill tip first, so it's the front carrier that has to get there.
 pub fn has_arrived(village: Village, position: Position) -> Bool {
-  position.rig.front.at == village.hill_road.center()
+  position.rig.front.at == village.hill_road?.center()
 }
 
 // Each pose of a swing is close to the one before it, is clear of what's fixed, and moves just the

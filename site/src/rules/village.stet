@@ -16,7 +16,8 @@ pub table Ground | height: Height | half: F64 | holds_props: Bool {
   house          | :tall          | 0.5       | false
 }
 
-pub data Village { rows: List<List<Ground>>, hill_road: Square }
+// Only a draft in the workshop can be without a hill road.
+pub data Village { rows: List<List<Ground>>, hill_road: Square? }
 
 pub fn Village.width(self) -> Int { @rows.first()?.size else 0 }
 pub fn Village.height(self) -> Int { @rows.size }
