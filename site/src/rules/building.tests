@@ -1,8 +1,10 @@
 // Helpers for the tests of the workshop's rules. Columns and rows count from 1 here, as they do for
 // a player.
+import random
 import ./grid { Heading, Square }
 import ./levels
 import ./plan { Parking, Piece, Plan }
+import ./props { Prop }
 import ./village { Ground }
 
 pub fn at(column: Int, row: Int) -> Square { Square { column: column - 1, row: row - 1 } }
@@ -38,3 +40,25 @@ pub fn mile() -> Plan {
 }
 
 pub fn copy_of(index: Int) -> Plan { Plan.copy_of(levels.all[index].puzzle()) }
+
+// A muddle of ground and pieces, which may or may not have a rig and a hill road.
+pub fn muddle(seed: Int) -> Plan {
+  var dice = random.new(seed), plan = Plan()
+  (lanes, others) = (40 + dice.below(50), dice.below(12))
+  for square in Plan().village.squares_of(:grass) {
+    if dice.below(100) < lanes { plan.paint(square, :lane) }
+    if dice.below(100) < others { plan.paint(square, Ground.all[dice.below(6)]) }
+  }
+
+  for _ in 0..40 {
+    square = at(1 + dice.below(18), 1 + dice.below(12))
+    (way, other_way) = (Heading.all[dice.below(4)], Heading.all[dice.below(4)])
+    junction = if dice.below(2) == 0 { square.next(way) } else { square.next(way).next(way.clockwise) }
+    prop = [Prop.wagon(square), :gate(square, way), :signpost(square, junction, other_way)][dice.below(3)]
+    for piece in [Piece.prop(prop), :rig(Parking { rear: square, heading: way }), :hill_road(square)] {
+      plan.place(piece) catch _ { continue }
+    }
+  }
+
+  plan
+}
