@@ -62,3 +62,12 @@ pub fn muddle(seed: Int) -> Plan {
 
   plan
 }
+
+// Every square is a lane, with the rig as in the mile, and the hill road in the top right corner.
+pub fn open_field() -> Plan {
+  var plan = Plan()
+  for square in Plan().village.squares_of(:grass) { plan.paint(square, :lane) }
+  plus(plan, [rig_at(2, 6, :east), :hill_road(at(18, 1))])
+}
+
+pub fn crowded_field() -> Plan { plus(open_field(), [wagon(9, 4), wagon(9, 6), wagon(9, 8)]) }

@@ -114,6 +114,22 @@ pub fn shove_all(village: Village, props: [Prop], before: Rig, rig: Rig) -> List
   shoved
 }
 
+pub spec fn are_untouched(props: [Prop], rig: Rig) -> Bool {
+  every prop in props { not is_under_an_end(rig, prop) and is_clear_of_low_parts(rig, prop) }
+}
+
+// Fails if any part of the rig touches a prop.
+pub fn check_untouched(props: [Prop], rig: Rig) {
+  claim if succeeds { are_untouched(props, rig) }
+
+  for prop in props {
+    found = touch(rig, prop, is_overhang: true) else touch(rig, prop, is_overhang: false)
+    if found is some((part, contact)) {
+      fail Refusal { reason: :hits(part, kind_of(prop)), at: contact.at }
+    }
+  }
+}
+
 fn shove(
   village: Village,
   props: [Prop],
