@@ -29,10 +29,10 @@ pub view Atlas(on.close) {
 }
 
 view Card(level: Level, is_current: Bool, on.choose) {
-  live village = level.puzzle().village
+  live puzzle = level.puzzle()
 
   <button class="plain" aria-current={is_current} autofocus={is_current} on.click={on.choose()}>
-    <Scenery village={@village}/>
+    <Scenery village={@puzzle.village} props={@puzzle.start.props}/>
     <b>{level.name}</b>
     <Stars count={progress.stars_in(level)}/>
   </button>

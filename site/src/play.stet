@@ -13,7 +13,7 @@ import ./wording
 
 pub var level_index = progress.last_visited()
 pub live level = levels.all[@level_index]
-live puzzle = @level.puzzle()
+pub live puzzle = @level.puzzle()
 pub live village = @puzzle.village
 
 var logbook = kept_logbook()

@@ -3,12 +3,13 @@ import browser
 import ./paint/brush
 import ./paint/buildings
 import ./paint/land
+import ./rules/props { Prop }
 import ./rules/village { Village }
 
-pub view Scenery(village: Village) {
+pub view Scenery(village: Village, props: [Prop]) {
   fn repaint(canvas: HTMLCanvasElement) {
     pen = brush.prepare(canvas) else return
-    land.paint(pen, village)
+    land.paint(pen, village, props)
     buildings.paint(pen, village)
   }
 

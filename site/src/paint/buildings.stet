@@ -28,6 +28,12 @@ pub fn houses_of(village: Village) -> List<Block> {
     var width = 1, height = 1
     while squares_in(corner, width + 1, 1).all(square => left.has(square)) { width += 1 }
     while squares_in(corner, width, height + 1).all(square => left.has(square)) { height += 1 }
+
+    // Anything larger than a church becomes a row of cottages.
+    if width * height > 8 or max(width, height) > 4 {
+      (width, height) = (min(width, 3), min(height, if width >= 3 { 2 } else { 3 }))
+    }
+
     for square in squares_in(corner, width, height) { left.swap_remove(square) }
 
     half = Point { x: F64(width), y: F64(height) } / 2.0

@@ -2,17 +2,19 @@
 import browser
 import ../rules/geometry { Point }
 import ../rules/grid { Heading, Square }
+import ../rules/props { Prop }
 import ../rules/village { Ground, Village }
 import ./brush { Pen, disc, line, noise, oval, pick, placed, scattered, slab }
 
 const flower_colors: List<Text> = ["#fffbe8", "#ffe27a", "#f7b6cf"]
 
-pub fn paint(pen: Pen, village: Village) {
+// `props` aren't painted here, but the hill road's sign keeps off their squares.
+pub fn paint(pen: Pen, village: Village, props: [Prop]) {
   paint_grass(pen, village)
   paint_lanes(pen, village)
   if village.hill_road is some(exit) {
     paint_hill_road(pen, village, exit)
-    paint_hill_sign(pen, village, exit)
+    paint_hill_sign(pen, place_for_sign(village, exit, props), exit)
   }
 
   paint_ponds(pen, village)
@@ -96,9 +98,12 @@ fn paint_lanes(pen: Pen, village: Village) {
   }
 }
 
-// The way off the map that the hill road takes.
+// The way off the map that the hill road takes. In a corner, it carries straight on from its lane.
 fn way_out(village: Village, exit: Square) -> Heading {
-  Heading.all.first_where(way => village.has(:lane, exit.next(way.opposite()))) else :east
+  Heading.all
+      .filter(way => village.ground_at(exit.next(way)) is none)
+      .min_by(way => not village.has(:lane, exit.next(way.opposite())))
+    else panic("the hill road is at the edge")
 }
 
 // The hill road is tarmac, with a checkered line across it.
@@ -122,15 +127,18 @@ fn paint_hill_road(pen: Pen, village: Village, exit: Square) {
   })
 }
 
-// The name stands on the grass beside the road, where every map leaves room for it.
-fn paint_hill_sign(pen: Pen, village: Village, exit: Square) {
-  beside = if way_out(village, exit).axis == :down {
-    Point { x: 1.0 }
-  } else {
-    Point { x: -0.15, y: -0.95 }
-  }
+// The name stands on free grass beside the road if there's any, and otherwise on the road itself.
+fn place_for_sign(village: Village, exit: Square, props: [Prop]) -> Square {
+  Heading.all
+      .map(way => exit.next(way))
+      .filter(square => village.has(:grass, square) and not props.any(prop => prop.is_on(square)))
+      .min_by(square => square == exit.next(way_out(village, exit).opposite()))
+    else exit
+}
 
-  placed(pen, exit.center() + beside, 0.0, () => {
+fn paint_hill_sign(pen: Pen, square: Square, exit: Square) {
+  placed(pen, square.center(), 0.0, () => {
+    if square == exit { pen.scale(0.72, 0.72) }
     slab(pen, 0.0, 0.0, 0.92, 0.72, "#ffffff", corner: 0.12)
     slab(pen, 0.0, 0.0, 0.85, 0.65, "#23623a", corner: 0.09)
     brush.label(pen, "HILL", 0.0, -0.12, 0.24, "#ffffff")

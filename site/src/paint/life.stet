@@ -1,32 +1,62 @@
 // Paints what moves by itself and has no part in the puzzle: the smoke and the ducks.
 import browser
 import ../rules/geometry { Point }
+import ../rules/grid { Heading, Square }
 import ../rules/village { Village }
 import ./brush { Pen, disc, noise, oval, placed }
 import ./buildings
 
 // The places where these things are, which are found once for each village.
-pub data Haunts { chimneys: List<Point>, pond: Point? }
+pub data Haunts { chimneys: List<Point>, ponds: List<Point> }
 
 pub fn haunts_of(village: Village) -> Haunts {
   chimneys = buildings.houses_of(village).filter_map(house => buildings.chimney_of(house))
-
-  // No village has more than one pond, so the middle of the water is the middle of that pond.
-  water = village.squares_of(:pond)
-  var total = Point {}
-  for square in water { total += square.center() }
   Haunts {
     chimneys: chimneys.filter(at => noise(at, 7) < 0.55),
-    pond: if water.is_empty() { none } else { total / F64(water.size) },
+    ponds: ponds_of(village).filter_map(pond => place_to_swim(village, pond)),
   }
+}
+
+// The squares of each separate stretch of water.
+fn ponds_of(village: Village) -> List<List<Square>> {
+  var left = Set.of(village.squares_of(:pond)), ponds = List<List<Square>>()
+  for first in village.squares_of(:pond) {
+    var pond = List<Square>(), reached: List<Square> = [first]
+    while reached.pop() is some(square) {
+      if not left.swap_remove(square) { continue }
+      pond.push(square)
+      reached.append(Heading.all.map(way => square.next(way)))
+    }
+
+    if not pond.is_empty() { ponds.push(pond) }
+  }
+
+  ponds
+}
+
+// Ducks swim in a circle, as near the middle of their pond as there's room. A narrow one has none.
+fn place_to_swim(village: Village, pond: [Square]) -> Point? {
+  var total = Point {}
+  for square in pond { total += square.center() }
+  middle = total / F64(pond.size)
+  corners = pond.map(square => square.center() + Point { x: 0.5, y: 0.5 })
+  ([middle] + corners)
+    .filter(center => has_room_to_swim(village, center))
+    .min_by(center => center.squared_distance(middle))
+}
+
+fn has_room_to_swim(village: Village, center: Point) -> Bool {
+  reach = [-0.9, 0.0, 0.9]
+  reach.all(x => reach.all(y => village.has(:pond, Square.around(center + Point { x, y }))))
 }
 
 pub fn paint(pen: Pen, haunts: Haunts, seconds: F64) {
   for chimney in haunts.chimneys { paint_smoke(pen, chimney, seconds) }
-  pond = haunts.pond else return
-  paint_duck(pen, pond, seconds * 0.35, 1.0, "#ffffff")
-  for duckling in 1..=3 {
-    paint_duck(pen, pond, seconds * 0.35 - 0.15 - 0.45 * F64(duckling), 0.55, "#ffe066")
+  for pond in haunts.ponds {
+    paint_duck(pen, pond, seconds * 0.35, 1.0, "#ffffff")
+    for duckling in 1..=3 {
+      paint_duck(pen, pond, seconds * 0.35 - 0.15 - 0.45 * F64(duckling), 0.55, "#ffe066")
+    }
   }
 }
 

@@ -53,9 +53,22 @@ pub fn muddle(seed: Int) -> Plan {
   for _ in 0..40 {
     square = at(1 + dice.below(18), 1 + dice.below(12))
     (way, other_way) = (Heading.all[dice.below(4)], Heading.all[dice.below(4)])
-    junction = if dice.below(2) == 0 { square.next(way) } else { square.next(way).next(way.clockwise) }
-    prop = [Prop.wagon(square), :gate(square, way), :signpost(square, junction, other_way)][dice.below(3)]
-    for piece in [Piece.prop(prop), :rig(Parking { rear: square, heading: way }), :hill_road(square)] {
+    junction = if dice.below(2) == 0 {
+      square.next(way)
+    } else {
+      square.next(way).next(way.clockwise)
+    }
+
+    prop = [
+      Prop.wagon(square),
+      :gate(square, way),
+      :signpost(square, junction, other_way),
+    ][dice.below(3)]
+    for piece in [
+      Piece.prop(prop),
+      :rig(Parking { rear: square, heading: way }),
+      :hill_road(square),
+    ] {
       plan.place(piece) catch _ { continue }
     }
   }

@@ -115,7 +115,9 @@ pub fn shove_all(village: Village, props: [Prop], before: Rig, rig: Rig) -> List
 }
 
 pub spec fn are_untouched(props: [Prop], rig: Rig) -> Bool {
-  every prop in props { not is_under_an_end(rig, prop) and is_clear_of_low_parts(rig, prop) }
+  every prop in props {
+    not is_under_an_end(rig, prop) and is_clear_of_low_parts(rig, prop)
+  }
 }
 
 // Fails if any part of the rig touches a prop.
