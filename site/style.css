@@ -125,6 +125,15 @@ main {
 .tools button { flex-direction: column; gap: 0.15rem; height: auto; padding: 0.45rem 0; background: #ebe4c9; font-size: 0.8rem; touch-action: manipulation; }
 .tools button:hover:enabled { background: #e0d6b0; }
 
+.sheet { position: absolute; inset: 0; cursor: crosshair; touch-action: none; user-select: none; }
+.sheet svg { display: block; width: 100%; height: 100%; pointer-events: none; }
+.cursor { fill: none; stroke: white; stroke-width: 0.08; rx: 0.12; filter: drop-shadow(0 0 0.04px black); }
+
+.bench { gap: 0.4rem; }
+.bench .tools { gap: 0.25rem; }
+.bench .tools button { position: relative; min-width: 0; font-size: 0.72rem; }
+.bench .tools button[aria-pressed="true"] { background: #2f6b3f; color: white; }
+
 .stars { display: inline-flex; gap: 0.1em; color: #b9ae8a; }
 .stars span { display: flex; }
 .stars .earned { color: #c98a0b; }
@@ -194,6 +203,9 @@ dialog h2 { font-size: 1.5rem; }
   .report { min-height: 3.2rem; padding-block: 0.25rem; }
   .advice { min-height: 2lh; }
   .game > header button span { display: none; }
+  .game > header { gap: 0; }
+  h1 { line-height: 1; white-space: normal; }
+  h1 span { white-space: nowrap; }
   .pads { justify-content: space-around; }
 }
 

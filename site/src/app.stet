@@ -4,6 +4,7 @@ import ./arrival { Arrival }
 import ./atlas { Atlas }
 import ./board { Board }
 import ./commands
+import ./drafting
 import ./help { Help }
 import ./panel { Briefing, Controls }
 import ./play
@@ -11,6 +12,7 @@ import ./progress
 import ./rules/logbook { Logbook }
 import ./rules/records { Records }
 import ./sound
+import ./workshop { Workshop }
 
 // A score is only recorded for a move that has just reached the hill road, and it's that journey's
 // count. The other three claims leave no way round this one.
@@ -29,6 +31,7 @@ claim never uses Storage.set except [
   progress.note_delivery,
   progress.note_visit,
   progress.keep_route,
+  progress.keep_draft,
   sound.toggle,
 ]
 
@@ -36,12 +39,13 @@ view Page() {
   var shows_atlas = false
   var shows_help = false
 
-  <div class="game light" on.keydown={commands.press(event)}>
+  <div class="game light" on.keydown={if not drafting.is_open { commands.press(event) }}>
     <header>
       <h1>"Long Blade, " <span>"Small Village"</span></h1>
       <button class="ghost" aria-label="Villages" on.click={@shows_atlas = true}>
         <Icon name={icons.map}/><span>"Villages"</span>
       </button>
+      <WorkshopButton/>
       <button class="ghost" aria-label="How to play" on.click={@shows_help = true}>
         <Icon name={icons.circle_help}/><span>"How to play"</span>
       </button>
@@ -55,12 +59,30 @@ view Page() {
       </button>
     </header>
     <main>
-      <Briefing/>
-      <Board/>
-      <Controls/>
+      if drafting.is_open {
+        <Workshop/>
+      } else {
+        <Briefing/>
+        <Board/>
+        <Controls/>
+      }
     </main>
-    if play.has_arrived { <Arrival must_wait={@shows_atlas or @shows_help}/> }
+    if play.has_arrived {
+      <Arrival must_wait={@shows_atlas or @shows_help or drafting.is_open}/>
+    }
     if @shows_atlas { <Atlas on.close={@shows_atlas = false}/> }
     if @shows_help { <Help on.close={@shows_help = false}/> }
   </div>
+}
+
+view WorkshopButton() {
+  live label = if drafting.is_open { "Back to play" } else { "Workshop" }
+
+  <button
+    class="ghost"
+    aria-label={@label}
+    on.click={if drafting.is_open { drafting.close() } else { drafting.open() }}
+  >
+    <Icon name={if drafting.is_open { icons.truck } else { icons.hammer }}/><span>{@label}</span>
+  </button>
 }

@@ -7,7 +7,7 @@ import ./rules/journey { stars_for }
 import ./stars { Stars }
 import ./wind_farm { WindFarm }
 
-// `must_wait` is true while another dialog is open.
+// `must_wait` is true while another dialog or the workshop is open.
 pub view Arrival(must_wait: Bool) {
   var is_open = false
   live moves = play.journey.move_count()

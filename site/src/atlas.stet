@@ -1,5 +1,6 @@
 // The dialog in which to choose a village.
 import widgets/dialog
+import ./drafting
 import ./play
 import ./progress
 import ./rules/levels { Level }
@@ -10,6 +11,7 @@ pub view Atlas(on.close) {
   // Choosing the village that's under way just goes back to it, with its moves intact.
   fn choose(index: Int) {
     if index != play.level_index { play.visit(index) }
+    drafting.close()
     on.close()
   }
 

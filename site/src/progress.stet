@@ -1,8 +1,10 @@
-// The player's records and journeys, kept in the browser between visits.
+// The player's records, journeys and draft, kept in the browser between visits.
 import storage
 import ./rules/journey { stars_for }
 import ./rules/levels { Level }
 import ./rules/notation
+import ./rules/plan { Plan }
+import ./rules/plan_text
 import ./rules/records { Records }
 import ./rules/steering { Move }
 
@@ -54,4 +56,18 @@ pub fn keep_route(level: Level, route: [Move]) -> Bool {
     journey_key(level),
     if route.is_empty() { none } else { notation.write(route) },
   )
+}
+
+// Like a journey, the draft is only read as the page opens.
+const draft_key = "long-blade-draft"
+
+pub fn kept_draft() -> Plan {
+  plan_text.read(Storage.get(:local, draft_key) else "") else Plan()
+}
+
+// Returns false if the browser's storage is full or turned off.
+pub fn keep_draft(plan: Plan) -> Bool {
+  claim before Storage.set(_, key, _) { key == draft_key }
+
+  Storage.set(:local, draft_key, plan_text.write(plan))
 }

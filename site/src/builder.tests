@@ -1,0 +1,32 @@
+// What a player does and sees in the workshop, for the page tests. Columns and rows count from 1.
+import test_tabs { BrowserTab, css }
+import ./player { open_game, pixels_at }
+import ./rules/plan { Plan }
+import ./rules/plan_text
+
+pub fn open_workshop() -> BrowserTab {
+  tab = open_game()
+  tab.click("Workshop")
+  tab
+}
+
+pub fn point_at(tab: BrowserTab, column: Int, row: Int) {
+  (across, down) = pixels_at(tab, F64(column - 1), F64(row - 1))
+  tab.point_at(css(".sheet"), across, down)
+}
+
+// Chooses a tool, and drags it through some squares. With just one, that's a click.
+pub fn stroke(tab: BrowserTab, tool: Str, squares: [(Int, Int)]) {
+  tab.click(tool)
+  for index, (column, row) in squares {
+    point_at(tab, column, row)
+    if index == 0 { tab.pointer_down() }
+  }
+
+  tab.pointer_up()
+}
+
+// The draft, as the browser has saved it.
+pub fn draft_in(tab: BrowserTab) -> Plan? {
+  plan_text.read(try tab.stored(:local, "long-blade-draft"))
+}

@@ -1,0 +1,48 @@
+// The workshop's board: a picture of the draft, under a sheet that takes the pointer.
+import ./drafting { Hand }
+import ./rules/grid { Square }
+import ./rules/levels { columns, rows }
+import ./sketch { Sketch }
+
+fn square_under(event: PointerEvent) -> Square {
+  size = event.width / F64(columns)
+  Square {
+    column: (event.x / size).floor().to_int_clamped(),
+    row: (event.y / size).floor().to_int_clamped(),
+  }
+}
+
+fn is_held_by(event: PointerEvent) -> Bool { drafting.hand == Hand.pointer(event.id) }
+
+// A second finger doesn't steal a stroke.
+fn press(event: PointerEvent) {
+  if event.button != 0 or (drafting.hand is some(:pointer(id)) and id != event.id) { return }
+  drafting.press(:pointer(event.id), square_under(event))
+}
+
+fn move(event: PointerEvent) {
+  if is_held_by(event) or drafting.hand is none { drafting.move_to(square_under(event)) }
+}
+
+pub view Easel() {
+  <div class="board">
+    <Sketch plan={drafting.plan}/>
+    <div
+      class="sheet"
+      on.pointerdown={press(event)}
+      on.pointermove={move(event)}
+      on.pointerup={if is_held_by(event) { drafting.let_go() }}
+      on.pointercancel={if is_held_by(event) { drafting.let_go() }}
+    >
+      <svg viewBox="0 0 {columns} {rows}" aria-hidden="true">
+        <rect
+          class="cursor"
+          x={drafting.cursor.column}
+          y={drafting.cursor.row}
+          width="1"
+          height="1"
+        />
+      </svg>
+    </div>
+  </div>
+}

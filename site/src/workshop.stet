@@ -1,0 +1,36 @@
+// The workshop, which takes the place of the game while it's open.
+import icons { Icon }
+import ./drafting
+import ./easel { Easel }
+import ./tools { Tool }
+
+pub view Workshop() {
+  <section class="briefing">
+    <p class="eyebrow">"A village of your own"</p>
+    <h2>"The workshop"</h2>
+    <p class="advice">{tools.advice_for(drafting.tool)}</p>
+  </section>
+  <Easel/>
+  <section class="controls bench" aria-label="Tools">
+    <div class="tools" role="group" aria-label="Ground">
+      for tool in Tool.all { <ToolButton tool={tool}/> }
+    </div>
+    <div class="tools">
+      <button disabled={not drafting.can_undo} on.click={drafting.undo()}>
+        <Icon name={icons.undo_2}/>"Undo"
+      </button>
+      <button disabled={not drafting.can_redo} on.click={drafting.redo()}>
+        <Icon name={icons.redo_2}/>"Redo"
+      </button>
+    </div>
+    <p class="report" role="status">
+      if not drafting.is_kept { " This browser couldn't save the draft." }
+    </p>
+  </section>
+}
+
+view ToolButton(tool: Tool) {
+  <button aria-pressed={tool == drafting.tool} on.click={drafting.choose(tool)}>
+    <Icon name={tool.icon}/>{tool.label}
+  </button>
+}
