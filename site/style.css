@@ -127,7 +127,9 @@ main {
 
 .sheet { position: absolute; inset: 0; cursor: crosshair; touch-action: none; user-select: none; }
 .sheet svg { display: block; width: 100%; height: 100%; pointer-events: none; }
-.cursor { fill: none; stroke: white; stroke-width: 0.08; rx: 0.12; filter: drop-shadow(0 0 0.04px black); }
+.cursor { fill: none; stroke: white; stroke-width: 0.08; filter: drop-shadow(0 0 0.04px black); }
+.anchor { fill: rgb(248 198 48 / 0.6); stroke: #c98a0b; stroke-width: 0.06; }
+.choice { fill: rgb(255 255 255 / 0.35); stroke: white; stroke-width: 0.05; stroke-dasharray: 0.14; }
 
 .bench { gap: 0.4rem; }
 .bench .tools { gap: 0.25rem; }

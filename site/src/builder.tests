@@ -15,6 +15,12 @@ pub fn point_at(tab: BrowserTab, column: Int, row: Int) {
   tab.point_at(css(".sheet"), across, down)
 }
 
+pub fn click_on(tab: BrowserTab, column: Int, row: Int) {
+  point_at(tab, column, row)
+  tab.pointer_down()
+  tab.pointer_up()
+}
+
 // Chooses a tool, and drags it through some squares. With just one, that's a click.
 pub fn stroke(tab: BrowserTab, tool: Str, squares: [(Int, Int)]) {
   tab.click(tool)
@@ -29,4 +35,10 @@ pub fn stroke(tab: BrowserTab, tool: Str, squares: [(Int, Int)]) {
 // The draft, as the browser has saved it.
 pub fn draft_in(tab: BrowserTab) -> Plan? {
   plan_text.read(try tab.stored(:local, "long-blade-draft"))
+}
+
+pub fn build_mile(tab: BrowserTab) {
+  stroke(tab, "Lane", [(1, 6), (18, 6)])
+  stroke(tab, "Rig", [(2, 6), (5, 6)])
+  stroke(tab, "Hill road", [(18, 6)])
 }

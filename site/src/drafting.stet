@@ -3,8 +3,9 @@ import ./play
 import ./progress
 import ./rules/draft { Draft }
 import ./rules/grid { Square }
-import ./rules/plan { Plan, is_on_board }
+import ./rules/plan { Misfit, Plan, is_on_board }
 import ./tools { Tool }
+import ./wording
 
 pub var is_open = false
 
@@ -25,6 +26,13 @@ pub var cursor = Square { column: 8, row: 5 }
 pub type Hand = pointer(id: Int)
 pub var hand: Hand? = none
 
+// The first square of a piece that's waiting for its second.
+pub var anchor: Square? = none
+pub live choices = if @anchor is some(first) { @tool.choices(@plan, first) } else { [] }
+
+pub var report = ""
+pub var is_refused = false
+
 pub fn open() {
   play.hold(none)
   play.aim_at(none)
@@ -42,9 +50,19 @@ pub fn choose(tool: Tool) {
 }
 
 pub fn press(hand: Hand, square: Square) {
+  waiting = @anchor
   let_go()
+  if not is_on_board(square) { return }
   (@hand, @cursor) = (hand, square)
-  move_to(square)
+  if @tool.ground is not none {
+    move_to(square)
+  } else if waiting is some(first) {
+    if first != square { apply(first, square) }
+  } else if tools.anchorage_of(@tool) is some((ground, misfit)) {
+    if @plan.village.has(ground, square) { @anchor = square } else { refuse(misfit) }
+  } else {
+    apply(square, square)
+  }
 }
 
 pub fn move_to(square: Square) {
@@ -56,10 +74,32 @@ pub fn move_to(square: Square) {
   }
 }
 
-// Ends the stroke that's under way, even if its button is still down.
-pub fn let_go() {
+// A piece that's dragged from its first square lands on its second. One that's only clicked waits.
+pub fn release() {
+  if @anchor is some(first) and first != @cursor {
+    apply(first, @cursor)
+    @anchor = none
+  }
+
   @hand = none
   @draft.end_stroke()
+}
+
+// Ends the stroke that's under way, even if its button is still down, and drops a piece that's half
+// placed.
+pub fn let_go() {
+  @anchor = none
+  release()
+}
+
+fn apply(first: Square, second: Square) {
+  before = @plan
+  @draft.change_to(@tool.applied(before, first, second) catch misfit { return refuse(misfit) })
+  follow_change_from(before)
+}
+
+fn refuse(misfit: Misfit) {
+  (@report, @is_refused) = (wording.excuse_for_misfit(misfit), true)
 }
 
 pub fn undo() {
@@ -78,5 +118,6 @@ pub fn redo() {
 
 fn follow_change_from(before: Plan) {
   if @plan == before { return }
+  (@report, @is_refused) = ("", false)
   @is_kept = progress.keep_draft(@plan)
 }

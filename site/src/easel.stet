@@ -31,18 +31,20 @@ pub view Easel() {
       class="sheet"
       on.pointerdown={press(event)}
       on.pointermove={move(event)}
-      on.pointerup={if is_held_by(event) { drafting.let_go() }}
+      on.pointerup={if is_held_by(event) { drafting.release() }}
       on.pointercancel={if is_held_by(event) { drafting.let_go() }}
     >
       <svg viewBox="0 0 {columns} {rows}" aria-hidden="true">
-        <rect
-          class="cursor"
-          x={drafting.cursor.column}
-          y={drafting.cursor.row}
-          width="1"
-          height="1"
-        />
+        for square in drafting.choices key (square.column, square.row) {
+          <Mark square={square} class="choice"/>
+        }
+        if drafting.anchor is some(square) { <Mark square={square} class="anchor"/> }
+        <Mark square={drafting.cursor} class="cursor"/>
       </svg>
     </div>
   </div>
+}
+
+view Mark(square: Square, ...rect) {
+  <rect x={square.column} y={square.row} width="1" height="1" rx="0.12" .../>
 }

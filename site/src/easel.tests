@@ -1,7 +1,7 @@
 import test_tabs { css, wait }
-import ./builder { draft_in, open_workshop, point_at, stroke }
+import ./builder { build_mile, click_on, draft_in, open_workshop, point_at, stroke }
 import ./player { color_on, pixels_at, report, score }
-import ./rules/building { at, bare_lane, painted }
+import ./rules/building { at, bare_lane, mile, painted, plus, rig_at, wagon }
 import ./rules/village { Ground }
 import ./rules/plan { Plan }
 
@@ -90,4 +90,78 @@ test "the keys don't drive while the workshop is open, and the journey is there 
   tab.click("Back to play")
   tab.press("right")
   expect score(tab) == ["1", "13", "–"]
+}
+
+test "each piece is placed by clicks or by a drag, and is drawn where it stands" {
+  tab = open_workshop()
+  build_mile(tab)
+  stroke(tab, "Wagon", [(10, 6)])
+  is_dragged = each(true, false)
+  for (tool, first, second) in [("Gate", (12, 5), (12, 6)), ("Signpost", (14, 7), (15, 6))] {
+    if is_dragged {
+      stroke(tab, tool, [first, second])
+    } else {
+      stroke(tab, tool, [first])
+      expect tab.count(css(".choice")) == if tool == "Gate" { 4 } else { 3 }
+      click_on(tab, second.0, second.1)
+    }
+  }
+
+  expect draft_in(tab) == plus(mile(), [
+    wagon(10, 6),
+    :prop(:gate(at(12, 5), :south)),
+    :prop(:signpost(at(14, 7), at(15, 6), :east)),
+  ])
+  wait(300ms)
+  expect color_on(tab, ".sketch", 8.635, 5.0) == "#9a4a2a"  // The wagon's side.
+  expect color_on(tab, ".sketch", 14.0, 5.25) == "#7b3fb8"  // The arrow on the junction.
+  expect color_on(tab, ".sketch", 5.9, 5.0) == "#e23b32"    // The blade's red tip.
+  expect color_on(tab, ".sketch", 17.35, 5.0) == "#59616b"  // The hill road.
+}
+
+test "a piece that doesn't fit is refused with the reason, and leaves nothing to undo" {
+  tab = open_workshop()
+  build_mile(tab)
+  tries: List<(Text, List<(Int, Int)>, Text)> = [
+    ("Gate", [(9, 6)], "A post has to stand on grass."),
+    ("Gate", [(9, 5), (10, 6)], "A gate lies across a square that's beside its post."),
+    ("Gate", [(18, 5), (19, 5)], "A gate has to lie across grass or a lane."),
+    ("Signpost", [(9, 5), (9, 4)], "A signpost has to govern a lane."),
+    ("Rig", [(9, 6), (12, 7)], "The rig needs four lane squares in a line."),
+    ("Rig", [(15, 6), (16, 6)], "The hill road can't be under the rig."),
+    ("Hill road", [(9, 6)], "The hill road has to be on a lane at the board's edge."),
+    ("Turn", [(18, 6)], "There's no gate, signpost or rig there to turn."),
+  ]
+  for (tool, squares, reason) in tries {
+    stroke(tab, tool, squares)
+    expect report(tab) == reason and draft_in(tab) == mile()
+  }
+
+  tab.click("Undo")
+  expect draft_in(tab) == plus(bare_lane(), [rig_at(2, 6, :east)]) and report(tab) == ""
+}
+
+test "turning and removing are steps, and one undo brings back what a stroke painted away" {
+  tab = open_workshop()
+  build_mile(tab)
+  stroke(tab, "Turn", [(3, 6)])
+  expect draft_in(tab) == plus(mile(), [rig_at(5, 6, :west)])
+  stroke(tab, "Remove", [(3, 6)])
+  expect draft_in(tab) == plus(bare_lane(), [:hill_road(at(18, 6))])
+  for _ in 0..2 { tab.click("Undo") }
+
+  stroke(tab, "Grass", [(1, 6), (18, 6)])
+  expect draft_in(tab) == Plan()
+  tab.click("Undo")
+  expect draft_in(tab) == mile()
+}
+
+test "a piece that's half placed is dropped at a second click there, or another tool, or an undo" {
+  tab = open_workshop()
+  build_mile(tab)
+  stroke(tab, "Gate", [(9, 5)])
+  expect report(tab) == "Now choose its second square."
+  way = each("", "Signpost", "Undo")
+  if way == "" { click_on(tab, 9, 5) } else { tab.click(way) }
+  expect tab.count(css(".anchor")) == 0 and draft_in(tab)?.props == []
 }

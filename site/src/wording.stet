@@ -2,6 +2,7 @@
 import ./rules/geometry { Point }
 import ./rules/maps { Position }
 import ./rules/moves { Swing }
+import ./rules/plan { Misfit }
 import ./rules/props { Prop }
 import ./rules/refusals { Obstacle, Reason }
 import ./rules/rig { End, Part }
@@ -67,4 +68,21 @@ pub fn describe(position: Position) -> Text {
 
 fn place(at: Point) -> Text {
   "column {(at.x + 1.0).round_to(1)}, row {(at.y + 1.0).round_to(1)}"
+}
+
+pub table excuse_for_misfit(misfit: Misfit) -> Str {
+  :wagon_ground        => "A wagon has to stand on grass or a lane."
+  :post_ground         => "A post has to stand on grass."
+  :gate_ground         => "A gate has to lie across grass or a lane."
+  :gate_apart          => "A gate lies across a square that's beside its post."
+  :junction_ground     => "A signpost has to govern a lane."
+  :junction_apart      => "A signpost governs a square that touches it at a side or a corner."
+  :rig_ground          => "The rig needs four lane squares in a line."
+  :hill_road_ground    => "The hill road has to be on a lane at the board's edge."
+  :square_taken        => "A wagon, a gate or a signpost is there already."
+  :junction_taken      => "Another signpost governs that square."
+  :hill_road_under_rig => "The hill road can't be under the rig."
+  :no_room_to_turn     => "That gate has no room to turn."
+  :nothing_to_turn     => "There's no gate, signpost or rig there to turn."
+  :nothing_to_remove   => "There's no piece there. To clear the ground, paint it with grass."
 }

@@ -13,9 +13,13 @@ pub view Workshop() {
   <Easel/>
   <section class="controls bench" aria-label="Tools">
     <div class="tools" role="group" aria-label="Ground">
-      for tool in Tool.all { <ToolButton tool={tool}/> }
+      for tool in Tool.all if tool.ground is not none { <ToolButton tool={tool}/> }
     </div>
-    <div class="tools">
+    <div class="tools" role="group" aria-label="Pieces">
+      for tool in [Tool.wagon, :gate, :signpost, :rig, :hill_road] { <ToolButton tool={tool}/> }
+    </div>
+    <div class="tools" role="group" aria-label="Changes">
+      for tool in [Tool.turn, :remove] { <ToolButton tool={tool}/> }
       <button disabled={not drafting.can_undo} on.click={drafting.undo()}>
         <Icon name={icons.undo_2}/>"Undo"
       </button>
@@ -23,7 +27,8 @@ pub view Workshop() {
         <Icon name={icons.redo_2}/>"Redo"
       </button>
     </div>
-    <p class="report" role="status">
+    <p class="report" class.refused={drafting.is_refused and drafting.anchor is none} role="status">
+      if drafting.anchor is none { {drafting.report} } else { "Now choose its second square." }
       if not drafting.is_kept { " This browser couldn't save the draft." }
     </p>
   </section>

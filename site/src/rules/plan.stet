@@ -22,11 +22,12 @@ pub fn Parking.rig(self) -> Rig {
 
 pub type Piece = prop(Prop) | rig(Parking) | hill_road(Square)
 
-// Why a piece can't go where it's wanted.
+// Why a piece can't be placed, turned or removed.
 pub type Misfit =
   | wagon_ground
   | post_ground
   | gate_ground
+  | gate_apart
   | junction_ground
   | junction_apart
   | rig_ground
@@ -34,6 +35,9 @@ pub type Misfit =
   | square_taken
   | junction_taken
   | hill_road_under_rig
+  | no_room_to_turn
+  | nothing_to_turn
+  | nothing_to_remove
 
 pub type Plan {
   pub readonly village: Village,
@@ -117,6 +121,49 @@ pub fn Plan.remove(edit self, piece: Piece) {
     :prop(prop) => @props.retain(other => other != prop)
     :rig(_) => @parking = none
     :hill_road(_) => @village.hill_road = none
+  }
+}
+
+// The pieces that stand on a square, from the top down, and then any signpost that governs it.
+pub fn Plan.pieces_at(self, square: Square) -> List<Piece> {
+  standing = @pieces().filter(piece => match piece {
+    :prop(prop) => prop.is_on(square)
+    :rig(parking) => is_under(parking, square)
+    :hill_road(exit) => exit == square
+  })
+
+  standing
+    + @pieces().filter(piece => piece is :prop(:signpost(_, junction, _)) and junction == square)
+}
+
+pub fn Plan.remove_at(edit self, square: Square) {
+  @remove(@pieces_at(square).first() else fail Misfit.nothing_to_remove)
+}
+
+pub fn Plan.turn_at(edit self, square: Square) {
+  piece = @pieces_at(square).first_where(here => not turns_of(here).is_empty())
+    else fail Misfit.nothing_to_turn
+  var rest = self
+  rest.remove(piece)
+  rest.place(
+    turns_of(piece).first_where(turned => rest.misfit_of(turned) is none)
+      else fail Misfit.no_room_to_turn
+  )
+  self = rest
+}
+
+// The ways that a piece could turn, in the order that they're tried.
+fn turns_of(piece: Piece) -> List<Piece> {
+  match piece {
+    :prop(:gate(post, way)) => [way.clockwise, way.opposite(), way.counterclockwise()].map(
+      turned => Piece.prop(:gate(post, turned))
+    )
+    :prop(:signpost(post, junction, way)) => [:prop(:signpost(post, junction, way.clockwise))]
+    :rig(parking) => [
+      :rig(Parking { ..parking, heading: parking.heading.clockwise }),
+      :rig(Parking { rear: parking.squares()[3], heading: parking.heading.opposite() }),
+    ]
+    :prop(:wagon(_)) | :hill_road(_) => []
   }
 }
 

@@ -1,5 +1,5 @@
 import random
-import ./building { at, bare_lane, copy_of, mile, painted, plus, rig_at, wagon }
+import ./building { at, bare_lane, copy_of, mile, open_field, painted, plus, rig_at, wagon }
 import ./levels
 
 const gate = Piece.prop(:gate(at(10, 5), :south))
@@ -92,4 +92,40 @@ test "a copy of each of the twelve has its ground, its rig, and its props in the
   (plan, puzzle) = (copy_of(index), levels.all[index].puzzle())
   expect plan.village == puzzle.village and plan.props == puzzle.start.props
   expect plan.parking?.rig() == puzzle.start.rig
+}
+
+// What turning the piece on a square puts in its place.
+fn turned(take plan: Plan, square: Square) -> List<Piece> {
+  before = plan.pieces()
+  plan.turn_at(square)
+  expect plan.pieces().size == before.size
+  plan.pieces().filter(piece => not before.has(piece))
+}
+
+test "a gate turns clockwise to the next square that has room" {
+  expect turned(furnished(), each(at(10, 5), at(10, 6))) == [:prop(:gate(at(10, 5), :west))]
+  hemmed = painted(plus(furnished(), [wagon(9, 5)]), at(10, 4), :pond)
+  expect turned(hemmed, at(10, 5)) == [:prop(:gate(at(10, 5), :east))]
+  expect turned(painted(hemmed, at(11, 5), :tree), at(10, 5)) fails Misfit.no_room_to_turn
+}
+
+test "a signpost turns from its post or its junction, and a wagon or the hill road doesn't turn" {
+  expect turned(furnished(), each(at(12, 5), at(13, 6)))
+    == [:prop(:signpost(at(12, 5), at(13, 6), :south))]
+  expect turned(furnished(), each(at(8, 6), at(18, 6), at(1, 1))) fails Misfit.nothing_to_turn
+}
+
+test "the rig turns on its rear carrier if there's room, and otherwise end for end" {
+  expect turned(open_field(), at(4, 6)) == [rig_at(2, 6, :south)]
+  expect turned(mile(), at(4, 6)) == [rig_at(5, 6, :west)]
+}
+
+test "removing takes one piece at a time, from the top" {
+  var plan = plus(mile(), [wagon(3, 6), :prop(:signpost(at(3, 5), at(3, 6), :east))])
+  for left in [3, 2, 1] {
+    plan.remove_at(at(3, 6))
+    expect plan.pieces().size == left and (plan.parking is none) == (left < 3)
+  }
+
+  expect plan.remove_at(at(3, 6)) fails Misfit.nothing_to_remove
 }
