@@ -126,6 +126,7 @@ main {
 .tools button:hover:enabled { background: #e0d6b0; }
 
 .sheet { position: absolute; inset: 0; cursor: crosshair; touch-action: none; user-select: none; }
+.sheet:focus-visible { outline: 3px solid #2f6b3f; outline-offset: -3px; border-radius: 14px; }
 .sheet svg { display: block; width: 100%; height: 100%; pointer-events: none; }
 .cursor { fill: none; stroke: white; stroke-width: 0.08; filter: drop-shadow(0 0 0.04px black); }
 .anchor { fill: rgb(248 198 48 / 0.6); stroke: #c98a0b; stroke-width: 0.06; }
@@ -135,6 +136,8 @@ main {
 .bench .tools { gap: 0.25rem; }
 .bench .tools button { position: relative; min-width: 0; font-size: 0.72rem; }
 .bench .tools button[aria-pressed="true"] { background: #2f6b3f; color: white; }
+.bench .tools small { position: absolute; inset: 0.1rem 0.3rem auto auto; color: inherit; font-size: 0.6rem; opacity: 0.75; }
+.whereabouts { margin: 0; overflow: hidden; color: var(--faint-ink); font-size: 0.8rem; text-overflow: ellipsis; white-space: nowrap; }
 
 .stars { display: inline-flex; gap: 0.1em; color: #b9ae8a; }
 .stars span { display: flex; }
@@ -212,5 +215,5 @@ dialog h2 { font-size: 1.5rem; }
 }
 
 @media (hover: none) {
-  .pad small { display: none; }
+  .pad small, .bench .tools small { display: none; }
 }

@@ -13,6 +13,7 @@ import ./rules/logbook { Logbook }
 import ./rules/records { Records }
 import ./sound
 import ./workshop { Workshop }
+import ./workshop_keys
 
 // A score is only recorded for a move that has just reached the hill road, and it's that journey's
 // count. The other three claims leave no way round this one.
@@ -39,7 +40,10 @@ view Page() {
   var shows_atlas = false
   var shows_help = false
 
-  <div class="game light" on.keydown={if not drafting.is_open { commands.press(event) }}>
+  <div
+    class="game light"
+    on.keydown={if drafting.is_open { workshop_keys.press(event) } else { commands.press(event) }}
+  >
     <header>
       <h1>"Long Blade, " <span>"Small Village"</span></h1>
       <button class="ghost" aria-label="Villages" on.click={@shows_atlas = true}>

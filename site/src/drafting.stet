@@ -2,7 +2,8 @@
 import ./play
 import ./progress
 import ./rules/draft { Draft }
-import ./rules/grid { Square }
+import ./rules/grid { Heading, Square }
+import ./rules/levels { columns, rows }
 import ./rules/plan { Misfit, Plan, is_on_board }
 import ./tools { Tool }
 import ./wording
@@ -23,7 +24,7 @@ pub var tool = Tool.lane
 pub var cursor = Square { column: 8, row: 5 }
 
 // What's pressed down on the board.
-pub type Hand = pointer(id: Int)
+pub type Hand = pointer(id: Int) | key
 pub var hand: Hand? = none
 
 // The first square of a piece that's waiting for its second.
@@ -72,6 +73,13 @@ pub fn move_to(square: Square) {
     @draft.paint(from, square, ground)
     follow_change_from(before)
   }
+}
+
+// Moves the cursor by an arrow key, which takes it over from any pointer.
+pub fn step(way: Heading) {
+  if @hand is some(:pointer(_)) { let_go() }
+  next = @cursor.next(way)
+  move_to(Square { column: next.column.clamp(0, columns - 1), row: next.row.clamp(0, rows - 1) })
 }
 
 // A piece that's dragged from its first square lands on its second. One that's only clicked waits.

@@ -1,4 +1,4 @@
-// The workshop's board: a picture of the draft, under a sheet that takes the pointer.
+// The workshop's board: a picture of the draft, under a sheet that takes the pointer and the keys.
 import ./drafting { Hand }
 import ./rules/grid { Square }
 import ./rules/levels { columns, rows }
@@ -24,11 +24,27 @@ fn move(event: PointerEvent) {
   if is_held_by(event) or drafting.hand is none { drafting.move_to(square_under(event)) }
 }
 
+fn is_click(event: KeyEvent) -> Bool { event.key is " " | "Enter" }
+
+// Holding the key down while the cursor moves makes a drag.
+fn press_key(event: KeyEvent) {
+  if not is_click(event) { return }
+  event.prevent_default()
+  if not event.repeat { drafting.press(:key, drafting.cursor) }
+}
+
 pub view Easel() {
   <div class="board">
     <Sketch plan={drafting.plan}/>
     <div
+      id="sheet"
       class="sheet"
+      role="application"
+      aria-label="The draft. The arrow keys move the cursor, and Space uses the tool."
+      tabindex="0"
+      on.keydown={press_key(event)}
+      on.keyup={if is_click(event) and drafting.hand == Hand.key { drafting.release() }}
+      on.blur={if drafting.hand == Hand.key { drafting.let_go() }}
       on.pointerdown={press(event)}
       on.pointermove={move(event)}
       on.pointerup={if is_held_by(event) { drafting.release() }}

@@ -1,23 +1,24 @@
 // The workshop's tools.
 import icons
+import widgets/shortcuts { Keys }
 import ./rules/grid { Heading, Square }
 import ./rules/plan { Misfit, Parking, Piece, Plan }
 import ./rules/village { Ground }
 
-pub table Tool | label: Str  | ground: Ground? | icon: icons.Drawing {
-  grass        | "Grass"     | :grass          | icons.sprout
-  lane         | "Lane"      | :lane           | icons.route
-  pond         | "Pond"      | :pond           | icons.droplets
-  garden       | "Garden"    | :wall           | icons.brick_wall
-  house        | "House"     | :house          | icons.house
-  tree         | "Tree"      | :tree           | icons.tree_deciduous
-  wagon        | "Wagon"     | none            | icons.wheat
-  gate         | "Gate"      | none            | icons.fence
-  signpost     | "Signpost"  | none            | icons.milestone
-  rig          | "Rig"       | none            | icons.truck
-  hill_road    | "Hill road" | none            | icons.flag
-  turn         | "Turn"      | none            | icons.rotate_cw
-  remove       | "Remove"    | none            | icons.eraser
+pub table Tool | label: Str  | keys: Keys | ground: Ground? | icon: icons.Drawing {
+  grass        | "Grass"     | "1"        | :grass          | icons.sprout
+  lane         | "Lane"      | "2"        | :lane           | icons.route
+  pond         | "Pond"      | "3"        | :pond           | icons.droplets
+  garden       | "Garden"    | "4"        | :wall           | icons.brick_wall
+  house        | "House"     | "5"        | :house          | icons.house
+  tree         | "Tree"      | "6"        | :tree           | icons.tree_deciduous
+  wagon        | "Wagon"     | "w"        | none            | icons.wheat
+  gate         | "Gate"      | "g"        | none            | icons.fence
+  signpost     | "Signpost"  | "s"        | none            | icons.milestone
+  rig          | "Rig"       | "r"        | none            | icons.truck
+  hill_road    | "Hill road" | "h"        | none            | icons.flag
+  turn         | "Turn"      | "t"        | none            | icons.rotate_cw
+  remove       | "Remove"    | "x"        | none            | icons.eraser
 }
 
 pub table advice_for(tool: Tool) -> Str {

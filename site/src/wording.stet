@@ -1,8 +1,9 @@
 // The sentences that tell the player what has happened.
 import ./rules/geometry { Point }
+import ./rules/grid { Square }
 import ./rules/maps { Position }
 import ./rules/moves { Swing }
-import ./rules/plan { Misfit }
+import ./rules/plan { Misfit, Piece, Plan }
 import ./rules/props { Prop }
 import ./rules/refusals { Obstacle, Reason }
 import ./rules/rig { End, Part }
@@ -68,6 +69,31 @@ pub fn describe(position: Position) -> Text {
 
 fn place(at: Point) -> Text {
   "column {(at.x + 1.0).round_to(1)}, row {(at.y + 1.0).round_to(1)}"
+}
+
+pub fn describe_square(plan: Plan, square: Square) -> Text {
+  ground = plan.village.ground_at(square) else return "Off the board"
+  things = [ground.name.replace("wall", "walled garden")]
+    + plan.pieces_at(square).map(piece => describe_piece(piece, square))
+  "Column {square.column + 1}, row {square.row + 1}: {things.join(", ")}"
+}
+
+fn describe_piece(piece: Piece, square: Square) -> Text {
+  match piece {
+    :prop(:wagon(_)) => "wagon"
+    :prop(:gate(post, way)) => if square == post {
+      "post of a gate lying {way.name}"
+    } else {
+      "gate"
+    }
+    :prop(:signpost(post, _, way)) => if square == post {
+      "signpost pointing {way.name}"
+    } else {
+      "signed {way.name}"
+    }
+    :rig(parking) => "rig facing {parking.heading.name}"
+    :hill_road(_) => "hill road"
+  }
 }
 
 pub table excuse_for_misfit(misfit: Misfit) -> Str {

@@ -3,6 +3,7 @@ import icons { Icon }
 import ./drafting
 import ./easel { Easel }
 import ./tools { Tool }
+import ./wording
 
 pub view Workshop() {
   <section class="briefing">
@@ -12,6 +13,9 @@ pub view Workshop() {
   </section>
   <Easel/>
   <section class="controls bench" aria-label="Tools">
+    <p class="whereabouts" aria-live="polite">
+      {wording.describe_square(drafting.plan, drafting.cursor)}
+    </p>
     <div class="tools" role="group" aria-label="Ground">
       for tool in Tool.all if tool.ground is not none { <ToolButton tool={tool}/> }
     </div>
@@ -35,7 +39,12 @@ pub view Workshop() {
 }
 
 view ToolButton(tool: Tool) {
-  <button aria-pressed={tool == drafting.tool} on.click={drafting.choose(tool)}>
-    <Icon name={tool.icon}/>{tool.label}
+  <button
+    aria-pressed={tool == drafting.tool}
+    aria-label={tool.label}
+    aria-keyshortcuts={tool.keys}
+    on.click={drafting.choose(tool)}
+  >
+    <Icon name={tool.icon}/>{tool.label}<small>{tool.keys.upper_ascii()}</small>
   </button>
 }
