@@ -1,6 +1,6 @@
 // What a player does and sees in the workshop, for the page tests. Columns and rows count from 1.
-import test_tabs { BrowserTab, css }
-import ./player { open_game, pixels_at }
+import test_tabs { BrowserTab, becomes_true, css }
+import ./player { open_game, pixels_at, report }
 import ./rules/plan { Plan }
 import ./rules/plan_text
 
@@ -8,6 +8,26 @@ pub fn open_workshop() -> BrowserTab {
   tab = open_game()
   tab.click("Workshop")
   tab
+}
+
+// Opens the workshop with this as the draft that was kept.
+pub fn open_draft(plan: Plan) -> BrowserTab {
+  tab = open_game()
+  tab.store(:local, "long-blade-draft", plan_text.write(plan))
+  tab.reload()
+  tab.click("Workshop")
+  tab
+}
+
+pub fn begin(tab: BrowserTab, beginning: Str) {
+  tab.click("New draft")
+  tab.click(css(".atlas b", text: beginning))
+}
+
+pub fn check(tab: BrowserTab) -> Text {
+  tab.click("Check")
+  expect becomes_true(1s, () => report(tab) != "Checking…")
+  report(tab)
 }
 
 pub fn point_at(tab: BrowserTab, column: Int, row: Int) {

@@ -1,10 +1,12 @@
 // The state of the workshop.
+import worker
 import ./play
 import ./progress
 import ./rules/draft { Draft }
 import ./rules/grid { Heading, Square }
 import ./rules/levels { columns, rows }
 import ./rules/plan { Misfit, Plan, is_on_board }
+import ./rules/survey { Finding }
 import ./tools { Tool }
 import ./wording
 
@@ -30,6 +32,10 @@ pub var hand: Hand? = none
 // The first square of a piece that's waiting for its second.
 pub var anchor: Square? = none
 pub live choices = if @anchor is some(first) { @tool.choices(@plan, first) } else { [] }
+
+// What Check said of the draft as it now stands.
+var finding: Finding? = none
+pub live contact = if @finding is some(:failed(:touching(touch))) { touch.at } else { none }
 
 pub var report = ""
 pub var is_refused = false
@@ -110,6 +116,14 @@ fn refuse(misfit: Misfit) {
   (@report, @is_refused) = (wording.excuse_for_misfit(misfit), true)
 }
 
+pub fn begin(beginning: Plan) {
+  let_go()
+  before = @plan
+  @draft.change_to(beginning)
+  @draft.end_stroke()
+  follow_change_from(before)
+}
+
 pub fn undo() {
   let_go()
   before = @plan
@@ -126,6 +140,17 @@ pub fn redo() {
 
 fn follow_change_from(before: Plan) {
   if @plan == before { return }
-  (@report, @is_refused) = ("", false)
+  check.stop()
+  (@finding, @report, @is_refused) = (none, "", false)
   @is_kept = progress.keep_draft(@plan)
+}
+
+pub action check() {
+  skip if running
+
+  let_go()
+  (@finding, @report, @is_refused) = (none, "Checking…", false)
+  checked = @plan
+  @finding = await worker.run(() => survey.check(checked))
+  (@report, @is_refused) = (wording.report_on_check(@finding), @finding is not some(:passed(_)))
 }

@@ -35,7 +35,7 @@ fn press_key(event: KeyEvent) {
 
 pub view Easel() {
   <div class="board">
-    <Sketch plan={drafting.plan}/>
+    <Sketch plan={drafting.plan} contact={drafting.contact}/>
     <div
       id="sheet"
       class="sheet"

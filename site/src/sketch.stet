@@ -4,12 +4,15 @@ import ./motion { Motion, pose_of }
 import ./paint/brush
 import ./paint/buildings
 import ./paint/convoy
+import ./paint/guides
 import ./paint/land
 import ./paint/pieces
+import ./rules/geometry { Point }
 import ./rules/maps { Position }
 import ./rules/plan { Plan }
 
-pub view Sketch(plan: Plan) {
+// `contact` is a point to mark, where the rig touches something.
+pub view Sketch(plan: Plan, contact: Point? = none) {
   var canvas: HTMLCanvasElement? = none
 
   fn repaint() {
@@ -22,10 +25,12 @@ pub view Sketch(plan: Plan) {
       convoy.paint_carriers(pen, Motion(Position { rig, props: [] }))
       convoy.paint_blade(pen, rig)
     }
+
+    if contact is some(at) { guides.paint_contact(pen, at, F64.infinity()) }
   }
 
   task follow_plan {
-    restart on plan
+    restart on plan, contact
 
     repaint()
   }

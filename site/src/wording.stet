@@ -9,6 +9,7 @@ import ./rules/refusals { Obstacle, Reason }
 import ./rules/rig { End, Part }
 import ./rules/solver { Verdict }
 import ./rules/steering { Move }
+import ./rules/survey { Finding, Flaw }
 
 pub table title_of(end: End) -> Str {
   :front => "Front"
@@ -93,6 +94,23 @@ fn describe_piece(piece: Piece, square: Square) -> Text {
     }
     :rig(parking) => "rig facing {parking.heading.name}"
     :hill_road(_) => "hill road"
+  }
+}
+
+// There's no finding if the browser couldn't load the worker that does the check.
+pub fn report_on_check(finding: Finding?) -> Text {
+  match finding {
+    some(:passed(approval)) => "Par is {approval.par}."
+    some(:failed(:neither)) => "The rig and the hill road are missing."
+    some(:failed(:no_rig)) => "The rig is missing."
+    some(:failed(:no_hill_road)) => "The hill road is missing."
+    some(:failed(:touching(touch))) => {
+      :hits(part, obstacle) = touch.reason else panic("a rig that's at rest can only touch things")
+      "At its start, the {part.name.replace("_", " ")} touches a {obstacle.name}."
+    }
+    some(:failed(:no_way)) => "There's no way through to the hill road."
+    some(:failed(:gave_up)) => "The search {gave_up}. Try fewer lanes or pieces."
+    none => "The check couldn't start. Are you offline?"
   }
 }
 

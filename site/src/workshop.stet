@@ -1,11 +1,14 @@
 // The workshop, which takes the place of the game while it's open.
 import icons { Icon }
+import ./beginnings { Beginnings }
 import ./drafting
 import ./easel { Easel }
 import ./tools { Tool }
 import ./wording
 
 pub view Workshop() {
+  var shows_beginnings = false
+
   <section class="briefing">
     <p class="eyebrow">"A village of your own"</p>
     <h2>"The workshop"</h2>
@@ -30,12 +33,17 @@ pub view Workshop() {
       <button disabled={not drafting.can_redo} on.click={drafting.redo()}>
         <Icon name={icons.redo_2}/>"Redo"
       </button>
+      <button on.click={@shows_beginnings = true}><Icon name={icons.file_plus}/>"New draft"</button>
     </div>
     <p class="report" class.refused={drafting.is_refused and drafting.anchor is none} role="status">
       if drafting.anchor is none { {drafting.report} } else { "Now choose its second square." }
       if not drafting.is_kept { " This browser couldn't save the draft." }
     </p>
+    <button aria-busy={drafting.check.running} on.click={drafting.check()}>
+      <Icon name={icons.ruler}/>"Check"
+    </button>
   </section>
+  if @shows_beginnings { <Beginnings on.close={@shows_beginnings = false}/> }
 }
 
 view ToolButton(tool: Tool) {

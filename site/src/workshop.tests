@@ -1,0 +1,88 @@
+import test_tabs { css, wait }
+import ./builder { begin, build_mile, check, draft_in, open_draft, open_workshop, stroke }
+import ./player { color_on, report }
+import ./rules/building { at, copy_of, crowded_field, mile, open_field, painted, plus, wagon }
+import ./rules/plan { Plan }
+
+with test_tabs
+
+const no_way = "There's no way through to the hill road."
+
+test "Check says what's missing, and then gives the par" {
+  tab = open_workshop()
+  expect check(tab) == "The rig and the hill road are missing."
+  stroke(tab, "Lane", [(1, 6), (18, 6)])
+  stroke(tab, "Hill road", [(18, 6)])
+  expect check(tab) == "The rig is missing."
+  tab.click("Undo")
+  stroke(tab, "Rig", [(2, 6), (5, 6)])
+  expect check(tab) == "The hill road is missing."
+  stroke(tab, "Hill road", [(18, 6)])
+  expect check(tab) == "Par is 13."
+}
+
+test "a touch at the start is shown until the next edit" {
+  tab = open_draft(mile())
+  stroke(tab, "Wagon", [(7, 6)])
+  expect check(tab) == "At its start, the tip touches a wagon."
+  wait(200ms)
+  expect color_on(tab, ".sketch", 5.64, 5.0) == "#e0231b"
+  tab.click("Undo")
+  wait(200ms)
+  expect report(tab) == "" and color_on(tab, ".sketch", 5.64, 5.0) != "#e0231b"
+}
+
+test "a wagon, a gate or a signpost may shut the mile, or leave it open" {
+  tab = open_draft(mile())
+  stroke(tab, "Wagon", [(10, 6)])
+  expect check(tab) == no_way
+  tab.click("Undo")
+
+  stroke(tab, "Gate", [(10, 5), (10, 6)])
+  expect check(tab) == "Par is 13."
+  stroke(tab, "Tree", [(11, 5)])
+  expect check(tab) == no_way
+  for _ in 0..2 { tab.click("Undo") }
+
+  stroke(tab, "Signpost", [(10, 5), (10, 6)])
+  expect check(tab) == "Par is 13."
+  for _ in 0..3 { stroke(tab, "Turn", [(10, 5)]) }
+  expect check(tab) == no_way
+}
+
+test "an edit stops a check and no answer follows, but a refused piece isn't an edit" {
+  tab = open_draft(mile())
+  tab.click("Check")
+  expect report(tab) == "Checking…"
+  if each(true, false) {
+    stroke(tab, "Tree", [(1, 1)])
+    expect draft_in(tab) == painted(mile(), at(1, 1), :tree)
+    always(() => report(tab) == "", () => wait(2s))
+  } else {
+    stroke(tab, "Hill road", [(1, 1)])
+    wait(2s)
+    expect report(tab) == "Par is 13."
+  }
+}
+
+test "Check gives up on a field with three wagons, and doesn't say that there's no way" {
+  set_time_limit(5m)
+  tab = open_draft(open_field())
+  expect check(tab) == "Par is 18."
+  for row in [4, 6, 8] { stroke(tab, "Wagon", [(9, row)]) }
+  expect check(tab) == "The search gave up after 50,000 positions. Try fewer lanes or pieces."
+}
+
+test "a new draft is grass or a copy, and beginning one can be undone and redone" {
+  tab = open_workshop()
+  build_mile(tab)
+  begin(tab, "Haywain End")
+  expect draft_in(tab) == copy_of(1) and check(tab) == "Par is 16."
+  begin(tab, "Plain grass")
+  expect draft_in(tab) == Plan() and report(tab) == ""
+
+  for _ in 0..2 { tab.click("Undo") }
+  expect draft_in(tab) == mile()
+  tab.click("Redo")
+  expect draft_in(tab) == copy_of(1)
+}
