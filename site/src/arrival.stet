@@ -11,7 +11,9 @@ import ./wind_farm { WindFarm }
 pub view Arrival(must_wait: Bool) {
   var is_open = false
   live moves = play.journey.move_count()
-  live next = progress.next_undelivered(play.level_index)
+  live next = match play.venue {
+    :listed(index) => progress.next_undelivered(index)
+  }
 
   // The last move gets a moment to play out before anything covers it.
   task open_soon {
@@ -25,12 +27,12 @@ pub view Arrival(must_wait: Bool) {
       <h2>
         if @next is none { "Every blade is delivered!" } else { "Up the hill it goes!" }
       </h2>
-      <Stars count={stars_for(@moves, play.level.par)}/>
-      <p class="verdict">{verdict(@moves, play.level.par)}</p>
+      <Stars count={stars_for(@moves, play.course.par)}/>
+      <p class="verdict">{verdict(@moves, play.course.par)}</p>
       <footer>
         <button on.click={play.restart()}>"Drive it again"</button>
         if @next is some(index) {
-          <button class="primary" autofocus on.click={play.visit(index)}>
+          <button class="primary" autofocus on.click={play.visit(:listed(index))}>
             "Next village" <Icon name={icons.arrow_right}/>
           </button>
         } else {

@@ -10,7 +10,7 @@ import ./stars { Stars }
 pub view Atlas(on.close) {
   // Choosing the village that's under way just goes back to it, with its moves intact.
   fn choose(index: Int) {
-    if index != play.level_index { play.visit(index) }
+    if play.venue != :listed(index) { play.visit(:listed(index)) }
     drafting.close()
     on.close()
   }
@@ -23,7 +23,7 @@ pub view Atlas(on.close) {
     <ol>
       for index, level in levels.all key index {
         <li>
-          <Card level={level} is_current={index == play.level_index} on.choose={choose(index)}/>
+          <Card level={level} is_current={play.venue == :listed(index)} on.choose={choose(index)}/>
         </li>
       }
     </ol>
@@ -36,6 +36,6 @@ view Card(level: Level, is_current: Bool, on.choose) {
   <button class="plain" aria-current={is_current} autofocus={is_current} on.click={on.choose()}>
     <Scenery village={@puzzle.village} props={@puzzle.start.props}/>
     <b>{level.name}</b>
-    <Stars count={progress.stars_in(level)}/>
+    <Stars count={progress.stars_in(level.course())}/>
   </button>
 }

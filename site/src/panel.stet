@@ -11,9 +11,13 @@ import ./wording
 
 pub view Briefing() {
   <section class="briefing">
-    <p class="eyebrow">"Village {play.level_index + 1} of {levels.all.size}"</p>
-    <h2>{play.level.name}</h2>
-    <p class="advice">{play.level.advice}</p>
+    match play.venue {
+      :listed(index) => {
+        <p class="eyebrow">"Village {index + 1} of {levels.all.size}"</p>
+        <h2>{levels.all[index].name}</h2>
+        <p class="advice">{levels.all[index].advice}</p>
+      }
+    }
   </section>
 }
 
@@ -21,11 +25,11 @@ pub view Controls() {
   <section class="controls" aria-label="Controls">
     <dl class="score">
       <div><dt>"Moves"</dt><dd>{play.journey.move_count()}</dd></div>
-      <div><dt>"Par"</dt><dd>{play.level.par}</dd></div>
+      <div><dt>"Par"</dt><dd>{play.course.par}</dd></div>
       <div>
         <dt>"Your best"</dt>
         <dd>
-          if progress.best_in(play.level) is some(best) { {best} } else { "–" }
+          if progress.best_in(play.course) is some(best) { {best} } else { "–" }
         </dd>
       </div>
     </dl>

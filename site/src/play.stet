@@ -8,12 +8,15 @@ import ./rules/moves { Swing }
 import ./rules/rig { End }
 import ./rules/solver { Search }
 import ./rules/steering { Move }
+import ./rules/venue { Venue }
 import ./sound
 import ./wording
 
-pub var level_index = progress.last_visited()
-pub live level = levels.all[@level_index]
-pub live puzzle = @level.puzzle()
+pub var venue =
+  Venue.listed(levels.all.find_where(level => progress.was_last_visited(level.course())) else 0)
+
+pub live course = @venue.course()
+pub live puzzle = @venue.puzzle()
 pub live village = @puzzle.village
 
 var logbook = kept_logbook()
@@ -50,31 +53,31 @@ pub live offered = if @has_arrived {
   steering.moves_on_offer(@village, @journey.position.rig)
 }
 
-pub fn visit(index: Int) {
+pub fn visit(venue: Venue) {
   // Opening a village saves only that it's the current one.
   claim never uses Storage.set except [progress.note_visit]
 
   @drag = none
-  @level_index = index
+  @venue = venue
   @logbook = kept_logbook()
   @motion = Motion(@journey.position)
   @aim = none
   forget_last_move()
-  progress.note_visit(@level)
+  progress.note_visit(@course)
 }
 
 fn kept_logbook() -> Logbook {
   // Bringing a journey back saves nothing, and so leaves the scores alone.
   claim never uses Storage.set
 
-  Logbook.resume(@village, @puzzle.start, progress.kept_route(@level))
+  Logbook.resume(@village, @puzzle.start, progress.kept_route(@course))
 }
 
 // A journey that stands at the hill road is finished, so none of it is kept.
 fn keep_journey() {
   claim never uses Storage.set except [progress.keep_route]
 
-  if not progress.keep_route(@level, if @has_arrived { [] } else { @journey.route() }) {
+  if not progress.keep_route(@course, if @has_arrived { [] } else { @journey.route() }) {
     @report = "{@report} {wording.not_kept}".trim()
   }
 }
@@ -101,7 +104,7 @@ pub fn drive(move: Move) {
   @motion.play(swing.frames)
   sound.engine()
   if moves.has_arrived(here, driven.position) {
-    progress.note_delivery(@level, driven.move_count())
+    progress.note_delivery(@course, driven.move_count())
     sound.fanfare()
   }
 }
@@ -170,7 +173,7 @@ pub action find_hint() {
 
 // The preview itself is a live value, which can't change any var.
 pub fn aim_at(move: Move?) {
-  claim identical(@logbook, old @logbook) and @level_index == old @level_index
+  claim identical(@logbook, old @logbook) and identical(@venue, old @venue)
   claim never uses Storage.set
 
   @aim = move

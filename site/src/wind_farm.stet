@@ -9,7 +9,7 @@ const sites: List<(Int, Int, F64)> = [
 ]
 
 pub view WindFarm() {
-  live delivered = levels.all.map(level => progress.best_in(level) is not none)
+  live delivered = levels.all.map(level => progress.best_in(level.course()) is not none)
   live count = @delivered.count(is_there => is_there)
 
   <svg

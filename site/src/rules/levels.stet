@@ -1,5 +1,6 @@
 // The twelve villages, from the easiest to the hardest. maps.stet explains the symbols.
 import ./maps { Puzzle }
+import ./records { Course }
 
 // Every map is this many squares across and down.
 pub const columns = 18
@@ -11,6 +12,8 @@ pub data Level { name: Text, advice: Text, par: Int, map: Text }
 pub fn Level.puzzle(self) -> Puzzle {
   maps.read(@map) catch problem { panic("the map of {@name} is bad: {problem}") }
 }
+
+pub fn Level.course(self) -> Course { Course { key: @name, par: @par } }
 
 pub const all: List<Level> = [
   Level {

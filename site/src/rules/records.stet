@@ -1,8 +1,10 @@
 // What the player has achieved. This is saved in the browser.
 import json { Json }
-import ./levels { Level }
 
-// Villages are known by name, so that reordering them doesn't mix up anyone's scores.
+// What the records need to know of a village. No two villages have the same key.
+pub data Course { key: Text, par: Int }
+
+// Villages are known by key, so that reordering them doesn't mix up anyone's scores.
 pub data Records { fewest_moves: Map<Text, Int> = Map(), last_visited: Text = "" }
 pub Records is Json
 
@@ -24,33 +26,33 @@ fn salvage(text: Str) -> Records? {
 }
 
 // A score under par can't have been driven, and could never be beaten, so it counts as none.
-pub fn Records.best_in(self, level: Level) -> Int? {
-  claim if result is some(best) { best >= level.par and @fewest_moves.get(level.name) == best }
-  claim if @fewest_moves.get(level.name) is some(saved) and saved >= level.par { result == saved }
+pub fn Records.best_in(self, course: Course) -> Int? {
+  claim if result is some(best) { best >= course.par and @fewest_moves.get(course.key) == best }
+  claim if @fewest_moves.get(course.key) is some(saved) and saved >= course.par { result == saved }
 
-  saved = try @fewest_moves.get(level.name)
-  if saved >= level.par { saved } else { none }
+  saved = try @fewest_moves.get(course.key)
+  if saved >= course.par { saved } else { none }
 }
 
-pub fn Records.note_delivery(edit self, level: Level, move_count: Int) {
-  claim @fewest_moves.get(level.name) == min(move_count, (old self).best_in(level) else move_count)
+pub fn Records.note_delivery(edit self, course: Course, move_count: Int) {
+  claim @fewest_moves.get(course.key) == min(move_count, (old self).best_in(course) else move_count)
 
   // Whatever was saved, a delivery leaves a best score to show, and one that's at least as good.
-  claim if move_count >= level.par { @best_in(level) is some(best) and best <= move_count }
+  claim if move_count >= course.par { @best_in(course) is some(best) and best <= move_count }
 
   // The saved count never rises from one that's shown, and no other village gains or loses one.
-  claim if (old self).best_in(level) is some(best) {
-    @fewest_moves.get(level.name) is some(now) and now <= best
+  claim if (old self).best_in(course) is some(best) {
+    @fewest_moves.get(course.key) is some(now) and now <= best
   }
 
-  claim every name: Text {
-    name == level.name or @fewest_moves.get(name) == (old @fewest_moves).get(name)
+  claim every key: Text {
+    key == course.key or @fewest_moves.get(key) == (old @fewest_moves).get(key)
   }
 
-  @fewest_moves[level.name] = min(move_count, @best_in(level) else move_count)
+  @fewest_moves[course.key] = min(move_count, @best_in(course) else move_count)
 }
 
-const hamlet = Level { name: "Hamlet", advice: "", par: 12, map: "" }
+const hamlet = Course { key: "Hamlet", par: 12 }
 
 test "only a better delivery replaces a score" {
   var records = Records {}
