@@ -62,6 +62,7 @@ main {
 .briefing { grid-area: briefing; }
 .briefing p { margin: 0; }
 .briefing h2 { margin-block: 0.1rem 0.35rem; font-size: 1.7rem; }
+.briefing h2, .atlas b { white-space: pre-wrap; overflow-wrap: anywhere; }
 .advice { min-height: 3lh; line-height: 1.4; }
 
 .eyebrow, .score dt {
@@ -137,6 +138,9 @@ main {
 .bench .tools button { position: relative; min-width: 0; font-size: 0.72rem; }
 .bench .tools button[aria-pressed="true"] { background: #2f6b3f; color: white; }
 .bench .tools small { position: absolute; inset: 0.1rem 0.3rem auto auto; color: inherit; font-size: 0.6rem; opacity: 0.75; }
+.finish { display: flex; flex-direction: row; gap: 0.25rem; }
+.finish input { flex: 1; width: 0; }
+.finish button:not(.primary) { background: #e0d6b0; }
 .whereabouts { margin: 0; overflow: hidden; color: var(--faint-ink); font-size: 0.8rem; text-overflow: ellipsis; white-space: nowrap; }
 
 .stars { display: inline-flex; gap: 0.1em; color: #b9ae8a; }

@@ -1,17 +1,21 @@
 // A puzzle in which the player steers both ends of a turbine blade through a village.
 import icons { Icon }
+import widgets/toasts
 import ./arrival { Arrival }
 import ./atlas { Atlas }
 import ./board { Board }
+import ./collection
 import ./commands
 import ./drafting
 import ./help { Help }
+import ./opening
 import ./panel { Briefing, Controls }
 import ./play
 import ./progress
 import ./rules/logbook { Logbook }
 import ./rules/records { Records }
 import ./sound
+import ./waiting { Waiting }
 import ./workshop { Workshop }
 import ./workshop_keys
 
@@ -33,16 +37,24 @@ claim never uses Storage.set except [
   progress.note_visit,
   progress.keep_route,
   progress.keep_draft,
+  collection.save,
   sound.toggle,
 ]
 
 view Page() {
   var shows_atlas = false
   var shows_help = false
+  live is_playing = not drafting.is_open and not opening.is_waiting
 
   <div
     class="game light"
-    on.keydown={if drafting.is_open { workshop_keys.press(event) } else { commands.press(event) }}
+    on.keydown={
+      if drafting.is_open {
+        workshop_keys.press(event)
+      } else if @is_playing {
+        commands.press(event)
+      }
+    }
   >
     <header>
       <h1>"Long Blade, " <span>"Small Village"</span></h1>
@@ -65,6 +77,8 @@ view Page() {
     <main>
       if drafting.is_open {
         <Workshop/>
+      } else if opening.wanted is some(wanted) {
+        <Waiting name={wanted.village.name} plan={wanted.village.plan}/>
       } else {
         <Briefing/>
         <Board/>
@@ -72,10 +86,11 @@ view Page() {
       }
     </main>
     if play.has_arrived {
-      <Arrival must_wait={@shows_atlas or @shows_help or drafting.is_open}/>
+      <Arrival must_wait={@shows_atlas or @shows_help or not @is_playing}/>
     }
     if @shows_atlas { <Atlas on.close={@shows_atlas = false}/> }
     if @shows_help { <Help on.close={@shows_help = false}/> }
+    <toasts.ToastList/>
   </div>
 }
 

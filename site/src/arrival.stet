@@ -4,15 +4,17 @@ import widgets/dialog
 import ./play
 import ./progress
 import ./rules/journey { stars_for }
+import ./rules/levels
 import ./stars { Stars }
 import ./wind_farm { WindFarm }
 
-// `must_wait` is true while another dialog or the workshop is open.
+// `must_wait` is true while another dialog is open, or the game is out of sight.
 pub view Arrival(must_wait: Bool) {
   var is_open = false
   live moves = play.journey.move_count()
   live next = match play.venue {
     :listed(index) => progress.next_undelivered(index)
+    :own(_, _, _) => progress.next_undelivered(levels.all.size - 1)
   }
 
   // The last move gets a moment to play out before anything covers it.
@@ -25,7 +27,11 @@ pub view Arrival(must_wait: Bool) {
     <dialog.Dialog class="arrival" aria-label="Delivered" on.close={@is_open = false}>
       <WindFarm/>
       <h2>
-        if @next is none { "Every blade is delivered!" } else { "Up the hill it goes!" }
+        if @next is none and play.venue is :listed(_) {
+          "Every blade is delivered!"
+        } else {
+          "Up the hill it goes!"
+        }
       </h2>
       <Stars count={stars_for(@moves, play.course.par)}/>
       <p class="verdict">{verdict(@moves, play.course.par)}</p>

@@ -1,20 +1,16 @@
 // The dialog in which to choose a village.
 import widgets/dialog
-import ./drafting
+import ./collection
+import ./opening
 import ./play
 import ./progress
-import ./rules/levels { Level }
+import ./rules/levels
+import ./rules/records { Course }
 import ./scenery { Scenery }
+import ./sketch { Sketch }
 import ./stars { Stars }
 
 pub view Atlas(on.close) {
-  // Choosing the village that's under way just goes back to it, with its moves intact.
-  fn choose(index: Int) {
-    if play.venue != :listed(index) { play.visit(:listed(index)) }
-    drafting.close()
-    on.close()
-  }
-
   <dialog.Dialog class="atlas" aria-label="Villages" on.close={on.close()}>
     <header>
       <h2>"Choose a village"</h2>
@@ -22,20 +18,48 @@ pub view Atlas(on.close) {
     </header>
     <ol>
       for index, level in levels.all key index {
+        puzzle = level.puzzle()
         <li>
-          <Card level={level} is_current={play.venue == :listed(index)} on.choose={choose(index)}/>
+          <Card
+            name={level.name}
+            course={level.course()}
+            on.choose={
+              opening.visit(:listed(index))
+              on.close()
+            }
+          >
+            <Scenery village={puzzle.village} props={puzzle.start.props}/>
+          </Card>
+        </li>
+      }
+    </ol>
+    <h3>"Your villages"</h3>
+    if collection.all.is_empty() { <p>"You have none yet. Build one in the workshop."</p> }
+    <ol class="yours">
+      for village in collection.all key village.id {
+        <li>
+          <Card
+            name={village.name}
+            course={opening.course_of(village)}
+            on.choose={
+              opening.visit_own(village)
+              on.close()
+            }
+          >
+            <Sketch plan={village.plan}/>
+          </Card>
         </li>
       }
     </ol>
   </dialog.Dialog>
 }
 
-view Card(level: Level, is_current: Bool, on.choose) {
-  live puzzle = level.puzzle()
+view Card(name: Str, course: Course, children: view(), on.choose) {
+  live is_current = course.key == play.course.key
 
-  <button class="plain" aria-current={is_current} autofocus={is_current} on.click={on.choose()}>
-    <Scenery village={@puzzle.village} props={@puzzle.start.props}/>
-    <b>{level.name}</b>
-    <Stars count={progress.stars_in(level.course())}/>
+  <button class="plain" aria-current={@is_current} autofocus={@is_current} on.click={on.choose()}>
+    children()
+    <b>{name}</b>
+    <Stars count={progress.stars_in(course)}/>
   </button>
 }

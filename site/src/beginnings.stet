@@ -1,5 +1,6 @@
 // The dialog in which to choose what a new draft begins as.
 import widgets/dialog
+import ./collection
 import ./drafting
 import ./rules/levels
 import ./rules/plan { Plan }
@@ -20,6 +21,9 @@ pub view Beginnings(on.close) {
       <Beginning name="Plain grass" plan={Plan()} on.choose={begin(value)}/>
       for index, level in levels.all key index {
         <Beginning name={level.name} plan={Plan.copy_of(level.puzzle())} on.choose={begin(value)}/>
+      }
+      for village in collection.all key village.id {
+        <Beginning name={village.name} plan={village.plan} on.choose={begin(value)}/>
       }
     </ol>
   </dialog.Dialog>

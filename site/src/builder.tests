@@ -26,7 +26,7 @@ pub fn begin(tab: BrowserTab, beginning: Str) {
 
 pub fn check(tab: BrowserTab) -> Text {
   tab.click("Check")
-  expect becomes_true(1s, () => report(tab) != "Checking…")
+  settle(tab)
   report(tab)
 }
 
@@ -61,4 +61,48 @@ pub fn build_mile(tab: BrowserTab) {
   stroke(tab, "Lane", [(1, 6), (18, 6)])
   stroke(tab, "Rig", [(2, 6), (5, 6)])
   stroke(tab, "Hill road", [(18, 6)])
+}
+
+// Checks the draft, and saves it.
+pub fn save_as(tab: BrowserTab, name: Str) {
+  _ = check(tab)
+  tab.type("Name", name)
+  tab.click("Save")
+}
+
+// Opens the game with one village of the player's, which has just been saved.
+pub fn open_saved(plan: Plan, name: Str) -> BrowserTab {
+  tab = open_draft(plan)
+  save_as(tab, name)
+  tab
+}
+
+// Waits for any check that's under way.
+pub fn settle(tab: BrowserTab) { expect becomes_true(1s, () => report(tab) != "Checking…") }
+
+pub fn reload(tab: BrowserTab) {
+  tab.reload()
+  settle(tab)
+}
+
+// Chooses one of the player's villages, counting from 1.
+pub fn choose_own(tab: BrowserTab, place: Int) {
+  tab.click("Villages")
+  tab.click(css(".yours li:nth-child({place}) b"))
+  settle(tab)
+}
+
+pub fn own_names(tab: BrowserTab) -> List<Text> {
+  tab.click("Villages")
+  names = tab.texts(css(".yours b"))
+  tab.click("Close")
+  names
+}
+
+pub fn title(tab: BrowserTab) -> Text { tab.texts(css(".briefing h2")).join("") }
+pub fn notice(tab: BrowserTab) -> Text { tab.texts(css(".toast")).join("") }
+
+// Where the browser has the player's villages.
+pub fn village_keys(tab: BrowserTab) -> List<Text> {
+  tab.stored_keys(:local).filter(key => key.starts_with("long-blade-village/"))
 }

@@ -35,14 +35,14 @@ pub live choices = if @anchor is some(first) { @tool.choices(@plan, first) } els
 
 // What Check said of the draft as it now stands.
 var finding: Finding? = none
+pub live approval = if @finding is some(:passed(passed)) { passed } else { none }
 pub live contact = if @finding is some(:failed(:touching(touch))) { touch.at } else { none }
 
 pub var report = ""
 pub var is_refused = false
 
 pub fn open() {
-  play.hold(none)
-  play.aim_at(none)
+  play.put_down()
   @is_open = true
 }
 
@@ -91,8 +91,8 @@ pub fn step(way: Heading) {
 // A piece that's dragged from its first square lands on its second. One that's only clicked waits.
 pub fn release() {
   if @anchor is some(first) and first != @cursor {
-    apply(first, @cursor)
     @anchor = none
+    apply(first, @cursor)
   }
 
   @hand = none
@@ -112,8 +112,11 @@ fn apply(first: Square, second: Square) {
   follow_change_from(before)
 }
 
-fn refuse(misfit: Misfit) {
-  (@report, @is_refused) = (wording.excuse_for_misfit(misfit), true)
+fn refuse(misfit: Misfit) { complain(wording.excuse_for_misfit(misfit)) }
+
+pub fn complain(reason: Str) {
+  let_go()
+  (@report, @is_refused) = (reason, true)
 }
 
 pub fn begin(beginning: Plan) {

@@ -138,7 +138,8 @@ test "a piece that doesn't fit is refused with the reason, and leaves nothing to
   }
 
   tab.click("Undo")
-  expect draft_in(tab) == plus(bare_lane(), [rig_at(2, 6, :east)]) and report(tab) == ""
+  expect draft_in(tab) == plus(bare_lane(), [rig_at(2, 6, :east)])
+    and report(tab).starts_with("Check finds")
 }
 
 test "turning and removing are steps, and one undo brings back what a stroke painted away" {

@@ -17,6 +17,11 @@ pub view Briefing() {
         <h2>{levels.all[index].name}</h2>
         <p class="advice">{levels.all[index].advice}</p>
       }
+      :own(_, name, _) => {
+        <p class="eyebrow">"One of your villages"</p>
+        <h2>{name}</h2>
+        <p class="advice">"This blade is just for fun, and doesn't go to the wind farm."</p>
+      }
     }
   </section>
 }

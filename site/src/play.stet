@@ -57,14 +57,22 @@ pub fn visit(venue: Venue) {
   // Opening a village saves only that it's the current one.
   claim never uses Storage.set except [progress.note_visit]
 
-  @drag = none
+  show(venue)
+  progress.note_visit(@course)
+}
+
+pub fn show(venue: Venue) {
+  claim never uses Storage.set
+
+  put_down()
   @venue = venue
   @logbook = kept_logbook()
   @motion = Motion(@journey.position)
-  @aim = none
   forget_last_move()
-  progress.note_visit(@course)
 }
+
+// The board is about to go, so it won't hear the pointer lift or leave.
+pub fn put_down() { (@drag, @aim) = (none, none) }
 
 fn kept_logbook() -> Logbook {
   // Bringing a journey back saves nothing, and so leaves the scores alone.
@@ -149,7 +157,7 @@ pub action find_hint() {
   skip if running
 
   // A hint makes no move, takes none back, and saves nothing.
-  claim never uses visit
+  claim never uses show
   claim Logbook.drive never called
   claim never uses Logbook.undo
   claim never uses Logbook.redo

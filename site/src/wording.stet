@@ -1,8 +1,10 @@
 // The sentences that tell the player what has happened.
+import ./collection { NotSaved }
 import ./rules/geometry { Point }
 import ./rules/grid { Square }
 import ./rules/maps { Position }
 import ./rules/moves { Swing }
+import ./rules/own
 import ./rules/plan { Misfit, Piece, Plan }
 import ./rules/props { Prop }
 import ./rules/refusals { Obstacle, Reason }
@@ -111,6 +113,15 @@ pub fn report_on_check(finding: Finding?) -> Text {
     some(:failed(:no_way)) => "There's no way through to the hill road."
     some(:failed(:gave_up)) => "The search {gave_up}. Try fewer lanes or pieces."
     none => "The check couldn't start. Are you offline?"
+  }
+}
+
+pub const bad_name = "Give it a name of 1 to {own.longest_name} characters."
+
+pub fn excuse_for_not_saving(reason: NotSaved) -> Text {
+  match reason {
+    :too_many => "You already have {own.most_villages} villages. Delete one to make room."
+    :no_room => "This browser couldn't save the village. Its storage is full or turned off."
   }
 }
 

@@ -3,6 +3,8 @@ import icons { Icon }
 import ./beginnings { Beginnings }
 import ./drafting
 import ./easel { Easel }
+import ./opening
+import ./rules/own
 import ./tools { Tool }
 import ./wording
 
@@ -36,14 +38,38 @@ pub view Workshop() {
       <button on.click={@shows_beginnings = true}><Icon name={icons.file_plus}/>"New draft"</button>
     </div>
     <p class="report" class.refused={drafting.is_refused and drafting.anchor is none} role="status">
-      if drafting.anchor is none { {drafting.report} } else { "Now choose its second square." }
+      if drafting.anchor is not none {
+        "Now choose its second square."
+      } else if drafting.report.is_empty() {
+        "Check finds the par, and then you can save."
+      } else {
+        {drafting.report}
+      }
       if not drafting.is_kept { " This browser couldn't save the draft." }
     </p>
-    <button aria-busy={drafting.check.running} on.click={drafting.check()}>
-      <Icon name={icons.ruler}/>"Check"
-    </button>
+    <Finish/>
   </section>
   if @shows_beginnings { <Beginnings on.close={@shows_beginnings = false}/> }
+}
+
+view Finish() {
+  var typed = ""
+
+  fn save() {
+    approval = drafting.approval else return
+    name = own.name_from(@typed) else return drafting.complain(wording.bad_name)
+    opening.save_and_visit(name, approval) catch reason {
+      drafting.complain(wording.excuse_for_not_saving(reason))
+    }
+  }
+
+  <form class="finish" on.submit={save()}>
+    <button type="button" aria-busy={drafting.check.running} on.click={drafting.check()}>
+      <Icon name={icons.ruler}/>"Check"
+    </button>
+    <input aria-label="Name" placeholder="Name" autocomplete="off" value={edit @typed}/>
+    <button class="primary" disabled={drafting.approval is none}>"Save"</button>
+  </form>
 }
 
 view ToolButton(tool: Tool) {

@@ -6,6 +6,7 @@ import ./rules/plan { Plan }
 
 with test_tabs
 
+const unchecked = "Check finds the par, and then you can save."
 const no_way = "There's no way through to the hill road."
 
 test "Check says what's missing, and then gives the par" {
@@ -24,30 +25,30 @@ test "Check says what's missing, and then gives the par" {
 test "a touch at the start is shown until the next edit" {
   tab = open_draft(mile())
   stroke(tab, "Wagon", [(7, 6)])
-  expect check(tab) == "At its start, the tip touches a wagon."
+  expect check(tab) == "At its start, the tip touches a wagon." and tab.is_disabled("Save")
   wait(200ms)
   expect color_on(tab, ".sketch", 5.64, 5.0) == "#e0231b"
   tab.click("Undo")
   wait(200ms)
-  expect report(tab) == "" and color_on(tab, ".sketch", 5.64, 5.0) != "#e0231b"
+  expect report(tab) == unchecked and color_on(tab, ".sketch", 5.64, 5.0) != "#e0231b"
 }
 
 test "a wagon, a gate or a signpost may shut the mile, or leave it open" {
   tab = open_draft(mile())
   stroke(tab, "Wagon", [(10, 6)])
-  expect check(tab) == no_way
+  expect check(tab) == no_way and tab.is_disabled("Save")
   tab.click("Undo")
 
   stroke(tab, "Gate", [(10, 5), (10, 6)])
-  expect check(tab) == "Par is 13."
+  expect check(tab) == "Par is 13." and tab.is_enabled("Save")
   stroke(tab, "Tree", [(11, 5)])
-  expect check(tab) == no_way
+  expect check(tab) == no_way and tab.is_disabled("Save")
   for _ in 0..2 { tab.click("Undo") }
 
   stroke(tab, "Signpost", [(10, 5), (10, 6)])
-  expect check(tab) == "Par is 13."
+  expect check(tab) == "Par is 13." and tab.is_enabled("Save")
   for _ in 0..3 { stroke(tab, "Turn", [(10, 5)]) }
-  expect check(tab) == no_way
+  expect check(tab) == no_way and tab.is_disabled("Save")
 }
 
 test "an edit stops a check and no answer follows, but a refused piece isn't an edit" {
@@ -57,7 +58,7 @@ test "an edit stops a check and no answer follows, but a refused piece isn't an 
   if each(true, false) {
     stroke(tab, "Tree", [(1, 1)])
     expect draft_in(tab) == painted(mile(), at(1, 1), :tree)
-    always(() => report(tab) == "", () => wait(2s))
+    always(() => report(tab) == unchecked and tab.is_disabled("Save"), () => wait(2s))
   } else {
     stroke(tab, "Hill road", [(1, 1)])
     wait(2s)
@@ -79,7 +80,7 @@ test "a new draft is grass or a copy, and beginning one can be undone and redone
   begin(tab, "Haywain End")
   expect draft_in(tab) == copy_of(1) and check(tab) == "Par is 16."
   begin(tab, "Plain grass")
-  expect draft_in(tab) == Plan() and report(tab) == ""
+  expect draft_in(tab) == Plan() and report(tab) == unchecked
 
   for _ in 0..2 { tab.click("Undo") }
   expect draft_in(tab) == mile()
