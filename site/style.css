@@ -171,9 +171,11 @@ dialog::backdrop { background: rgb(30 45 25 / 0.45); }
 dialog header { display: flex; align-items: center; justify-content: space-between; }
 dialog h2 { font-size: 1.5rem; }
 .atlas ol { display: grid; grid-template-columns: repeat(auto-fill, minmax(min(12rem, 40%), 1fr)); gap: 0.5rem; margin: 0; padding: 0; list-style: none; }
-.atlas li { margin: 0; }
-.atlas li button { display: flex; flex-wrap: wrap; align-items: center; justify-content: space-between; gap: 0.3rem; width: 100%; padding: 0.4rem; border-radius: 12px; }
-.atlas li button:hover, .atlas [aria-current="true"] { background: #e6ddbc; }
+.atlas li { position: relative; margin: 0; }
+.atlas li .plain { display: flex; flex-wrap: wrap; align-items: center; justify-content: space-between; gap: 0.3rem; width: 100%; padding: 0.4rem; border-radius: 12px; }
+.atlas li .plain:hover, .atlas [aria-current="true"] { background: #e6ddbc; }
+.atlas h3 { margin: 0; font-family: var(--font-heading); }
+.atlas .delete { position: absolute; inset: 0.65rem 0.65rem auto auto; background: var(--paper); color: #8f1d12; }
 .atlas canvas { width: 100%; aspect-ratio: 3 / 2; border-radius: 8px; }
 
 .help { width: 38rem; }

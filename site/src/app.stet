@@ -1,5 +1,6 @@
 // A puzzle in which the player steers both ends of a turbine blade through a village.
 import icons { Icon }
+import widgets/dialog
 import widgets/toasts
 import ./arrival { Arrival }
 import ./atlas { Atlas }
@@ -32,12 +33,18 @@ claim before progress.note_delivery(_, score) {
 claim never uses progress.note_delivery except [play.drive]
 claim never uses Records.note_delivery except [progress.note_delivery]
 
+// Nothing is deleted without asking.
+claim before collection.delete(_) { dialog.confirm returned true }
+claim before progress.forget(_) { dialog.confirm returned true }
+
 claim never uses Storage.set except [
   progress.note_delivery,
   progress.note_visit,
   progress.keep_route,
   progress.keep_draft,
+  progress.forget,
   collection.save,
+  collection.delete,
   sound.toggle,
 ]
 
@@ -90,6 +97,7 @@ view Page() {
     }
     if @shows_atlas { <Atlas on.close={@shows_atlas = false}/> }
     if @shows_help { <Help on.close={@shows_help = false}/> }
+    <dialog.ConfirmDialog/>
     <toasts.ToastList/>
   </div>
 }

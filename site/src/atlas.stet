@@ -1,4 +1,5 @@
 // The dialog in which to choose a village.
+import icons { Icon }
 import widgets/dialog
 import ./collection
 import ./opening
@@ -35,7 +36,7 @@ pub view Atlas(on.close) {
     </ol>
     <h3>"Your villages"</h3>
     if collection.all.is_empty() { <p>"You have none yet. Build one in the workshop."</p> }
-    <ol class="yours">
+    <ol class="yours" tabindex="-1">
       for village in collection.all key village.id {
         <li>
           <Card
@@ -48,6 +49,13 @@ pub view Atlas(on.close) {
           >
             <Sketch plan={village.plan}/>
           </Card>
+          <button
+            class="icon delete"
+            aria-label="Delete {village.name}"
+            on.click={opening.ask_to_delete(village)}
+          >
+            <Icon name={icons.trash_2}/>
+          </button>
         </li>
       }
     </ol>

@@ -106,3 +106,7 @@ pub fn notice(tab: BrowserTab) -> Text { tab.texts(css(".toast")).join("") }
 pub fn village_keys(tab: BrowserTab) -> List<Text> {
   tab.stored_keys(:local).filter(key => key.starts_with("long-blade-village/"))
 }
+
+pub fn everything_kept(tab: BrowserTab) -> Text {
+  tab.stored_keys(:local).map(key => "{key}={tab.stored(:local, key) else ""}").join("\n")
+}

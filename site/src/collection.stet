@@ -4,6 +4,7 @@ import page
 import storage
 import ./rules/own { Name, OwnVillage }
 import ./rules/survey { Approval }
+import ./rules/venue { Venue }
 
 const prefix = "long-blade-village/"
 
@@ -24,6 +25,8 @@ pub type NotSaved = too_many | no_room
 
 // Returns the village that has this map, which is an older one if there was one.
 pub fn save(name: Name, approval: Approval) -> OwnVillage {
+  claim before Storage.set(_, key, _) { key.starts_with(prefix) }
+
   // This tab may not have heard of another's save.
   @all = read_all()
   village = match own.admit(@all, page.uuid(), name, approval) {
@@ -35,4 +38,16 @@ pub fn save(name: Name, approval: Approval) -> OwnVillage {
   if not Storage.set(:local, "{prefix}{village.id}", village.write()) { fail NotSaved.no_room }
   @all.push(village)
   village
+}
+
+pub fn delete(village: OwnVillage) {
+  claim before Storage.set(_, key, _) { key.starts_with(prefix) }
+
+  _ = Storage.set(:local, "{prefix}{village.id}", none)
+  @all = read_all()
+}
+
+// Another tab may have deleted the village that's open in this one.
+pub fn is_deleted(venue: Venue) -> Bool {
+  venue is :own(id, _, _) and Storage.get(:local, "{prefix}{id}") is none
 }

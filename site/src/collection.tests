@@ -1,9 +1,9 @@
 import test_tabs { BrowserTab, css, wait }
 import ./builder {
-  begin, build_mile, check, choose_own, draft_in, notice, open_draft, open_saved, open_workshop,
-  own_names, reload, save_as, settle, stroke, title, village_keys,
+  begin, build_mile, check, choose_own, draft_in, everything_kept, notice, open_draft, open_saved,
+  open_workshop, own_names, reload, save_as, settle, stroke, title, village_keys,
 }
-import ./player { choose, color_on, first_route, report, score, steer }
+import ./player { choose, color_on, first_route, open_game, report, score, steer }
 import ./rules/building { at, copy_of, mile, painted }
 
 with test_tabs
@@ -171,4 +171,70 @@ test "nothing can be driven while a village is checked, and the wait can be call
   choose_own(tab, 1)
   wait(300ms)
   expect score(tab)[0] == "0" and color_on(tab, ".scenery", 12.0, 5.0) == "#fffdf4"
+}
+
+fn delete_own(tab: BrowserTab, name: Str) {
+  tab.click("Villages")
+  tab.click("Delete {name}")
+  tab.click("Delete")
+  tab.click("Close")
+}
+
+test "a village shares nothing with its namesake, and deleting it takes its best and its journey" {
+  set_time_limit(120s)
+  tab = open_game()
+  steer(tab, first_route)
+  tab.press("r")
+  steer(tab, "Fe Fe")
+  tab.click("Workshop")
+  build_mile(tab)
+  save_as(tab, "Little Budging")
+  expect score(tab) == ["0", "13", "–"]
+  steer(tab, "Fe Fw {"Fe ".repeat(13)}")
+  tab.press("z")
+  expect score(tab) == ["14", "13", "15"]
+
+  tab.click("Villages")
+  tab.click(css(".atlas ol:first-of-type b", text: "Little Budging"))
+  expect score(tab) == ["2", "13", "13"]
+  choose_own(tab, 1)
+  delete_own(tab, "Little Budging")
+  expect tab.is_visible("Village 1 of 12") and score(tab) == ["2", "13", "13"]
+  expect not everything_kept(tab).contains("yours/") and village_keys(tab) == []
+
+  tab.click("Workshop")
+  save_as(tab, "Little Budging")
+  expect tab.is_visible("One of your villages") and score(tab) == ["0", "13", "–"]
+}
+
+test "deleting asks first, and leaves another village open" {
+  tab = open_saved(mile(), "Mile")
+  choose(tab, "Backwater")
+  tab.click("Villages")
+  tab.click("Delete Mile")
+  expect tab.is_visible("Delete Mile?")
+  tab.click("Cancel")
+  tab.click("Close")
+  expect own_names(tab) == ["Mile"]
+
+  delete_own(tab, "Mile")
+  reload(tab)
+  expect own_names(tab) == [] and title(tab) == "Backwater"
+}
+
+test "a tab that drives on in a deleted village keeps nothing, even for the same map saved again" {
+  first = open_saved(mile(), "Mile")
+  second = open_game()
+  settle(second)
+  delete_own(second, "Mile")
+  steer(first, "Fe")
+  expect report(first) == "This village has been deleted, so nothing is kept."
+
+  second.click("Workshop")
+  save_as(second, "Mile")
+  before = everything_kept(second)
+  steer(first, "Fe ".repeat(12))
+  expect score(first) == ["13", "13", "–"] and everything_kept(second) == before
+  reload(second)
+  expect title(second) == "Mile" and score(second) == ["0", "13", "–"]
 }

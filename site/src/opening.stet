@@ -1,6 +1,7 @@
 // Opening a village. Saved text can say anything, so one of the player's own has to pass the check
 // before it can be driven.
 import worker
+import widgets/dialog
 import widgets/toasts
 import ./collection
 import ./drafting
@@ -54,6 +55,23 @@ pub fn save_and_visit(name: Name, approval: Approval) {
   village = collection.save(name, approval)
   if approval_of(village) is none { @approvals.push(approval) }
   visit_own(village)
+}
+
+pub action ask_to_delete(village: OwnVillage) {
+  skip if running
+
+  is_sure = await dialog.confirm(
+    "Delete {village.name}?",
+    detail: "Its best score and its journey go too.",
+    accept: "Delete",
+    is_destructive: true,
+  )
+  if not is_sure { return }
+
+  collection.delete(village)
+  progress.forget(course_of(village))
+  if play.venue is :own(id, _, _) and id == village.id { play.visit(:listed(0)) }
+  if @wanted?.village.id == village.id { stop_waiting() }
 }
 
 // Goes back to the village that's on the board.

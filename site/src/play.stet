@@ -1,4 +1,5 @@
 // The state of the game that's being played.
+import ./collection
 import ./motion { Motion, frames_between }
 import ./progress
 import ./rules/journey { Journey }
@@ -85,7 +86,9 @@ fn kept_logbook() -> Logbook {
 fn keep_journey() {
   claim never uses Storage.set except [progress.keep_route]
 
-  if not progress.keep_route(@course, if @has_arrived { [] } else { @journey.route() }) {
+  if collection.is_deleted(@venue) {
+    @report = "{@report} {wording.deleted}".trim()
+  } else if not progress.keep_route(@course, if @has_arrived { [] } else { @journey.route() }) {
     @report = "{@report} {wording.not_kept}".trim()
   }
 }
@@ -112,7 +115,7 @@ pub fn drive(move: Move) {
   @motion.play(swing.frames)
   sound.engine()
   if moves.has_arrived(here, driven.position) {
-    progress.note_delivery(@course, driven.move_count())
+    if not collection.is_deleted(@venue) { progress.note_delivery(@course, driven.move_count()) }
     sound.fanfare()
   }
 }

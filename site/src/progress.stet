@@ -27,6 +27,12 @@ pub fn note_delivery(course: Course, move_count: Int) {
   @saved.change(it => it.note_delivery(course, move_count))
 }
 
+// Drops the best and the journey of a village that's been deleted.
+pub fn forget(course: Course) {
+  _ = keep_route(course, [])
+  @saved.change(it => it.forget(course))
+}
+
 // The first village after this one that's still waiting for its blade, going round to the start.
 pub fn next_undelivered(after: Int) -> Int? {
   List

@@ -20,6 +20,8 @@ pub table title_of(end: End) -> Str {
 
 pub const not_kept = "This browser couldn't save the journey."
 
+pub const deleted = "This village has been deleted, so nothing is kept."
+
 pub fn name_of(move: Move) -> Text { "{title_of(move.end)} {move.heading.name}" }
 
 pub fn report_on(swing: Swing) -> Text {

@@ -52,6 +52,15 @@ pub fn Records.note_delivery(edit self, course: Course, move_count: Int) {
   @fewest_moves[course.key] = min(move_count, @best_in(course) else move_count)
 }
 
+pub fn Records.forget(edit self, course: Course) {
+  claim @best_in(course) is none
+  claim every key: Text {
+    key == course.key or @fewest_moves.get(key) == (old @fewest_moves).get(key)
+  }
+
+  @fewest_moves.swap_remove(course.key)
+}
+
 const hamlet = Course { key: "Hamlet", par: 12 }
 
 test "only a better delivery replaces a score" {
