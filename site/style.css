@@ -62,6 +62,8 @@ main {
 .briefing { grid-area: briefing; }
 .briefing p { margin: 0; }
 .briefing h2 { margin-block: 0.1rem 0.35rem; font-size: 1.7rem; }
+.briefing header { display: flex; align-items: center; justify-content: space-between; gap: 0.5rem; }
+.briefing button { flex: none; background: #ebe4c9; }
 .briefing h2, .atlas b { white-space: pre-wrap; overflow-wrap: anywhere; }
 .advice { min-height: 3lh; line-height: 1.4; }
 
@@ -177,6 +179,9 @@ dialog h2 { font-size: 1.5rem; }
 .atlas h3 { margin: 0; font-family: var(--font-heading); }
 .atlas .delete { position: absolute; inset: 0.65rem 0.65rem auto auto; background: var(--paper); color: #8f1d12; }
 .atlas canvas { width: 100%; aspect-ratio: 3 / 2; border-radius: 8px; }
+
+.sharing { width: 32rem; }
+.sharing textarea { font-size: 0.85rem; word-break: break-all; }
 
 .help { width: 38rem; }
 .help > svg { width: 100%; height: auto; }

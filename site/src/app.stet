@@ -15,6 +15,7 @@ import ./play
 import ./progress
 import ./rules/logbook { Logbook }
 import ./rules/records { Records }
+import ./sharing { Sharing }
 import ./sound
 import ./waiting { Waiting }
 import ./workshop { Workshop }
@@ -51,7 +52,7 @@ claim never uses Storage.set except [
 view Page() {
   var shows_atlas = false
   var shows_help = false
-  live is_playing = not drafting.is_open and not opening.is_waiting
+  live is_playing = not drafting.is_open and opening.awaited is none
 
   <div
     class="game light"
@@ -84,8 +85,8 @@ view Page() {
     <main>
       if drafting.is_open {
         <Workshop/>
-      } else if opening.wanted is some(wanted) {
-        <Waiting name={wanted.village.name} plan={wanted.village.plan}/>
+      } else if opening.awaited is some(awaited) {
+        <Waiting name={awaited.name} plan={awaited.plan}/>
       } else {
         <Briefing/>
         <Board/>
@@ -93,10 +94,11 @@ view Page() {
       }
     </main>
     if play.has_arrived {
-      <Arrival must_wait={@shows_atlas or @shows_help or not @is_playing}/>
+      <Arrival must_wait={@shows_atlas or @shows_help or sharing.is_open or not @is_playing}/>
     }
     if @shows_atlas { <Atlas on.close={@shows_atlas = false}/> }
     if @shows_help { <Help on.close={@shows_help = false}/> }
+    <Sharing/>
     <dialog.ConfirmDialog/>
     <toasts.ToastList/>
   </div>

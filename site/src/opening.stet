@@ -1,5 +1,6 @@
-// Opening a village. Saved text can say anything, so one of the player's own has to pass the check
-// before it can be driven.
+// Opening a village. Saved text or a link can say anything, so any but the twelve has to pass the
+// check before it can be driven.
+import router
 import worker
 import widgets/dialog
 import widgets/toasts
@@ -7,6 +8,7 @@ import ./collection
 import ./drafting
 import ./play
 import ./progress
+import ./rules/invitation { Invitation }
 import ./rules/own { Name, OwnVillage }
 import ./rules/records { Course }
 import ./rules/survey { Approval }
@@ -18,13 +20,21 @@ var approvals: List<Approval> = []
 
 // The village that's to open once it has passed. As the page loads, it's the one that was last
 // open, if that's one of the player's.
-pub data Wanted { village: OwnVillage, is_chosen: Bool }
+data Wanted { village: OwnVillage, is_chosen: Bool }
 
-pub var wanted: Wanted? = collection.all
+var wanted: Wanted? = collection.all
   .first_where(village => progress.was_last_visited(course_of(village)))
   .map(village => Wanted { village, is_chosen: false })
 
-pub live is_waiting = @wanted is not none
+// The link that's being checked. It takes over from any other village if it passes.
+var invited: Invitation? = none
+
+// The name and the plan to show meanwhile.
+pub live awaited = if @invited is none {
+  @wanted.map(it => Invitation { name: it.village.name, plan: it.village.plan })
+} else {
+  @invited
+}
 
 fn approval_of(village: OwnVillage) -> Approval? {
   @approvals.first_where(approval => approval.plan == village.plan)
@@ -37,7 +47,7 @@ pub fn course_of(village: OwnVillage) -> Course {
 
 // Choosing the village that's under way just goes back to it, with its moves intact.
 pub fn visit(venue: Venue) {
-  @wanted = none
+  (@wanted, @invited) = (none, none)
   drafting.close()
   if venue.course() == play.course { progress.note_visit(play.course) } else { play.visit(venue) }
 }
@@ -46,7 +56,7 @@ pub fn visit_own(village: OwnVillage) {
   if approval_of(village) is some(approval) {
     visit(:own(village.id, village.name, approval))
   } else {
-    @wanted = Wanted { village, is_chosen: true }
+    (@wanted, @invited) = (Wanted { village, is_chosen: true }, none)
     drafting.close()
   }
 }
@@ -74,8 +84,12 @@ pub action ask_to_delete(village: OwnVillage) {
   if @wanted?.village.id == village.id { stop_waiting() }
 }
 
+pub fn cancel() {
+  if @invited is none { stop_waiting() } else { @invited = none }
+}
+
 // Goes back to the village that's on the board.
-pub fn stop_waiting() {
+fn stop_waiting() {
   @wanted = none
   progress.note_visit(play.course)
 }
@@ -87,11 +101,7 @@ task check_wanted {
   play.put_down()
   finding = await worker.run(() => survey.check(village.plan))
   some(:passed(approval)) = finding else {
-    toasts.show(
-      "{village.name} can't be opened. {wording.report_on_check(finding)}",
-      kind: :error,
-      duration: 0s,
-    )
+    turn_away(village.name, wording.report_on_check(finding))
     return stop_waiting()
   }
 
@@ -100,3 +110,33 @@ task check_wanted {
   venue = Venue.own(village.id, village.name, approval)
   if is_chosen { play.visit(venue) } else { play.show(venue) }
 }
+
+task take_link {
+  restart on router.fragment()
+
+  text = router.fragment()
+  if text.is_empty() { return }
+
+  // A reload then has no link to follow.
+  router.replace("/")
+  @invited = Invitation.read(text) catch fault { return warn(wording.excuse_for_link(fault)) }
+  drafting.close()
+}
+
+task check_link {
+  restart on @invited
+
+  Invitation { name, plan } = @invited else return
+  play.put_down()
+  finding = await worker.run(() => survey.check(plan))
+  @invited = none
+  some(:passed(approval)) = finding else return turn_away(name, wording.report_on_check(finding))
+  save_and_visit(name, approval) catch reason {
+    turn_away(name, wording.excuse_for_not_saving(reason))
+  }
+}
+
+fn turn_away(name: Str, reason: Str) { warn("{name} can't be opened. {reason}") }
+
+// The game's status line may be out of sight, and its next move would wipe the news.
+fn warn(news: Str) { toasts.show(news, kind: :error, duration: 0s) }

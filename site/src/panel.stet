@@ -3,9 +3,11 @@ import icons { Icon }
 import ./play
 import ./progress
 import ./rules/grid { Heading }
+import ./rules/invitation { Invitation }
 import ./rules/levels
 import ./rules/rig { End }
 import ./rules/steering { Move }
+import ./sharing
 import ./wind_farm { WindFarm }
 import ./wording
 
@@ -17,9 +19,14 @@ pub view Briefing() {
         <h2>{levels.all[index].name}</h2>
         <p class="advice">{levels.all[index].advice}</p>
       }
-      :own(_, name, _) => {
+      :own(_, name, approval) => {
         <p class="eyebrow">"One of your villages"</p>
-        <h2>{name}</h2>
+        <header>
+          <h2>{name}</h2>
+          <button class="small" on.click={sharing.share(Invitation { name, plan: approval.plan })}>
+            <Icon name={icons.share_2}/>"Share"
+          </button>
+        </header>
         <p class="advice">"This blade is just for fun, and doesn't go to the wind farm."</p>
       }
     }

@@ -14,6 +14,6 @@ pub view Waiting(name: Str, plan: Plan) {
   <div class="board"><Sketch plan={plan}/></div>
   <section class="controls" aria-label="Controls">
     <p class="report" role="status">"Checking…"</p>
-    <button on.click={opening.stop_waiting()}>"Cancel"</button>
+    <button on.click={opening.cancel()}>"Cancel"</button>
   </section>
 }

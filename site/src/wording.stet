@@ -2,6 +2,7 @@
 import ./collection { NotSaved }
 import ./rules/geometry { Point }
 import ./rules/grid { Square }
+import ./rules/invitation { BadLink }
 import ./rules/maps { Position }
 import ./rules/moves { Swing }
 import ./rules/own
@@ -113,7 +114,7 @@ pub fn report_on_check(finding: Finding?) -> Text {
       "At its start, the {part.name.replace("_", " ")} touches a {obstacle.name}."
     }
     some(:failed(:no_way)) => "There's no way through to the hill road."
-    some(:failed(:gave_up)) => "The search {gave_up}. Try fewer lanes or pieces."
+    some(:failed(:gave_up)) => "The search {gave_up}, so the par isn't known."
     none => "The check couldn't start. Are you offline?"
   }
 }
@@ -125,6 +126,11 @@ pub fn excuse_for_not_saving(reason: NotSaved) -> Text {
     :too_many => "You already have {own.most_villages} villages. Delete one to make room."
     :no_room => "This browser couldn't save the village. Its storage is full or turned off."
   }
+}
+
+pub table excuse_for_link(fault: BadLink) -> Str {
+  :cut_short  => "That link is no good. It's been cut short."
+  :unreadable => "That link is no good. It can't be read."
 }
 
 pub table excuse_for_misfit(misfit: Misfit) -> Str {

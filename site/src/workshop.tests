@@ -71,7 +71,7 @@ test "Check gives up on a field with three wagons, and doesn't say that there's 
   tab = open_draft(open_field())
   expect check(tab) == "Par is 18."
   for row in [4, 6, 8] { stroke(tab, "Wagon", [(9, row)]) }
-  expect check(tab) == "The search gave up after 50,000 positions. Try fewer lanes or pieces."
+  expect check(tab) == "The search gave up after 50,000 positions, so the par isn't known."
 }
 
 test "a new draft is grass or a copy, and beginning one can be undone and redone" {
