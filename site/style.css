@@ -176,7 +176,7 @@ dialog h2 { font-size: 1.5rem; }
 .atlas li { position: relative; margin: 0; }
 .atlas li .plain { display: flex; flex-wrap: wrap; align-items: center; justify-content: space-between; gap: 0.3rem; width: 100%; padding: 0.4rem; border-radius: 12px; }
 .atlas li .plain:hover, .atlas [aria-current="true"] { background: #e6ddbc; }
-.atlas h3 { margin: 0; font-family: var(--font-heading); }
+dialog h3 { margin: 1rem 0 0.5rem; font: 700 1.3rem var(--font-heading); }
 .atlas .delete { position: absolute; inset: 0.65rem 0.65rem auto auto; background: var(--paper); color: #8f1d12; }
 .atlas canvas { width: 100%; aspect-ratio: 3 / 2; border-radius: 8px; }
 
@@ -218,6 +218,7 @@ dialog h2 { font-size: 1.5rem; }
   .score dd { font-size: 1.3rem; }
   .report { min-height: 3.2rem; padding-block: 0.25rem; }
   .advice { min-height: 2lh; }
+  .briefing header h2 { font-size: 1.1rem; }
   .game > header button span { display: none; }
   .game > header { gap: 0; }
   h1 { line-height: 1; white-space: normal; }

@@ -3,6 +3,8 @@ import widgets/dialog
 import widgets/shortcuts { KeyCaps }
 import ./commands
 import ./rules/journey { leeway }
+import ./rules/own { most_villages }
+import ./rules/solver { most_positions }
 
 pub view Help(on.close) {
   <dialog.Dialog class="help" aria-label="How to play" on.close={on.close()}>
@@ -45,7 +47,36 @@ pub view Help(on.close) {
         <span><KeyCaps keys={command.keys}/> " {command.label}"</span>
       }
     </p>
+    <WorkshopHelp/>
   </dialog.Dialog>
+}
+
+view WorkshopHelp() {
+  <h3>"The workshop"</h3>
+  <ul class="workshop-help">
+    <li>
+      <b>"Build"</b>
+      " a village of your own, from plain grass or a copy. Choose a tool, and click or drag on the "
+      "board. A gate, a signpost or the rig takes two squares: where it stands, and then where it "
+      "lies, governs or faces. The arrow keys move the cursor, and Space clicks, or drags while "
+      "it's held."
+    </li>
+    <li>
+      <b>"Check"</b>
+      " finds the par, or says what's wrong. A village needs the rig, a hill road on a lane at the "
+      "edge, a start at which the rig touches nothing, and a way through. Like a hint, it gives up "
+      "after {most_positions.with_commas()} positions."
+    </li>
+    <li>
+      <b>"Save"</b>
+      " a draft that has a par, and it's listed in Villages, which holds {most_villages} of yours. "
+      "They don't count toward the wind farm, and never change. To alter one, copy it with New draft."
+    </li>
+    <li>
+      <b>"Share"</b>
+      ", beside the name of one of yours, copies a link that gives a friend its name and its map."
+    </li>
+  </ul>
 }
 
 const part_names: List<(Int, Text)> = [

@@ -27,7 +27,6 @@ pub view Briefing() {
             <Icon name={icons.share_2}/>"Share"
           </button>
         </header>
-        <p class="advice">"This blade is just for fun, and doesn't go to the wind farm."</p>
       }
     }
   </section>

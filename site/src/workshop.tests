@@ -1,5 +1,7 @@
 import test_tabs { css, wait }
-import ./builder { begin, build_mile, check, draft_in, open_draft, open_workshop, stroke }
+import ./builder {
+  begin, build_mile, check, draft_in, open_draft, open_saved, open_workshop, save_as, stroke,
+}
 import ./player { color_on, report }
 import ./rules/building { at, copy_of, crowded_field, mile, open_field, painted, plus, wagon }
 import ./rules/plan { Plan }
@@ -86,4 +88,33 @@ test "a new draft is grass or a copy, and beginning one can be undone and redone
   expect draft_in(tab) == mile()
   tab.click("Redo")
   expect draft_in(tab) == copy_of(1)
+}
+
+test "How to play explains the workshop" {
+  tab = open_workshop()
+  tab.click("How to play")
+  expect tab.texts(css(".workshop-help b")) == ["Build", "Check", "Save", "Share"]
+}
+
+test "the workshop, and a village with the widest name, fit five screens without scrolling" {
+  set_time_limit(120s)
+  (width, height) = each((375, 740), (844, 390), (820, 1180), (1024, 640), (1920, 1080))
+  tab = open_draft(mile())
+  tab.resize(width, height)
+  tab.click("Signpost")
+  for last in [".finish", ".tools"] {
+    if last == ".tools" { save_as(tab, "W".repeat(30)) }
+    expect not tab.overflows_horizontally(css("html"))
+    for part in [".board", last] {
+      box = tab.bounding_box(css(part))
+      expect box.y + box.height <= F64(height)
+    }
+  }
+}
+
+test "random clicks and keys never break the workshop" {
+  set_time_limit(120s)
+  tab = open_saved(mile(), "Mile")
+  tab.click("Workshop")
+  tab.run_random_steps(60)
 }
