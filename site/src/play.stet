@@ -153,8 +153,9 @@ fn forget_last_move() {
   @report = ""
 }
 
-// The search looks at this many positions between one frame and the next.
-const positions_per_frame = 60
+// How many positions the search looks at between one frame and the next. Each takes longer in a
+// village that's crowded with props, as none of the twelve is.
+live positions_per_frame = min(60, 600 / (@puzzle.start.props.size + 1))
 
 pub action find_hint() {
   skip if running
@@ -171,7 +172,7 @@ pub action find_hint() {
   (@aim, @setback, @report) = (none, none, "Walking the lanes with a tape measure…")
   var search = Search(@journey.position)
   loop {
-    for _ in 0..positions_per_frame {
+    for _ in 0..@positions_per_frame {
       verdict = search.step(@village) else continue
       @hint = if verdict is :route(route) { route.first() } else { none }
       @report = wording.advice_on(verdict)

@@ -1,4 +1,6 @@
 import test_tabs { BrowserTab, becomes_true, css, wait }
+import ./builder { open_saved }
+import ./rules/building { open_field, plus, rig_at, wagon }
 import ./player {
   choose, color_on, first_route, open_game, point_to, report, score, steer, whereabouts,
 }
@@ -107,4 +109,13 @@ test "whatever was being previewed, the board shows the hint or the refusal that
   }
 
   expect unseen == []
+}
+
+test "a hint gives up at the same limit as Check, and says so" {
+  set_time_limit(5m)
+  wagons = [3, 5, 7, 9].map(column => wagon(column, 3))
+  tab = open_saved(plus(open_field(), wagons + [rig_at(14, 1, :east)]), "Hayfield")
+  steer(tab, "Fw ".repeat(13) + "Rs ".repeat(7))
+  expect ask(tab) == "The hint gave up after 50,000 positions. There may still be a way through."
+  expect score(tab) == ["20", "1", "–"] and tab.count(css(".hinted")) == 0
 }
