@@ -5,6 +5,7 @@ import ./progress
 import ./rules/journey { Journey }
 import ./rules/levels
 import ./rules/logbook { Logbook }
+import ./rules/maps { Puzzle }
 import ./rules/moves { Swing }
 import ./rules/rig { End }
 import ./rules/solver { Search }
@@ -170,10 +171,10 @@ pub action find_hint() {
 
   if @has_arrived { return }
   (@aim, @setback, @report) = (none, none, "Walking the lanes with a tape measure…")
-  var search = Search(@journey.position)
+  var search = Search(Puzzle { village: @village, start: @journey.position })
   loop {
     for _ in 0..@positions_per_frame {
-      verdict = search.step(@village) else continue
+      verdict = search.step() else continue
       @hint = if verdict is :route(route) { route.first() } else { none }
       @report = wording.advice_on(verdict)
       return

@@ -8,7 +8,7 @@ test "par is the fewest moves that reach the hill road" {
   set_time_limit(120s)
   level = all[each(0..all.size)]
   puzzle = level.puzzle()
-  :route(route) = solver.solve(puzzle.village, puzzle.start) else panic("there's no way through")
+  :route(route) = solver.solve(puzzle) else panic("there's no way through")
   expect route.size == level.par
 }
 

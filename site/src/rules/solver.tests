@@ -2,7 +2,7 @@ import ./driving { moves_in }
 
 fn verdict_on(map: Str) -> Verdict {
   puzzle = maps.read(map)
-  solve(puzzle.village, puzzle.start)
+  solve(puzzle)
 }
 
 test "the shortest way round a bend drives the rear" {
@@ -28,9 +28,7 @@ test "a position counts as new when only a prop has changed" {
 test "a search only gives up while there's a position that it hasn't looked at" {
   // The rig has three places here, and the hill road is the last of them or is out of reach.
   (open, shut) = (maps.read("R++F+X"), maps.read("R++F++.X"))
-  expect solve(open.village, open.start, limit: 3) == :route(moves_in("Fe Fe"))
-  expect solve(shut.village, shut.start, limit: 3) == :no_way
-  for puzzle in [open, shut] {
-    expect solve(puzzle.village, puzzle.start, limit: 2) == :gave_up
-  }
+  expect solve(open, limit: 3) == :route(moves_in("Fe Fe"))
+  expect solve(shut, limit: 3) == :no_way
+  for puzzle in [open, shut] { expect solve(puzzle, limit: 2) == :gave_up }
 }
