@@ -44,6 +44,38 @@ pub type Plan {
   pub readonly parking: Parking?,
   pub readonly props: List<Prop>,
 }
+  claim every prop in @props { can_stand(@village, prop) }
+  claim every later in 0..@props.size {
+    every earlier in 0..later { are_apart(@props[earlier], @props[later]) }
+  }
+
+  claim if @parking is some(parked) {
+    every square in parked.squares() {
+      @village.has(:lane, square) and @village.hill_road != square
+    }
+  }
+
+  claim if @village.hill_road is some(exit) {
+    @village.has(:lane, exit) and (exit.column is 0 | 17 or exit.row is 0 | 11)
+  }
+
+spec fn can_stand(village: Village, prop: Prop) -> Bool {
+  match prop {
+    :wagon(square) => village.ground_at(square) is some(:grass | :lane)
+    :gate(post, heading) => village.ground_at(post) is some(:grass)
+      and village.ground_at(post.next(heading)) is some(:grass | :lane)
+    :signpost(post, junction, _) => village.ground_at(post) is some(:grass)
+      and village.ground_at(junction) is some(:lane)
+      and -1 <= post.column - junction.column <= 1
+      and -1 <= post.row - junction.row <= 1
+  }
+}
+
+// They don't share a square, or govern the same one.
+spec fn are_apart(first: Prop, second: Prop) -> Bool {
+  (every square: Square { not (first.is_on(square) and second.is_on(square)) })
+    and if first is :signpost(_, one, _) and second is :signpost(_, other, _) { one != other }
+}
 
 pub fn is_on_board(square: Square) -> Bool {
   0 <= square.column < columns and 0 <= square.row < rows
@@ -83,6 +115,7 @@ fn pieces_of(parking: Parking?, hill_road: Square?, props: [Prop]) -> List<Piece
 // This removes any piece that can no longer stand there.
 pub fn Plan.paint(edit self, square: Square, ground: Ground) {
   require is_on_board(square)
+  claim every prop in old @props { @props.has(prop) == can_stand(@village, prop) }
 
   @village.rows[square.row][square.column] = ground
   @props = @props.filter(prop => bad_footing(@village, :prop(prop)) is none)
@@ -97,6 +130,8 @@ pub fn Plan.paint(edit self, square: Square, ground: Ground) {
 
 // Placing the rig or the hill road moves the one that there was.
 pub fn Plan.place(edit self, piece: Piece) {
+  claim if fails { identical(self, old self) }
+
   if @misfit_of(piece) is some(misfit) { fail misfit }
   match piece {
     :prop(prop) => @props.insert(@props.count(other => rank_of(other) < rank_of(prop)), prop)
