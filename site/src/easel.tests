@@ -166,3 +166,15 @@ test "a piece that's half placed is dropped at a second click there, or another 
   if way == "" { click_on(tab, 9, 5) } else { tab.click(way) }
   expect tab.count(css(".anchor")) == 0 and draft_in(tab)?.props == []
 }
+
+test "a stroke that's let go behind a dialog is over" {
+  tab = open_workshop()
+  point_at(tab, 1, 6)
+  tab.pointer_down()
+  point_at(tab, 18, 6)
+  tab.press_in(each("New draft", "How to play"), "enter")
+  tab.pointer_up()
+  tab.press("escape")
+  point_at(tab, 9, 9)
+  expect draft_in(tab) == bare_lane()
+}
