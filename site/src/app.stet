@@ -34,10 +34,6 @@ claim before progress.note_delivery(_, score) {
 claim never uses progress.note_delivery except [play.drive]
 claim never uses Records.note_delivery except [progress.note_delivery]
 
-// Nothing is deleted without asking.
-claim before collection.delete(_) { dialog.confirm returned true }
-claim before progress.forget(_) { dialog.confirm returned true }
-
 claim never uses Storage.set except [
   progress.note_delivery,
   progress.note_visit,
@@ -48,6 +44,10 @@ claim never uses Storage.set except [
   collection.delete,
   sound.toggle,
 ]
+
+// Nothing is deleted without asking.
+claim before collection.delete(_) { dialog.confirm returned true }
+claim before progress.forget(_) { dialog.confirm returned true }
 
 view Page() {
   var shows_atlas = false

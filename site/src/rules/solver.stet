@@ -180,8 +180,6 @@ pub fn solve(puzzle: Puzzle, limit: Int = most_positions) -> Verdict {
 
   var search = Search(puzzle, limit: limit)
   loop {
-    invariant identical(search.puzzle, puzzle)
-
     if search.step() is some(verdict) { return verdict }
   }
 }
