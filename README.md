@@ -1,6 +1,6 @@
 # Long Blade, Small Village
 
-A puzzle in a web page. A wind turbine blade rides on two carriers through twelve villages that are much too small for it. Steer both ends, use the overhanging tip and root to sweep things out of the way of later corners, and get the front carrier to the hill road in as few moves as you can. Each blade that you deliver goes on a turbine.
+A puzzle in a web page. A wind turbine blade rides on two carriers through twelve villages that are much too small for it. Steer both ends, use the overhanging tip and root to sweep things out of the way of later corners, and get the front carrier to the hill road in as few moves as you can. Each blade that you deliver goes on a turbine. In the workshop you can build villages of your own, and send them to a friend by a link.
 
 It's written in Stet, whose pages are experimental, and it has only been tried in Chromium.
 
@@ -15,11 +15,11 @@ Drag a carrier, click its arrows, or use the arrow keys for the front one and W,
 
 A drag catches up with the pointer: one movement makes all the moves that trembling at that spot would make, as far as the first refusal or the hill road. Each counts once, and is undone on its own. A key or a button that drives, undoes, redoes or restarts ends a drag, even if it has nothing to do, and so does choosing another village.
 
-Par is the fewest moves possible. It earns three stars, up to five moves more earn two, and any delivery earns one. Undone moves and hints cost nothing. The card that greets a delivery waits until Villages or How to play is closed, and doesn't come if you choose another village.
+Par is the fewest moves possible. It earns three stars, up to five moves more earn two, and any delivery earns one. Undone moves and hints cost nothing. The card that greets a delivery waits until any other dialog or the workshop is closed, and doesn't come if you choose another village.
 
 ## The workshop
 
-The workshop holds one draft, 18 squares by 12, which outlasts a reload. New draft begins it again as plain grass, or as a copy of any village's start.
+Workshop, at the top of the page, holds one draft, 18 squares by 12, which outlasts a reload. New draft begins it again as plain grass, or as a copy of any village's start.
 
 - **Painting.** Choose grass, lane, pond, walled garden, house or tree, and click or drag. A quick drag leaves no gaps. Painting removes any piece that can no longer stand there.
 - **Placing.** A wagon or the hill road takes one square. The others take two, by two clicks or one drag: a gate's post and then the square that it lies across, a signpost's post and then the square that it governs, or the rig's rear carrier and then a square in the way that it faces. Placing the rig or the hill road again moves it. A piece that doesn't fit is refused, with the reason.
@@ -46,7 +46,7 @@ Check gives the first of these that applies. The page goes on meanwhile, and an 
 - They play like the twelve, but never count toward the wind farm, and "Next village" never leads to one.
 - A saved village never changes. Saving a map that's already among yours opens that one, under its old name, even if you have 50.
 - Deleting one, in Villages, asks first, and takes its best and its journey too. If it was open, Little Budging opens. Another tab that has it open can drive on, but keeps nothing more for it.
-- Saved text isn't trusted, so one of yours is checked again the first time that it opens after each reload. If it fails, the game says why, and it can still be copied or deleted. One that can't be read isn't listed, and doesn't count toward the 50. Neither costs anything else.
+- Saved text isn't trusted, so one of yours is checked again the first time that it opens after each reload. That wait can be canceled. If it fails, the game says why, and it can still be copied or deleted. One that can't be read isn't listed, and doesn't count toward the 50. Neither costs anything else.
 - Share, beside the name of one of yours, copies its link and shows it. The link holds the name and the map, and nothing else.
 - Opening a link checks its village, and then saves and opens it as above. The draft is left alone, and a reload doesn't follow the link again. A link that's cut short, can't be read or fails the check says why, and changes nothing that's kept.
 
@@ -71,7 +71,10 @@ Your best scores, your current village, each village's journey, your own village
 
 ## Limits
 
-- A par is never raised, since that would hide older bests. Scores and journeys are kept by the village's name, so a village whose map changes gets a new name.
+- A par is never raised, since that would hide older bests. The twelve's scores and journeys are kept by name, so one whose map changes gets a new name. Those of your own villages are kept by the map, and an id that's new at each save.
+- A check takes as long as its search. Here that was under a tenth of a second for a single lane, a second for a board that's all lanes, ten seconds to give up with three wagons on that, and 105 seconds with 114 wagons. One of your villages takes as long to open after a reload, and so does its link.
+- A check runs in a worker, whose script the browser has to fetch. If it can't, the game says so, and nothing is saved or opened.
+- Until one of your villages has been opened, its stars in Villages go by the par that was noted when it was saved. Listing 50 that are all gardens, the slowest to draw, holds the page up for a second.
 - A window of 568 by 320 isn't supported. Such a phone has to be held upright.
 - A journey may be of any length. Bringing one back takes about a quarter of a second for each 10,000 moves, so saved text that's been made to hold millions would stall the page.
 - Journeys take three bytes a move from the five megabytes that they share with the scores. A finished journey gives up its room before its score is saved, but other villages' journeys don't.
@@ -92,6 +95,11 @@ The brief leaves some things open, and these were decided here: the low girder, 
 
 These hold for every input, whenever the call returns. A swing is a series of poses, and the proofs are about those poses, and not what lies between them. "Touches" means that the contact test says so. Lengths are good to a millionth of a square, on any map up to a thousand squares across. The claims about the page rest on Stet's experimental model of one.
 
+- **A village of yours can only be driven once it has passed the check, and one that passes starts clear, can be finished, and has the fewest moves as its par.** Clear means that the rig touches no prop, and nothing fixed that would stop it. The par is compared with every route there is. It's only tested that the page shows that par and drives that puzzle, and that all this is true of the twelve.
+- **When Check or a hint says that there's no way through, there's none,** and a hint's route is a shortest one. It's only tested that they give up when they should and no sooner, that Check names the right thing as missing or touched, and that an edit withdraws its answer.
+- **In any draft, saved village or link that's read, each piece stands where the rules allow,** and no two wagons, gates or signposts share a square or govern the same one. Painting keeps just those of them that can still stand, and a piece that's refused changes nothing. It's only tested that a piece that fits is accepted, and that the rig and the hill road only go when they must.
+- **A save finds the village that already has its map, and otherwise adds one only if there are fewer than 50.** Reading and writing the list is only tested.
+- **Nothing is deleted until a question has been answered yes,** and dropping one village's best changes no other's. That a best or a journey only shows in its own village is only tested.
 - **The blade never changes length.** In any pose that the rules can make, it's six squares long and the carriers are three apart.
 - **No pose that a move takes the rig into touches a house or a tree,** and in none do the girder or the carriers touch a wall or a prop (a wagon, a gate or a signpost).
 - **In those poses, no point of the blade's center line is inside a house,** from root to tip. This one doesn't take the contact test or the shapes of the parts on trust. That the test also finds a touch by a part's edge is only tested.
@@ -115,7 +123,7 @@ Neither end of the blade goes a tenth of a square between poses. This is checked
 
 ## What's only tested
 
-The twelve villages have some 16,000 positions between them, so the tests try all eight moves from every one (rules/tour.tests). They measure with a ruler that has its own sizes and geometry (rules/ruler.tests). A village that's added gets the same tests. For each of those moves:
+The twelve villages have some 16,000 positions between them, so the tests try all eight moves from every one (rules/tour.tests). They measure with a ruler that has its own sizes and geometry (rules/ruler.tests). A village that's added to them gets the same tests. For each of those moves:
 
 - Nothing panics, and the poses are less than a tenth of a square apart.
 - Every part, at its full width, misses whatever should stop it, between the poses as well as at them.
@@ -127,11 +135,15 @@ On any map, a move is made of legs that have only 320 shapes, and rules/legs.tes
 
 The other tests cover these:
 
-- Every village starts in a sound position, and both the solver and the tour find its par. Both use the game's own rules.
+- Every one of the twelve starts in a sound position, and both the solver and the tour find its par. Both use the game's own rules.
 - The contact test agrees with measuring from a thousand points along the blade, and random routes on a made-up map keep to the lanes and off the houses.
 - Random runs of moves, undos, redos, restarts and resumptions agree with a plain list of routes, and so do two tabs that take turns at random.
 - Damage to any one part of the saved scores costs only that part, and a saved journey that's no good costs nothing else.
 - Each move that a drag wants takes its carrier nearer to the pointer, all along the twelve par routes, so catching up comes to an end.
+- Random plans read back the same from their text and their links, no cut in either goes unnoticed, and random routes through them never panic.
+- Random strokes, undos and redos agree with a plain list of plans.
+- In any arrangement that's tried, the roofs cover just the houses, the hill road leads off the board, its sign covers nothing else, and the ducks have room.
+- The workshop by mouse, finger and keyboard, every answer of Check, saving, deleting, links, saved text that's been tampered with, and two tabs. The tests stand in for the worker, so it was only seen by hand that the page stays smooth during a check.
 - The page: buttons, keys, held keys, drags and flicks, keys during a drag, previews, undo, hints, the card and the other dialogs, saved scores and journeys, two tabs at once, the layout on five screens, the size of the canvases, and all twelve villages driven at par. Tests read pixels back for the rig, the props, the ghosts and the point of contact.
 
 Nothing checks how the sounds sound or when they're played, or the smoke and the ducks, or that the painted blade stays inside the shapes that the rules test. The carriers' corners, the gates' posts and the trees' crowns are painted about a tenth of a square beyond theirs.
@@ -143,14 +155,18 @@ Everything is in site/src.
 | Where | What |
 |-|-|
 | rules/ | The game, with no vars or views. Start at moves.stet, whose claims safety.stet follows through to the houses. The villages are text maps in levels.stet, and routes.tests has their solutions |
+| rules/plan.stet and its neighbors | A village as it's laid out. survey.stet checks one, plan_text.stet and invitation.stet write one for storage and for links, and own.stet has the rules for saving |
 | paint/ | Drawing on the canvas, in units of one square |
 | play.stet, progress.stet | The state of the game, and what's saved. A journey is saved as its moves, in the words of rules/notation.stet |
+| drafting.stet, tools.stet | The state of the workshop, and what each tool does |
+| collection.stet, opening.stet | Your saved villages, and the check before one of them or a link opens |
 | motion.stet | The picture, as it catches up with the game |
-| pointer.stet, handles.stet, commands.stet | The pointer and the keys |
+| pointer.stet, handles.stet, commands.stet | The pointer and the keys. The workshop's are in easel.stet and workshop_keys.stet |
 | app.stet and the other files | The views, their wording and the sounds |
 
-The page uses Stet's look, icons, dialogs, shortcuts and extra/undo. It leaves three parts that might have fitted:
+The page uses Stet's look, icons, dialogs, shortcuts and extra/undo, and toasts for a link or a village that can't be opened. It leaves these parts, which might have fitted:
 
-- **Toasts.** Almost any move can have news, so it goes in one status line that never covers the board.
-- **extra/gestures.** It pans and zooms, but the board is always in view, and a drag here follows one carrier along the lanes.
+- **Toasts, for moves and edits.** Almost any of those can have news, so it goes in one status line that never covers the board.
+- **extra/gestures and extra/zoomable.** They pan and zoom, but the board is always in view, and a drag here follows one carrier along the lanes, or paints.
+- **Tabs.** The arrow keys would switch between the game and the workshop, and both need them for the board.
 - **The shortcuts' help sheet.** It would give the driving keys sixteen rows, so the help has two sentences and uses just the key caps.
