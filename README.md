@@ -39,6 +39,17 @@ Check gives the first of these that applies. The page goes on meanwhile, and an 
 3. There's no way through, or else the search gave up, having looked at 50,000 positions. A hint gives up at the same limit, and says so.
 4. The par.
 
+## Trying a draft
+
+Try it, in the workshop, lets you drive the draft without naming or saving it, even if you have 50 villages.
+
+- It checks the draft first, unless Check has just found its par. A draft that fails stays in the workshop, which says why as Check does. An edit, or leaving the workshop, calls off a trial that's still waiting for its check.
+- A trial is headed "Your draft", and plays like any village, with no best and no Share. It isn't listed in Villages. At the hill road, its card offers "Drive it again" and "Back to the workshop".
+- Workshop, at the top of the page, also goes back. The draft, its undo steps, the tool and any name that you'd typed are as you left them, and Save needs no other check.
+- Try it carries on with the last trial, and its steps to undo and redo, if the map is the same as it was then. So an edit begins it afresh, unless you undo the edit first. It also begins afresh if it was left at the hill road, and after a reload.
+- The village that you were playing waits behind a trial, with its moves and its steps to undo and redo. "Back to play" returns to it, and a reload opens it as usual.
+- Choosing a village, or opening a link that can be read, leaves a trial as Workshop does. Deleting a village doesn't.
+
 ## Your villages, and links
 
 - A draft that has a par can be saved, and then opens for play. Its name has 1 to 30 characters (Unicode code points) once the spaces round it are trimmed. Names may repeat.
@@ -50,10 +61,11 @@ Check gives the first of these that applies. The page goes on meanwhile, and an 
 - Share, beside the name of one of yours, copies its link and shows it. The link holds the name and the map, and nothing else.
 - Opening a link checks its village, and then saves and opens it as above. The draft is left alone, and a reload doesn't follow the link again. A link that's cut short, can't be read or fails the check says why, and changes nothing that's kept.
 
-Two rules always hold:
+Three rules always hold:
 
 - Whatever a link or saved text says, any village that you can drive starts clear and can be finished, and its par is the fewest moves.
 - A best or a journey only ever shows in the village where it was driven.
+- A trial never changes the draft, your saved villages, or any village's best or kept journey.
 
 ## What's kept
 
