@@ -30,6 +30,11 @@ pub fn check(tab: BrowserTab) -> Text {
   report(tab)
 }
 
+pub fn try_it(tab: BrowserTab) {
+  tab.click("Try it")
+  settle(tab)
+}
+
 pub fn point_at(tab: BrowserTab, column: Int, row: Int) {
   (across, down) = pixels_at(tab, F64(column - 1), F64(row - 1))
   tab.point_at(css(".sheet"), across, down)

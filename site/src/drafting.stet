@@ -6,7 +6,7 @@ import ./rules/draft { Draft }
 import ./rules/grid { Heading, Square }
 import ./rules/levels { columns, rows }
 import ./rules/plan { Misfit, Plan, is_on_board }
-import ./rules/survey { Finding }
+import ./rules/survey { Approval, Finding }
 import ./tools { Tool }
 import ./wording
 
@@ -38,17 +38,35 @@ var finding: Finding? = none
 pub live approval = if @finding is some(:passed(passed)) { passed } else { none }
 pub live contact = if @finding is some(:failed(:touching(touch))) { touch.at } else { none }
 
+// This is true while Try it waits for the check.
+pub var wants_trial = false
+
 pub var report = ""
 pub var is_refused = false
 
 pub fn open() {
+  play.leave_trial()
   play.put_down()
   @is_open = true
 }
 
+// Goes back to the current village, from the workshop or from a trial.
 pub fn close() {
   let_go()
+  play.leave_trial()
+  (@is_open, @wants_trial) = (false, false)
+}
+
+pub fn try_it() {
+  if @approval is some(approval) { return begin_trial(approval) }
+  @wants_trial = true
+  check()
+}
+
+fn begin_trial(approval: Approval) {
+  let_go()
   @is_open = false
+  play.try_out(approval)
 }
 
 pub fn choose(tool: Tool) {
@@ -144,6 +162,7 @@ pub fn redo() {
 fn follow_change_from(before: Plan) {
   if @plan == before { return }
   check.stop()
+  @wants_trial = false
   (@finding, @report, @is_refused) = (none, "", false)
   @is_kept = progress.keep_draft(@plan)
 }
@@ -156,4 +175,6 @@ pub action check() {
   checked = @plan
   @finding = await worker.run(() => survey.check(checked))
   (@report, @is_refused) = (wording.report_on_check(@finding), @finding is not some(:passed(_)))
+  if @wants_trial and @approval is some(approval) { begin_trial(approval) }
+  @wants_trial = false
 }

@@ -14,6 +14,11 @@ import ./wording
 pub view Briefing() {
   <section class="briefing">
     match play.venue {
+      _ if play.is_trying => {
+        <p class="eyebrow">"A trial"</p>
+        <h2>"Your draft"</h2>
+        <p class="advice">"Nothing is saved here. Workshop takes you back to the draft."</p>
+      }
       :listed(index) => {
         <p class="eyebrow">"Village {index + 1} of {levels.all.size}"</p>
         <h2>{levels.all[index].name}</h2>
@@ -36,13 +41,15 @@ pub view Controls() {
   <section class="controls" aria-label="Controls">
     <dl class="score">
       <div><dt>"Moves"</dt><dd>{play.journey.move_count()}</dd></div>
-      <div><dt>"Par"</dt><dd>{play.course.par}</dd></div>
-      <div>
-        <dt>"Your best"</dt>
-        <dd>
-          if progress.best_in(play.course) is some(best) { {best} } else { "–" }
-        </dd>
-      </div>
+      <div><dt>"Par"</dt><dd>{play.par}</dd></div>
+      if not play.is_trying {
+        <div>
+          <dt>"Your best"</dt>
+          <dd>
+            if progress.best_in(play.course) is some(best) { {best} } else { "–" }
+          </dd>
+        </div>
+      }
     </dl>
     <p class="report" class.refused={play.is_refused} role="status">
       if play.has_arrived {

@@ -10,15 +10,27 @@ import ./rules/moves { Swing }
 import ./rules/rig { End }
 import ./rules/solver { Search }
 import ./rules/steering { Move }
+import ./rules/survey { Approval }
+import ./rules/trial { Trial }
 import ./rules/venue { Venue }
 import ./sound
 import ./wording
 
+// The current village, which is out of sight during a trial.
 pub var venue =
   Venue.listed(levels.all.find_where(level => progress.was_last_visited(level.course())) else 0)
 
 pub live course = @venue.course()
-pub live puzzle = @venue.puzzle()
+
+// While a trial has the board, the current village's logbook waits here.
+data Detour { approval: Approval, waiting: Logbook }
+var detour: Detour? = none
+var last_trial: Trial? = none
+pub live is_trying = @detour is not none
+
+// The rest is about whatever is on the board.
+pub live puzzle = @detour?.approval.puzzle else @venue.puzzle()
+pub live par = @detour?.approval.par else @course.par
 pub live village = @puzzle.village
 
 var logbook = kept_logbook()
@@ -66,9 +78,31 @@ pub fn visit(venue: Venue) {
 pub fn show(venue: Venue) {
   claim never uses Storage.set
 
-  put_down()
   @venue = venue
-  @logbook = kept_logbook()
+  kept = kept_logbook()
+  if edit @detour is some(detour) { detour.waiting = kept } else { set_out(kept) }
+}
+
+pub fn try_out(approval: Approval) {
+  claim never uses Storage.set
+
+  leave_trial()
+  next = Trial(approval, @last_trial)
+  @detour = Detour { approval: next.approval, waiting: @logbook }
+  set_out(next.logbook)
+}
+
+pub fn leave_trial() {
+  claim never uses Storage.set
+
+  Detour { approval, waiting } = @detour.take() else return
+  @last_trial = Trial { approval, logbook: @logbook }
+  set_out(waiting)
+}
+
+fn set_out(book: Logbook) {
+  put_down()
+  @logbook = book
   @motion = Motion(@journey.position)
   forget_last_move()
 }
@@ -80,13 +114,15 @@ fn kept_logbook() -> Logbook {
   // Bringing a journey back saves nothing, and so leaves the scores alone.
   claim never uses Storage.set
 
-  Logbook.resume(@village, @puzzle.start, progress.kept_route(@course))
+  current = @venue.puzzle()
+  Logbook.resume(current.village, current.start, progress.kept_route(@course))
 }
 
 // A journey that stands at the hill road is finished, so none of it is kept.
 fn keep_journey() {
   claim never uses Storage.set except [progress.keep_route]
 
+  if @is_trying { return }
   if collection.is_deleted(@venue) {
     @report = "{@report} {wording.deleted}".trim()
   } else if not progress.keep_route(@course, if @has_arrived { [] } else { @journey.route() }) {
@@ -116,7 +152,10 @@ pub fn drive(move: Move) {
   @motion.play(swing.frames)
   sound.engine()
   if moves.has_arrived(here, driven.position) {
-    if not collection.is_deleted(@venue) { progress.note_delivery(@course, driven.move_count()) }
+    if not @is_trying and not collection.is_deleted(@venue) {
+      progress.note_delivery(@course, driven.move_count())
+    }
+
     sound.fanfare()
   }
 }
@@ -163,6 +202,7 @@ pub action find_hint() {
 
   // A hint makes no move, takes none back, and saves nothing.
   claim never uses show
+  claim never uses set_out
   claim Logbook.drive never called
   claim never uses Logbook.undo
   claim never uses Logbook.redo

@@ -64,6 +64,9 @@ view Finish() {
   }
 
   <form class="finish" on.submit={save()}>
+    <button type="button" aria-busy={drafting.wants_trial} on.click={drafting.try_it()}>
+      <Icon name={icons.play}/>"Try it"
+    </button>
     <button type="button" aria-busy={drafting.check.running} on.click={drafting.check()}>
       <Icon name={icons.ruler}/>"Check"
     </button>

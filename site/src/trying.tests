@@ -1,0 +1,147 @@
+// Trying the draft, and coming back to it.
+import test_tabs { css, wait }
+import ./builder {
+  begin, build_mile, check, draft_in, open_draft, open_workshop, own_names, reload, stroke, title,
+  try_it,
+}
+import ./player { choose, color_on, open_game, report, score, steer, whereabouts }
+import ./rules/building { at, copy_of, mile, painted }
+
+with test_tabs
+
+test "a trial has undo, redo and hints, and carries on after a visit to the workshop" {
+  tab = open_workshop()
+  build_mile(tab)
+  try_it(tab)
+  expect title(tab) == "Your draft" and score(tab) == ["0", "13"]
+  expect tab.texts(css(".score dt")) == ["Moves", "Par"] and not tab.is_visible("Share")
+  steer(tab, "Fe Fe Fe")
+  tab.click("Undo")
+  expect score(tab)[0] == "2"
+  tab.click("Redo")
+  expect score(tab)[0] == "3"
+  tab.click("Hint")
+  wait(1s)
+  expect report(tab) == "Drive the front carrier east. The hill road is 10 moves away."
+
+  tab.click("Workshop")
+  tab.click("Try it")
+  expect score(tab) == ["3", "13"]
+  expect whereabouts(tab).starts_with("The front carrier is at column 8, row 6,")
+  tab.press("r")
+  expect score(tab)[0] == "0"
+  for _ in 0..2 { tab.press("z") }
+  expect score(tab)[0] == "2"
+}
+
+test "the village from before a trial waits with its moves, and is the one that a reload opens" {
+  tab = open_game()
+  choose(tab, "Backwater")
+  steer(tab, "Fe")
+  before = (score(tab), whereabouts(tab))
+  tab.click("Workshop")
+  build_mile(tab)
+  try_it(tab)
+  steer(tab, "Fe Fe")
+  tab.click("Workshop")
+  tab.click("Back to play")
+  expect title(tab) == "Backwater" and (score(tab), whereabouts(tab)) == before
+
+  tab.click("Workshop")
+  try_it(tab)
+  expect score(tab) == ["2", "13"]
+  reload(tab)
+  expect title(tab) == "Backwater" and score(tab)[0] == "1" and draft_in(tab) == mile()
+  tab.click("Workshop")
+  try_it(tab)
+  expect score(tab) == ["0", "13"]
+}
+
+test "after a trial, the draft, its undo steps and the tool are as they were left" {
+  set_time_limit(120s)
+  tab = open_workshop()
+  begin(tab, "Haywain End")
+  stroke(tab, "Tree", [(5, 5)])
+  try_it(tab)
+  expect score(tab) == ["0", "28"]
+  steer(tab, "Fe Fe")
+  tab.click("Workshop")
+  expect draft_in(tab) == painted(copy_of(1), at(5, 5), :tree)
+  expect tab.attribute("Tree", "aria-pressed") == "true"
+  tab.click("Undo")
+  expect draft_in(tab) == copy_of(1)
+
+  // The old moves would fit this map too, but they weren't driven in it.
+  try_it(tab)
+  expect score(tab) == ["0", "16"] and tab.is_disabled("Undo")
+}
+
+test "an edit that's undone leaves the trial to carry on" {
+  tab = open_draft(mile())
+  try_it(tab)
+  steer(tab, "Fe Fe")
+  tab.click("Workshop")
+  stroke(tab, "Tree", [(1, 1)])
+  tab.click("Undo")
+  try_it(tab)
+  expect score(tab) == ["2", "13"]
+}
+
+test "a draft that fails stays in the workshop, and a later Check opens no trial" {
+  tab = open_workshop()
+  try_it(tab)
+  expect report(tab) == "The rig and the hill road are missing."
+  build_mile(tab)
+  stroke(tab, "Wagon", [(10, 6)])
+  try_it(tab)
+  expect report(tab) == "There's no way through to the hill road."
+  tab.click("Undo")
+  expect check(tab) == "Par is 13." and title(tab) == "The workshop"
+}
+
+test "Try it and Check share one check, whichever is pressed first" {
+  (first, second) = each(("Check", "Try it"), ("Try it", "Check"))
+  tab = open_draft(mile())
+  tab.click(first)
+  expect report(tab) == "Checking…"
+  tab.click(second)
+  wait(1s)
+  expect title(tab) == "Your draft"
+}
+
+type Interruption = an_edit | back_to_play | another_village
+
+test "an edit, or leaving the workshop, calls off a trial that's waiting for its check" {
+  tab = open_draft(mile())
+  tab.click("Try it")
+  expect report(tab) == "Checking…"
+  match each(Interruption.all) {
+    :an_edit => stroke(tab, "Tree", [(1, 1)])
+    :back_to_play => tab.click("Back to play")
+    :another_village => choose(tab, "Backwater")
+  }
+
+  if title(tab) != "The workshop" { tab.click("Workshop") }
+  always(() => title(tab) == "The workshop", () => wait(2s))
+  expect check(tab) == "Par is 13." and title(tab) == "The workshop"
+}
+
+test "choosing a village leaves a trial, even if it's the one that was waiting" {
+  (village, shown) = each(("Little Budging", "1 13 –"), ("Haywain End", "0 16 –"))
+  tab = open_game()
+  steer(tab, "Fe")
+  tab.click("Workshop")
+  build_mile(tab)
+  try_it(tab)
+  steer(tab, "Fe Fe")
+  wait(300ms)
+  expect color_on(tab, ".scenery", 16.0, 5.0) == "#fffdf4"
+  choose(tab, village)
+  wait(300ms)
+  expect title(tab) == village and score(tab).join(" ") == shown
+  expect color_on(tab, ".scenery", 16.0, 5.0) != "#fffdf4"
+
+  tab.click("Workshop")
+  try_it(tab)
+  expect score(tab) == ["2", "13"]
+}
