@@ -53,6 +53,7 @@ view Page() {
   var shows_atlas = false
   var shows_help = false
   live is_playing = not drafting.is_open and opening.awaited is none
+  live is_covered = @shows_atlas or @shows_help or sharing.is_open or not @is_playing
 
   <div
     class="game light"
@@ -93,9 +94,9 @@ view Page() {
         <Controls/>
       }
     </main>
-    if play.has_arrived {
-      <Arrival must_wait={@shows_atlas or @shows_help or sharing.is_open or not @is_playing}/>
-    }
+    // A trial has its own card, so the village's neither comes twice nor is lost.
+    if play.is_delivered { <Arrival must_wait={@is_covered or play.is_trying}/> }
+    if play.is_trying and play.has_arrived { <Arrival must_wait={@is_covered}/> }
     if @shows_atlas { <Atlas on.close={@shows_atlas = false}/> }
     if @shows_help { <Help on.close={@shows_help = false}/> }
     <Sharing/>

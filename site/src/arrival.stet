@@ -1,6 +1,7 @@
 // The card that greets a blade at the hill road.
 import icons { Icon }
 import widgets/dialog
+import ./drafting
 import ./play
 import ./progress
 import ./rules/journey { stars_for }
@@ -27,17 +28,21 @@ pub view Arrival(must_wait: Bool) {
     <dialog.Dialog class="arrival" aria-label="Delivered" on.close={@is_open = false}>
       <WindFarm/>
       <h2>
-        if @next is none and play.venue is :listed(_) {
+        if @next is none and play.venue is :listed(_) and not play.is_trying {
           "Every blade is delivered!"
         } else {
           "Up the hill it goes!"
         }
       </h2>
-      <Stars count={stars_for(@moves, play.course.par)}/>
-      <p class="verdict">{verdict(@moves, play.course.par)}</p>
+      <Stars count={stars_for(@moves, play.par)}/>
+      <p class="verdict">{verdict(@moves, play.par)}</p>
       <footer>
         <button on.click={play.restart()}>"Drive it again"</button>
-        if @next is some(index) {
+        if play.is_trying {
+          <button class="primary" autofocus on.click={drafting.open()}>
+            "Back to the workshop"
+          </button>
+        } else if @next is some(index) {
           <button class="primary" autofocus on.click={play.visit(:listed(index))}>
             "Next village" <Icon name={icons.arrow_right}/>
           </button>

@@ -28,6 +28,13 @@ var detour: Detour? = none
 var last_trial: Trial? = none
 pub live is_trying = @detour is not none
 
+// Whether the current village's blade is on the hill road, even if a trial hides it.
+pub live is_delivered = if @detour is some(detour) {
+  moves.has_arrived(@venue.puzzle().village, detour.waiting.journey.position)
+} else {
+  @has_arrived
+}
+
 // The rest is about whatever is on the board.
 pub live puzzle = @detour?.approval.puzzle else @venue.puzzle()
 pub live par = @detour?.approval.par else @course.par

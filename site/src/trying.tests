@@ -1,11 +1,14 @@
 // Trying the draft, and coming back to it.
+import json
 import test_tabs { css, wait }
 import ./builder {
   begin, build_mile, check, draft_in, open_draft, open_workshop, own_names, reload, stroke, title,
   try_it,
 }
-import ./player { choose, color_on, open_game, report, score, steer, whereabouts }
+import ./player { choose, color_on, first_route, open_game, report, score, steer, whereabouts }
 import ./rules/building { at, copy_of, mile, painted }
+import ./rules/levels
+import ./rules/records { Records }
 
 with test_tabs
 
@@ -144,4 +147,75 @@ test "choosing a village leaves a trial, even if it's the one that was waiting" 
   tab.click("Workshop")
   try_it(tab)
   expect score(tab) == ["2", "13"]
+}
+
+test "a trial's card gives the moves and the stars, and nothing is listed or delivered" {
+  tab = open_workshop()
+  build_mile(tab)
+  try_it(tab)
+  steer(tab, "Fe ".repeat(13))
+  wait(1s)
+  expect tab.texts(css(".verdict")) == ["13 moves. It can't be done in fewer."]
+  expect tab.name_of(css(".arrival .stars")) == "3 of 3 stars"
+  expect tab.texts(css(".arrival button")) == ["Drive it again", "Back to the workshop"]
+  tab.click("Drive it again")
+  expect title(tab) == "Your draft" and score(tab) == ["0", "13"] and own_names(tab) == []
+  expect tab.name_of(css(".wind-farm")) == "0 of 12 blades delivered"
+}
+
+test "a draft that's been tried can be saved straight away, and has no moves and no best" {
+  tab = open_draft(mile())
+
+  // Its par isn't the draft's.
+  choose(tab, "Haywain End")
+  tab.click("Workshop")
+  try_it(tab)
+  steer(tab, "Fe Fw {"Fe ".repeat(13)}")
+  wait(1s)
+  expect tab.texts(css(".verdict")) == ["15 moves. It can be done in 13."]
+  expect tab.name_of(css(".arrival .stars")) == "2 of 3 stars"
+  tab.click("Back to the workshop")
+  if each(false, true) {
+    try_it(tab)
+    expect score(tab) == ["0", "13"] and tab.is_disabled("Undo")
+    steer(tab, "Fe")
+    tab.click("Workshop")
+  }
+
+  tab.type("Name", "Mile")
+  tab.click("Save")
+  expect title(tab) == "Mile" and score(tab) == ["0", "13", "–"]
+}
+
+test "a trial's card doesn't take the credit for the twelve" {
+  tab = open_draft(mile())
+  records = Records { fewest_moves: Map.of(levels.all, level => (level.course().key, 99)) }
+  tab.store(:local, "long-blade", json.encode(records))
+  try_it(tab)
+  steer(tab, "Fe ".repeat(13))
+  wait(1s)
+  expect tab.name_of(css(".arrival .wind-farm")) == "12 of 12 blades delivered"
+  expect tab.texts(css(".arrival h2")) == ["Up the hill it goes!"]
+}
+
+test "a village's card comes just once, and a trial's doesn't follow you out of it" {
+  was_seen = each(true, false)
+  tab = open_draft(mile())
+  tab.click("Back to play")
+  steer(tab, first_route)
+  if was_seen {
+    wait(1s)
+    tab.press("escape")
+  }
+
+  tab.click("Workshop")
+  try_it(tab)
+  always(() => tab.count(css("dialog")) == 0, () => wait(2s))
+  steer(tab, "Fe ".repeat(13))
+  tab.click("Workshop")
+  tab.click("Back to play")
+  wait(2s)
+  expect title(tab) == "Little Budging" and score(tab) == ["13", "13", "13"]
+  expect tab.count(css("dialog")) == (if was_seen { 0 } else { 1 })
+  expect tab.is_visible("Next village") == not was_seen
 }
