@@ -97,6 +97,13 @@ pub fn choose_own(tab: BrowserTab, place: Int) {
   settle(tab)
 }
 
+pub fn delete_own(tab: BrowserTab, name: Str) {
+  tab.click("Villages")
+  tab.click("Delete {name}")
+  tab.click("Delete")
+  tab.click("Close")
+}
+
 pub fn own_names(tab: BrowserTab) -> List<Text> {
   tab.click("Villages")
   names = tab.texts(css(".yours b"))

@@ -1,7 +1,7 @@
 import test_tabs { BrowserTab, css, wait }
 import ./builder {
-  begin, build_mile, check, choose_own, draft_in, everything_kept, notice, open_draft, open_saved,
-  open_workshop, own_names, reload, save_as, settle, stroke, title, village_keys,
+  begin, build_mile, check, choose_own, delete_own, draft_in, everything_kept, notice, open_draft,
+  open_saved, open_workshop, own_names, reload, save_as, settle, stroke, title, village_keys,
 }
 import ./player { choose, color_on, first_route, open_game, report, score, steer }
 import ./rules/building { at, copy_of, mile, painted }
@@ -171,13 +171,6 @@ test "nothing can be driven while a village is checked, and the wait can be call
   choose_own(tab, 1)
   wait(300ms)
   expect score(tab)[0] == "0" and color_on(tab, ".scenery", 12.0, 5.0) == "#fffdf4"
-}
-
-fn delete_own(tab: BrowserTab, name: Str) {
-  tab.click("Villages")
-  tab.click("Delete {name}")
-  tab.click("Delete")
-  tab.click("Close")
 }
 
 test "a village shares nothing with its namesake, and deleting it takes its best and its journey" {

@@ -29,8 +29,10 @@ var wanted: Wanted? = collection.all
 // The link that's being checked. It takes over from any other village if it passes.
 var invited: Invitation? = none
 
-// The name and the plan to show meanwhile.
-pub live awaited = if @invited is none {
+// The name and the plan to show meanwhile. A trial that's begun since doesn't have to wait.
+pub live awaited = if play.is_trying {
+  none
+} else if @invited is none {
   @wanted.map(it => Invitation { name: it.village.name, plan: it.village.plan })
 } else {
   @invited

@@ -1,12 +1,13 @@
 // Trying the draft, and coming back to it.
 import json
-import test_tabs { css, wait }
+import test_tabs { BrowserTab, css, wait }
 import ./builder {
-  begin, build_mile, check, draft_in, open_draft, open_workshop, own_names, reload, stroke, title,
-  try_it,
+  begin, build_mile, check, draft_in, delete_own, everything_kept, open_draft, open_saved,
+  open_workshop, own_names, reload, settle, stroke, title, try_it,
 }
 import ./player { choose, color_on, first_route, open_game, report, score, steer, whereabouts }
 import ./rules/building { at, copy_of, mile, painted }
+import ./rules/invitation { Invitation }
 import ./rules/levels
 import ./rules/records { Records }
 
@@ -218,4 +219,97 @@ test "a village's card comes just once, and a trial's doesn't follow you out of 
   expect title(tab) == "Little Budging" and score(tab) == ["13", "13", "13"]
   expect tab.count(css("dialog")) == (if was_seen { 0 } else { 1 })
   expect tab.is_visible("Next village") == not was_seen
+}
+
+test "a trial of the open village's own map shares nothing with it, and saves nothing" {
+  set_time_limit(120s)
+  tab = open_saved(mile(), "Mile")
+  steer(tab, "Fe Fw {"Fe ".repeat(13)}")
+  for key in ["z", "z"] { tab.press(key) }
+  before = everything_kept(tab)
+  always(
+    () => everything_kept(tab) == before,
+    () => {
+      tab.click("Workshop")
+      try_it(tab)
+      expect score(tab) == ["0", "13"] and not tab.is_visible("Share")
+      steer(tab, "Fe ".repeat(13))
+      for key in ["z", "y", "r", "right", "h"] { tab.press(key) }
+      tab.click("Workshop")
+      tab.click("Back to play")
+    },
+  )
+
+  expect title(tab) == "Mile" and score(tab) == ["13", "13", "15"]
+  tab.click("Redo")
+  expect score(tab)[0] == "14"
+}
+
+// The village is "Mine", with one move made, and the draft is the mile.
+fn open_with_village() -> BrowserTab {
+  tab = open_saved(painted(mile(), at(1, 1), :tree), "Mine")
+  steer(tab, "Fe")
+  tab.click("Workshop")
+  stroke(tab, "Grass", [(1, 1)])
+  tab
+}
+
+test "a village that's still being checked doesn't hold up a trial, or take its place" {
+  tab = open_with_village()
+  choose(tab, "Backwater")
+  tab.reload()
+  tab.click("Workshop")
+  expect check(tab) == "Par is 13."
+  choose(tab, "Mine")
+  expect title(tab) == "Mine" and report(tab) == "Checking…"
+
+  tab.click("Workshop")
+  tab.click("Try it")
+  for _ in 0..3 { tab.press("right") }
+  always(() => title(tab) == "Your draft" and score(tab) == ["3", "13"], () => wait(2s))
+  tab.click("Workshop")
+  tab.click("Back to play")
+  expect title(tab) == "Mine" and score(tab) == ["1", "13", "–"]
+}
+
+test "deleting the village that's waiting leaves the trial alone" {
+  tab = open_with_village()
+  try_it(tab)
+  steer(tab, "Fe Fe")
+  delete_own(tab, "Mine")
+  expect title(tab) == "Your draft" and score(tab) == ["2", "13"]
+  tab.click("Workshop")
+  tab.click("Back to play")
+  expect title(tab) == "Little Budging" and score(tab) == ["0", "13", "–"]
+}
+
+test "a link leaves a trial, and opens its village without the trial's moves" {
+  tab = open_draft(mile())
+  try_it(tab)
+  steer(tab, "Fe Fe")
+  tab.visit("/#{Invitation { name: "Gift", plan: mile() }.write()}")
+  expect title(tab) == "Gift" and report(tab) == "Checking…"
+  settle(tab)
+  expect title(tab) == "Gift" and score(tab) == ["0", "13", "–"]
+}
+
+test "a trial leaves alone what another tab is doing, even in the village that's waiting" {
+  (trying, playing) = (open_draft(mile()), open_game())
+  try_it(trying)
+  for _ in 0..3 {
+    steer(playing, "Fe")
+    steer(trying, "Fe Fe")
+  }
+
+  playing.click("Workshop")
+  stroke(playing, "Tree", [(1, 1)])
+  before = everything_kept(playing)
+  trying.click("Workshop")
+  try_it(trying)
+  expect score(trying) == ["6", "13"]
+  trying.click("Workshop")
+  trying.click("Back to play")
+  expect score(trying)[0] == "0" and everything_kept(playing) == before
+  reload(trying)
+  expect score(trying)[0] == "3"
 }
