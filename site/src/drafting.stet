@@ -22,6 +22,9 @@ pub var is_kept = true
 
 pub var tool = Tool.lane
 
+// What's in the Name field, which is kept here so that it outlasts a trial.
+pub var typed_name = ""
+
 // The square that's pointed at, which is off the board if a drag has left it.
 pub var cursor = Square { column: 8, row: 5 }
 
@@ -54,8 +57,10 @@ pub fn open() {
 pub fn close() {
   let_go()
   play.leave_trial()
-  (@is_open, @wants_trial) = (false, false)
+  (@is_open, @wants_trial, @typed_name) = (false, false, "")
 }
+
+pub fn type_name(text: Str) { @typed_name = text }
 
 pub fn try_it() {
   if @approval is some(approval) { return begin_trial(approval) }

@@ -62,6 +62,10 @@ view WorkshopHelp() {
       "it's held."
     </li>
     <li>
+      <b>"Try it"</b>
+      " checks the draft and lets you drive it without saving anything, and Workshop brings you back."
+    </li>
+    <li>
       <b>"Check"</b>
       " finds the par, or says what's wrong. A village needs the rig, a hill road on a lane at the "
       "edge, a start at which the rig touches nothing, and a way through. Like a hint, it gives up "

@@ -1,6 +1,6 @@
 // Trying the draft, and coming back to it.
 import json
-import test_tabs { BrowserTab, css, wait }
+import test_tabs { BrowserTab, css, open_blank_tab, wait }
 import ./builder {
   begin, build_mile, check, draft_in, delete_own, everything_kept, open_draft, open_saved,
   open_workshop, own_names, reload, settle, stroke, title, try_it,
@@ -9,6 +9,7 @@ import ./player { choose, color_on, first_route, open_game, report, score, steer
 import ./rules/building { at, copy_of, mile, painted }
 import ./rules/invitation { Invitation }
 import ./rules/levels
+import ./rules/own { OwnVillage }
 import ./rules/records { Records }
 
 with test_tabs
@@ -312,4 +313,64 @@ test "a trial leaves alone what another tab is doing, even in the village that's
   expect score(trying)[0] == "0" and everything_kept(playing) == before
   reload(trying)
   expect score(trying)[0] == "3"
+}
+
+test "a name that's been typed outlasts a trial, and Enter there still saves" {
+  tab = open_draft(mile())
+  tab.type("Name", "Mile")
+  try_it(tab)
+  tab.click("Workshop")
+  expect tab.value("Name") == "Mile"
+  tab.press_in("Name", "enter")
+  expect title(tab) == "Mile"
+  tab.click("Workshop")
+  expect tab.value("Name") == ""
+}
+
+test "a trial can be begun, previewed, driven and left by the keyboard" {
+  tab = open_draft(mile())
+  tab.focus("New draft")
+  tab.press("tab")
+  expect tab.is_focused("Try it")
+  tab.press(each("enter", "space"))
+  settle(tab)
+  wait(300ms)
+  expect color_on(tab, ".action", 6.6, 5.0) == ""
+  tab.press("shift+right")
+  wait(300ms)
+  expect color_on(tab, ".action", 6.6, 5.0) != "" and score(tab) == ["0", "13"]
+
+  for _ in 0..13 { tab.press("right") }
+  wait(1s)
+  expect tab.is_focused("Back to the workshop")
+  tab.press("enter")
+  tab.press("6")
+  expect tab.attribute("Tree", "aria-pressed") == "true"
+}
+
+test "with fifty villages saved, a tap tries the draft on a phone, where the workshop fits" {
+  set_time_limit(120s)
+  tab = open_blank_tab()
+  tab.add_touch_screen()
+  tab.resize(390, 844)
+  tab.visit("/")
+  tab.set_frame_rate(10)
+  for place in 0..50 {
+    plan = painted(mile(), at(1 + place % 18, 1 + place / 18), :pond)
+    text = OwnVillage { id: "", name: "Pond {place}", plan, noted_par: 13, place }.write()
+    tab.store(:local, "long-blade-village/{place}", text)
+  }
+
+  tab.tap("Workshop")
+  build_mile(tab)
+  expect not tab.overflows_horizontally(css("html"))
+  for control in ["Try it", "Check", "Name", "Save"] {
+    box = tab.bounding_box(control)
+    expect box.x >= 0.0 and box.width >= 44.0 and box.x + box.width <= 390.0
+  }
+
+  tab.tap("Try it")
+  settle(tab)
+  expect title(tab) == "Your draft" and score(tab) == ["0", "13"]
+  expect own_names(tab) == List.filled_by(50, place => "Pond {place}")
 }

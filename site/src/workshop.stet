@@ -53,11 +53,9 @@ pub view Workshop() {
 }
 
 view Finish() {
-  var typed = ""
-
   fn save() {
     approval = drafting.approval else return
-    name = own.name_from(@typed) else return drafting.complain(wording.bad_name)
+    name = own.name_from(drafting.typed_name) else return drafting.complain(wording.bad_name)
     opening.save_and_visit(name, approval) catch reason {
       drafting.complain(wording.excuse_for_not_saving(reason))
     }
@@ -70,7 +68,13 @@ view Finish() {
     <button type="button" aria-busy={drafting.check.running} on.click={drafting.check()}>
       <Icon name={icons.ruler}/>"Check"
     </button>
-    <input aria-label="Name" placeholder="Name" autocomplete="off" value={edit @typed}/>
+    <input
+      aria-label="Name"
+      placeholder="Name"
+      autocomplete="off"
+      value={drafting.typed_name}
+      on.input={drafting.type_name(value)}
+    />
     <button class="primary" disabled={drafting.approval is none}>"Save"</button>
   </form>
 }

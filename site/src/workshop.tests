@@ -93,7 +93,7 @@ test "a new draft is grass or a copy, and beginning one can be undone and redone
 test "How to play explains the workshop" {
   tab = open_workshop()
   tab.click("How to play")
-  expect tab.texts(css(".workshop-help b")) == ["Build", "Check", "Save", "Share"]
+  expect tab.texts(css(".workshop-help b")) == ["Build", "Try it", "Check", "Save", "Share"]
 }
 
 test "the workshop, and a village with the widest name, fit five screens without scrolling" {
