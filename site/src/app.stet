@@ -52,12 +52,16 @@ claim before progress.forget(_) { dialog.confirm returned true }
 view Page() {
   var shows_atlas = false
   var shows_help = false
+  var was_pressed_in_workshop = false
   live is_playing = not drafting.is_open and opening.awaited is none
   live is_covered = @shows_atlas or @shows_help or sharing.is_open or not @is_playing
 
   <div
     class="game light"
     on.keydown={
+      // A key that's held doesn't carry over between the game and the workshop.
+      if not event.repeat { @was_pressed_in_workshop = drafting.is_open }
+      if @was_pressed_in_workshop != drafting.is_open { return }
       if drafting.is_open {
         workshop_keys.press(event)
       } else if @is_playing {

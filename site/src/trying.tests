@@ -348,6 +348,19 @@ test "a trial can be begun, previewed, driven and left by the keyboard" {
   expect tab.attribute("Tree", "aria-pressed") == "true"
 }
 
+test "an undo key that's held on leaving a trial doesn't go on to undo the draft" {
+  tab = open_workshop()
+  build_mile(tab)
+  stroke(tab, "Tree", [(1, 1)])
+  tab.press("z")
+  try_it(tab)
+  steer(tab, "Fe Fe")
+  tab.key_down("z")
+  tab.click("Workshop")
+  tab.key_repeat("z")
+  expect draft_in(tab) == mile()
+}
+
 test "with fifty villages saved, a tap tries the draft on a phone, where the workshop fits" {
   set_time_limit(120s)
   tab = open_blank_tab()
