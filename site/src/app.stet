@@ -34,6 +34,9 @@ claim before progress.note_delivery(_, score) {
 claim never uses progress.note_delivery except [play.drive]
 claim never uses Records.note_delivery except [progress.note_delivery]
 
+// A trial earns no best.
+claim before progress.note_delivery(_, _) { not play.is_trying }
+
 claim never uses Storage.set except [
   progress.note_delivery,
   progress.note_visit,

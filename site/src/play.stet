@@ -129,7 +129,10 @@ fn kept_logbook() -> Logbook {
 fn keep_journey() {
   claim never uses Storage.set except [progress.keep_route]
 
-  if @is_trying { return }
+  // Nor is any of a trial.
+  claim before progress.keep_route(_, _) { old @detour is none }
+
+  if @detour is not none { return }
   if collection.is_deleted(@venue) {
     @report = "{@report} {wording.deleted}".trim()
   } else if not progress.keep_route(@course, if @has_arrived { [] } else { @journey.route() }) {
@@ -137,7 +140,16 @@ fn keep_journey() {
   }
 }
 
+fn keep_score(move_count: Int) {
+  claim never uses Storage.set except [progress.note_delivery]
+
+  if collection.is_deleted(@venue) or @is_trying { return }
+  progress.note_delivery(@course, move_count)
+}
+
 pub fn drive(move: Move) {
+  claim never uses Storage.set except [keep_journey, keep_score]
+
   @drag = none
   if @has_arrived { return }
   here = @village
@@ -159,27 +171,30 @@ pub fn drive(move: Move) {
   @motion.play(swing.frames)
   sound.engine()
   if moves.has_arrived(here, driven.position) {
-    if not @is_trying and not collection.is_deleted(@venue) {
-      progress.note_delivery(@course, driven.move_count())
-    }
-
+    keep_score(driven.move_count())
     sound.fanfare()
   }
 }
 
 pub fn undo() {
+  claim never uses Storage.set except [keep_journey]
+
   @drag = none
   before = @journey
   if @logbook.undo() { follow_change_from(before) }
 }
 
 pub fn redo() {
+  claim never uses Storage.set except [keep_journey]
+
   @drag = none
   before = @journey
   if @logbook.redo() { follow_change_from(before) }
 }
 
 pub fn restart() {
+  claim never uses Storage.set except [keep_journey]
+
   @drag = none
   if not @can_restart { return }
   before = @journey
