@@ -142,6 +142,7 @@ main {
 .bench .tools small { position: absolute; inset: 0.1rem 0.3rem auto auto; color: inherit; font-size: 0.6rem; opacity: 0.75; }
 .finish { display: flex; flex-direction: row; gap: 0.25rem; }
 .finish input { flex: 1; width: 0; }
+.finish button { align-self: stretch; }
 .finish button:not(.primary) { flex: none; flex-direction: column; gap: 0; width: 3.2rem; padding: 0.25rem 0; background: #e0d6b0; font-size: 0.72rem; }
 .whereabouts { margin: 0; overflow: hidden; color: var(--faint-ink); font-size: 0.8rem; text-overflow: ellipsis; white-space: nowrap; }
 
