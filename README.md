@@ -11,11 +11,11 @@ It's written in Stet, whose pages are experimental, and it has only been tried i
 
 ## Playing
 
-Drag a carrier, click its arrows, or use the arrow keys for the front one and W, A, S and D for the rear. To preview a move, point at its arrow or press its key with Shift. Z undoes, as far as a thousand steps back. Y redoes, R restarts and H gives a hint. A key that's held repeats only the command that it began as. Asking for a hint or another move ends a preview.
+Drag a carrier, click its arrows, or use the arrow keys for the front one and W, A, S and D for the rear. To preview a move, point at its arrow or press its key with Shift. Z undoes, as far as a thousand steps back. Y redoes, R restarts and H gives a hint. A key that's held repeats only the command that it began as, and does nothing once you've gone into or out of the workshop. Asking for a hint or another move ends a preview.
 
 A drag catches up with the pointer: one movement makes all the moves that trembling at that spot would make, as far as the first refusal or the hill road. Each counts once, and is undone on its own. A key or a button that drives, undoes, redoes or restarts ends a drag, even if it has nothing to do, and so does choosing another village.
 
-Par is the fewest moves possible. It earns three stars, up to five moves more earn two, and any delivery earns one. Undone moves and hints cost nothing. The card that greets a delivery waits until any other dialog or the workshop is closed, and doesn't come if you choose another village.
+Par is the fewest moves possible. It earns three stars, up to five moves more earn two, and any delivery earns one. Undone moves and hints cost nothing. The card that greets a delivery waits until any other dialog, the workshop or a trial is closed, and doesn't come if you choose another village.
 
 ## The workshop
 
@@ -48,7 +48,7 @@ Try it, in the workshop, lets you drive the draft without naming or saving it, e
 - Workshop, at the top of the page, also goes back. The draft, its undo steps, the tool and any name that you'd typed are as you left them, and Save needs no other check.
 - Try it carries on with the last trial, and its steps to undo and redo, if the map is the same as it was then. So an edit begins it afresh, unless you undo the edit first. It also begins afresh if it was left at the hill road, and after a reload.
 - The village that you were playing waits behind a trial, with its moves and its steps to undo and redo. "Back to play" returns to it, and a reload opens it as usual.
-- Choosing a village, or opening a link that can be read, leaves a trial as Workshop does. Deleting a village doesn't.
+- Choosing a village, or opening a link that can be read, leaves a trial and Try it can still carry on with it. A link that was already being checked takes over if it passes. Deleting a village doesn't end a trial.
 
 ## Your villages, and links
 
@@ -84,7 +84,7 @@ Your best scores, your current village, each village's journey, your own village
 ## Limits
 
 - A par is never raised, since that would hide older bests. The twelve's scores and journeys are kept by name, so one whose map changes gets a new name. Those of your own villages are kept by the map, and an id that's new at each save.
-- A check takes as long as its search. Here that was under a tenth of a second for a single lane, a second for a board that's all lanes, ten seconds to give up with three wagons on that, and 105 seconds with 114 wagons. One of your villages takes as long to open after a reload, and so does its link.
+- A check takes as long as its search. Here that was under a tenth of a second for a single lane, a second for a board that's all lanes, ten seconds to give up with three wagons on that, and 105 seconds with 114 wagons. One of your villages takes as long to open after a reload, and so does its link, or a trial after an edit.
 - A check runs in a worker, whose script the browser has to fetch. If it can't, the game says so, and nothing is saved or opened.
 - Until one of your villages has been opened, its stars in Villages go by the par that was noted when it was saved. Listing 50 that are all gardens, the slowest to draw, holds the page up for a second.
 - A window of 568 by 320 isn't supported. Such a phone has to be held upright.
@@ -108,6 +108,8 @@ The brief leaves some things open, and these were decided here: the low girder, 
 These hold for every input, whenever the call returns. A swing is a series of poses, and the proofs are about those poses, and not what lies between them. "Touches" means that the contact test says so. Lengths are good to a millionth of a square, on any map up to a thousand squares across. The claims about the page rest on Stet's experimental model of one.
 
 - **A village of yours can only be driven once it has passed the check, and one that passes starts clear, can be finished, and has the fewest moves as its par.** Clear means that the rig touches no prop, and nothing fixed that would stop it. The par is compared with every route there is. It's only tested that the page shows that par and drives that puzzle, and that all this is true of the twelve.
+- **Beginning or leaving a trial saves nothing, and nor does a move, an undo, a redo, a restart or a hint in one.** So none of those changes a saved village, a best, a kept journey or the kept draft. It's only tested that the draft in the workshop, its undo steps and the village that's waiting are as you left them.
+- **A trial is of a map that has passed the check. It carries on with the last one just when that has the same map and isn't at the hill road,** and otherwise begins at the start. It's only tested that the page gives this rule the present draft and the last trial.
 - **When Check or a hint says that there's no way through, there's none,** and a hint's route is a shortest one. It's only tested that they give up when they should and no sooner, that Check names the right thing as missing or touched, and that an edit withdraws its answer.
 - **In any draft, saved village or link that's read, each piece stands where the rules allow,** and no two wagons, gates or signposts share a square or govern the same one. Painting keeps just those of them that can still stand, and a piece that's refused changes nothing. It's only tested that a piece that fits is accepted, and that the rig and the hill road only go when they must.
 - **A save finds the village that already has its map, and otherwise adds one only if there are fewer than 50.** Reading and writing the list is only tested.
@@ -156,6 +158,7 @@ The other tests cover these:
 - Random strokes, undos and redos agree with a plain list of plans.
 - In any arrangement that's tried, the roofs cover just the houses, the hill road leads off the board, its sign covers nothing else, and the ducks have room.
 - The workshop by mouse, finger and keyboard, every answer of Check, saving, deleting, links, saved text that's been tampered with, and two tabs. The tests stand in for the worker, so it was only seen by hand that the page stays smooth during a check.
+- Trials: by mouse, finger and keyboard, their card, calling one off, 50 villages on a phone, two tabs, and a village that's checked, deleted or opened meanwhile.
 - The page: buttons, keys, held keys, drags and flicks, keys during a drag, previews, undo, hints, the card and the other dialogs, saved scores and journeys, two tabs at once, the layout on five screens, the size of the canvases, and all twelve villages driven at par. Tests read pixels back for the rig, the props, the ghosts and the point of contact.
 
 Nothing checks how the sounds sound or when they're played, or the smoke and the ducks, or that the painted blade stays inside the shapes that the rules test. The carriers' corners, the gates' posts and the trees' crowns are painted about a tenth of a square beyond theirs.
@@ -167,9 +170,9 @@ Everything is in site/src.
 | Where | What |
 |-|-|
 | rules/ | The game, with no vars or views. Start at moves.stet, whose claims safety.stet follows through to the houses. The villages are text maps in levels.stet, and routes.tests has their solutions |
-| rules/plan.stet and its neighbors | A village as it's laid out. survey.stet checks one, plan_text.stet and invitation.stet write one for storage and for links, and own.stet has the rules for saving |
+| rules/plan.stet and its neighbors | A village as it's laid out. survey.stet checks one, plan_text.stet and invitation.stet write one for storage and for links, own.stet has the rules for saving, and trial.stet those for trying |
 | paint/ | Drawing on the canvas, in units of one square |
-| play.stet, progress.stet | The state of the game, and what's saved. A journey is saved as its moves, in the words of rules/notation.stet |
+| play.stet, progress.stet | The state of the game or a trial, and what's saved. A journey is saved as its moves, in the words of rules/notation.stet |
 | drafting.stet, tools.stet | The state of the workshop, and what each tool does |
 | collection.stet, opening.stet | Your saved villages, and the check before one of them or a link opens |
 | motion.stet | The picture, as it catches up with the game |
