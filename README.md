@@ -108,7 +108,7 @@ The brief leaves some things open, and these were decided here: the low girder, 
 These hold for every input, whenever the call returns. A swing is a series of poses, and the proofs are about those poses, and not what lies between them. "Touches" means that the contact test says so. Lengths are good to a millionth of a square, on any map up to a thousand squares across. The claims about the page rest on Stet's experimental model of one.
 
 - **A village of yours can only be driven once it has passed the check, and one that passes starts clear, can be finished, and has the fewest moves as its par.** Clear means that the rig touches no prop, and nothing fixed that would stop it. The par is compared with every route there is. It's only tested that the page shows that par and drives that puzzle, and that all this is true of the twelve.
-- **Beginning or leaving a trial saves nothing, and nor does a move, an undo, a redo, a restart or a hint in one.** So none of those changes a saved village, a best, a kept journey or the kept draft. It's only tested that the draft in the workshop, its undo steps and the village that's waiting are as you left them.
+- **A move, an undo, a redo, a restart or a hint in a trial saves nothing.** So none of those changes a saved village, a best, a kept journey or the kept draft. It's only tested that Try it and the ways back save nothing, and that the draft in the workshop, its undo steps and the village that's waiting are as you left them.
 - **A trial is of a map that has passed the check. It carries on with the last one just when that has the same map and isn't at the hill road,** and otherwise begins at the start. It's only tested that the page gives this rule the present draft and the last trial.
 - **When Check or a hint says that there's no way through, there's none,** and a hint's route is a shortest one. It's only tested that they give up when they should and no sooner, that Check names the right thing as missing or touched, and that an edit withdraws its answer.
 - **In any draft, saved village or link that's read, each piece stands where the rules allow,** and no two wagons, gates or signposts share a square or govern the same one. Painting keeps just those of them that can still stand, and a piece that's refused changes nothing. It's only tested that a piece that fits is accepted, and that the rig and the hill road only go when they must.
