@@ -105,31 +105,43 @@ The brief leaves some things open, and these were decided here: the low girder, 
 
 ## What's proved
 
-These hold for every input, whenever the call returns. A swing is a series of poses, and the proofs are about those poses, and not what lies between them. "Touches" means that the contact test says so. Lengths are good to a millionth of a square, on any map up to a thousand squares across. The claims about the page rest on Stet's experimental model of one.
+These hold for every input, whenever the call returns. They share three gaps:
 
-- **A village of yours can only be driven once it has passed the check, and one that passes starts clear, can be finished, and has the fewest moves as its par.** Clear means that the rig touches no prop, and nothing fixed that would stop it. The par is compared with every route there is. It's only tested that the page shows that par and drives that puzzle, and that all this is true of the twelve.
-- **A move, an undo, a redo, a restart or a hint in a trial saves nothing.** So none of those changes a saved village, a best, a kept journey or the kept draft. It's only tested that Try it and the ways back save nothing, and that the draft in the workshop, its undo steps and the village that's waiting are as you left them.
-- **A trial is of a map that has passed the check. It carries on with the last one just when that has the same map and isn't at the hill road,** and otherwise begins at the start. It's only tested that the page gives this rule the present draft and the last trial.
-- **When Check or a hint says that there's no way through, there's none,** and a hint's route is a shortest one. It's only tested that they give up when they should and no sooner, that Check names the right thing as missing or touched, and that an edit withdraws its answer.
-- **In any draft, saved village or link that's read, each piece stands where the rules allow,** and no two wagons, gates or signposts share a square or govern the same one. Painting keeps just those of them that can still stand, and a piece that's refused changes nothing. It's only tested that a piece that fits is accepted, and that the rig and the hill road only go when they must.
-- **A save finds the village that already has its map, and otherwise adds one only if there are fewer than 50.** Reading and writing the list is only tested.
-- **Nothing is deleted until a question has been answered yes,** and dropping one village's best changes no other's. That a best or a journey only shows in its own village is only tested.
-- **The blade never changes length.** In any pose that the rules can make, it's six squares long and the carriers are three apart.
-- **No pose that a move takes the rig into touches a house or a tree,** and in none do the girder or the carriers touch a wall or a prop (a wagon, a gate or a signpost).
-- **In those poses, no point of the blade's center line is inside a house,** from root to tip. This one doesn't take the contact test or the shapes of the parts on trust. That the test also finds a touch by a part's edge is only tested.
-- **A move that's made leaves its carrier on the next marker,** which is ahead of it by no more than a square. That the carriers keep to the lanes is only tested.
+- Most are about the game's rules, and not the page round them. It's only tested that the page gives a rule the right village, draft or journey, acts on its answer and shows it, and that what's saved reads back the same. The few proofs about the page itself rest on Stet's experimental model of one.
+- A move is worked out as a series of poses. The proofs are about those poses, and not what lies between them.
+- "Touches" means that the game's contact test says so, for the shapes that the game gives the rig and the props (the wagons, gates and signposts).
+
+### Driving
+
+- **The blade never changes length.** In any pose it's six squares long and the carriers are three apart, to a millionth of a square.
+- **No pose that a move takes the rig into touches a house or a tree,** and in none do the girder or the carriers touch a wall or a prop.
+- **In those poses, no point of the blade's center line is inside a house,** from root to tip. This one doesn't rely on the contact test or the shapes being right. That a touch by a part's edge is found too is only tested.
+- **A move that's made leaves its carrier on the next marker,** no more than a square ahead. That the carriers keep to the lanes is only tested.
 - **A move is only refused for a cause.**
-  - For a hit or a jam, there's a pose within a tenth of a square of the last one in which the part that's named (for a jam, an end) touches a thing of the kind that's named. The point that's given is on both. It's only tested that this pose is on the rig's way, that it's the first touch, and that a jammed prop really couldn't give way.
-  - Otherwise the driver has no lane, or a signpost points a way that won't do, or the follower has no lane that keeps the distance, or has two. Which lanes keep the distance is only tested, and so is its choice between them.
+  - For a hit or a jam, the rig would touch a thing of the kind that's named, at the point that's given, in some pose within a tenth of a square of where it stopped. For a hit, it's the named part that touches, and for a jam it's an end. It's only tested that this pose is on the rig's way, that it's the first touch, and that a jammed prop really couldn't give way.
+  - Otherwise the carrier that's driven has no lane, or a signpost forbids the way, or the other carrier has no lane that keeps the distance, or has two. Finding those lanes and choosing between them is only tested.
 - **A prop only moves when an end touches it.** One shove takes a wagon to a square beside it, and turns a gate a quarter on its post. A signpost stays put, and turns a quarter clockwise just when an end arrives. One move can shove a prop several times. Which way a wagon or a gate goes is only tested.
-- **No move changes the number of props,** or leaves one on another, or anywhere but on grass or a lane, provided that they began that way. They're on whole squares because their type can't hold anything else.
+- **No move changes the number of props,** or leaves one on another, or anywhere but on whole squares of grass or lane, provided that they began that way.
 - **A refused move leaves the position, the move count, and the steps to undo and redo as they were.** Any other move counts once.
 - **Undo, straight after a move or a restart, brings back exactly the position and the count from before it,** and redo then brings back those from after it. Longer runs of them are only tested.
-- **Aiming a preview changes neither the game nor what's saved. A hint never drives, undoes, redoes, restarts or saves.** It's only tested that the keys and the pointer aim when they should, and that a hint doesn't swap in another journey.
-- **The page only records a delivery for a move that has just reached the hill road,** and the score is that journey's count. It's only tested that it always does, that it's under the right village's name, and that saving the current village leaves the scores alone.
-- **A journey that's brought back has exactly the moves that were read, and stands where they lead from the start.** If one of them would be refused or reaches the hill road, it's a fresh start, with nothing to undo. Each move that's made adds just itself to its journey's route. It's only tested that the page saves that route after each change, that its text reads back the same, that the page resumes it in the right village, and that Undo then takes its moves back.
-- **Bringing a journey back saves nothing, and keeping one writes only under a journey's key, which is never the scores'.** So neither can record, change or erase a best score.
-- **Recording a delivery of par or more never makes a best score worse,** and changes no other village's. A saved score that's under par counts as none, so a delivery replaces it. A delivery under par would wipe out the best in that way, and it's only tested that there can't be one.
+- **Aiming a preview changes neither the game nor what's saved. A hint never drives, undoes, redoes, restarts or saves.** It's only tested that a hint doesn't swap in another journey.
+
+### The workshop and your villages
+
+- **A village or a draft that passes the check starts clear, can be finished, and has the fewest moves as its par.** Yours can't be opened or tried without passing. Clear means that the rig touches no prop, and nothing else that would stop it. For the twelve, all this is only tested.
+- **When the search behind Check and hints finds no way through, there's none, and a route that it finds is a shortest one.** It's only tested that a hint searches from where you are and gives that route's first move, and that the search gives up no sooner than it should. So are Check's other reasons, and that an edit withdraws its answer.
+- **In any draft, saved village or link that's read, each piece stands where the rules allow,** and no two props share a square or govern the same one. Painting removes just the props that can no longer stand, and placing a piece that's refused changes nothing. It's only tested that a piece that fits is accepted, and that painting removes the rig or the hill road only when it must.
+- **Saving a map that's among yours finds that village, and any other is added only if you have fewer than 50.**
+- **Deleting one of your villages waits for a yes,** and dropping its best changes no other's. It's only tested that the village that goes is the one that you were asked about, and that no other is lost.
+- **A move, an undo, a redo, a restart or a hint in a trial saves nothing.** It's only tested that Try it and the ways back save nothing, and that the draft, its undo steps and the village that's waiting are as you left them.
+- **Try it carries on with the last trial if that has the same map and isn't over, and otherwise begins at the start.** That a trial is over just when it's at the hill road is only tested.
+
+### Scores and journeys
+
+- **The page only records a delivery for a move that has just reached the hill road,** and the score is that journey's count. It's only tested that it always records one.
+- **Recording a delivery never makes a best worse, provided that it took par or more,** and it changes no other village's. It's only tested that no delivery takes less. A saved best that's under par counts as none.
+- **A journey that's brought back has exactly the moves that were read, and stands where they lead from the start.** If one of them would be refused or reaches the hill road, it's a fresh start, with nothing to undo. Each move that's made adds just itself to its journey. It's only tested that the journey is kept after each change, and that Undo takes back the moves of one that's been brought back.
+- **Keeping a journey or bringing one back never records, changes or erases a best.** It's only tested that saving which village is the current one leaves the bests alone, and that a best or a journey only shows in its own village.
 
 ## What's checked as it runs
 
