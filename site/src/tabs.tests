@@ -1,8 +1,13 @@
 // The one draft that all tabs share.
+import random
 import test_tabs { BrowserTab, wait }
-import ./builder { build_mile, check, draft_in, open_draft, open_workshop, stroke, title, try_it }
+import ./builder {
+  build_mile, check, draft_in, open_draft, open_workshop, reload, stroke, title, try_it,
+}
 import ./player { color_on, open_game, score, steer }
-import ./rules/building { at, mile, painted }
+import ./rules/building { at, mile, painted, plus, rig_at }
+import ./rules/plan { Plan }
+import ./rules/plan_text
 
 with test_tabs
 
@@ -48,4 +53,123 @@ test "a trial goes on with its own map when another tab changes the draft" {
   try_it(trying)
   expect title(trying) == "Your draft" and score(trying) == ["0", "13"]
   expect color_of(trying, ".scenery", 3, 3) != grass
+}
+
+// A plain model of a tab: the plans that it can undo and redo to, which of them it's at, and
+// whether it has the par. A tab that `is_behind` has missed a change, as a frozen one would.
+data Model { plans: List<Plan>, now: Int = 0, has_par: Bool = false, is_behind: Bool = false }
+
+type Act = paint | move_rig | undo | redo | check | try_it | save | reload | unheard_edit
+
+const pond_color = "#d5cf9a"
+
+fn with_pond_toggled(plan: Plan, column: Int) -> Plan {
+  painted(plan, at(column, 1), if plan.village.has(:pond, at(column, 1)) { :grass } else { :pond })
+}
+
+// Every draft here is the mile, with the rig a little way along it.
+fn rear_column(plan: Plan) -> Int { 1 + (plan.parking?.rear.column else panic("it has a rig")) }
+fn par_of(plan: Plan) -> Int { 15 - rear_column(plan) }
+
+fn with_rig_moved(plan: Plan) -> Plan {
+  plus(plan, [rig_at(2 + (rear_column(plan) - 1) % 3, 6, :east)])
+}
+
+test "whatever two tabs do in turn, each edit, check, trial and save is of the newest draft" {
+  set_time_limit(240s)
+  var dice = random.new(each(1, 2, 3))
+  tabs = [open_draft(mile()), open_workshop()]
+  var newest = mile(), models = [Model { plans: [mile()] }, Model { plans: [mile()] }]
+  for _ in 0..40 {
+    (which, column, act) = (dice.below(2), 1 + dice.below(3), Act.all[dice.below(Act.all.size)])
+    tab = tabs[which]
+    if act == :unheard_edit {
+      // The new tree makes it a draft that neither tab has seen.
+      newest = with_rig_moved(newest)
+      newest.paint(newest.village.squares_of(:grass).last() else panic("there's room"), :tree)
+      tab.store(:local, "long-blade-draft", plan_text.write(newest), is_heard: false)
+      for edit model in models { model.is_behind = true }
+      continue
+    }
+
+    if act == :save and not models[which].has_par { continue }
+    var model = if models[which].is_behind { Model { plans: [newest] } } else { models[which] }
+    take_step(tab, act, column, edit model)
+    if model.plans[model.now] != newest {
+      (newest, model.has_par) = (model.plans[model.now], false)
+      models[1 - which] = Model { plans: [newest] }
+    }
+
+    models[which] = model
+    expect draft_in(tab) == newest
+    wait(200ms)
+    for index, shown in tabs {
+      if not models[index].is_behind { expect_to_show(shown, models[index]) }
+    }
+  }
+}
+
+// Takes the step in the tab and in its model.
+fn take_step(tab: BrowserTab, act: Act, column: Int, edit model: Model) {
+  plan = copy model.plans[model.now]
+  match act {
+    :paint => {
+      stroke(tab, if plan.village.has(:pond, at(column, 1)) { "Grass" } else { "Pond" }, [
+        (column, 1),
+      ])
+      model.add(with_pond_toggled(plan, column))
+    }
+    :move_rig => {
+      moved = with_rig_moved(plan)
+      stroke(tab, "Rig", [(rear_column(moved), 6), (rear_column(moved) + 1, 6)])
+      model.add(moved)
+    }
+    :undo => {
+      tab.press_in("Lane", "z")
+      model.now = max(model.now - 1, 0)
+    }
+    :redo => {
+      tab.press_in("Lane", "y")
+      model.now = min(model.now + 1, model.plans.size - 1)
+    }
+    :check => {
+      expect check(tab) == "Par is {par_of(plan)}."
+      model.has_par = true
+    }
+    :try_it => {
+      try_it(tab)
+      expect score(tab) == ["0", "{par_of(plan)}"]
+      model.has_par = true
+    }
+    :save => {
+      tab.type("Name", "Mile")
+      tab.click("Save")
+      expect title(tab) == if model.has_par { "Mile" } else { "The workshop" }
+      if model.has_par { expect score(tab)[1] == "{par_of(plan)}" }
+    }
+    :reload => {
+      reload(tab)
+      model = Model { plans: [plan] }
+    }
+    :unheard_edit => panic("no tab takes this step")
+  }
+
+  if title(tab) != "The workshop" { tab.click("Workshop") }
+}
+
+fn Model.add(edit self, plan: Plan) {
+  @now += 1
+  @plans.truncate(@now)
+  @plans.push(plan)
+}
+
+fn expect_to_show(tab: BrowserTab, model: Model) {
+  for column in 1..=3 {
+    has_pond = model.plans[model.now].village.has(:pond, at(column, 1))
+    expect (color_on(tab, ".sketch", F64(column - 1), 0.44) == pond_color) == has_pond
+  }
+
+  expect tab.is_enabled("Undo") == (model.now > 0)
+  expect tab.is_enabled("Redo") == (model.now < model.plans.size - 1)
+  expect tab.is_enabled("Save") == model.has_par
 }
