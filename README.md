@@ -61,11 +61,12 @@ Try it, in the workshop, lets you drive the draft without naming or saving it, e
 - Share, beside the name of one of yours, copies its link and shows it. The link holds the name and the map, and nothing else.
 - Opening a link checks its village, and then saves and opens it as above. The draft is left alone, and a reload doesn't follow the link again. A link that's cut short, can't be read or fails the check says why, and changes nothing that's kept.
 
-Three rules always hold:
+These rules always hold:
 
 - Whatever a link or saved text says, any village that you can drive starts clear and can be finished, and its par is the fewest moves.
 - A best or a journey only ever shows in the village where it was driven.
 - A trial never changes the draft, your saved villages, or any village's best or kept journey.
+- The draft only changes by an edit that you meant, made to the newest draft.
 
 ## What's kept
 
@@ -78,7 +79,9 @@ Your best scores, your current village, each village's journey, your own village
 - A saved journey that can't be read, has a move that would be refused, or reaches the hill road is passed over whole. That village opens at its start, and nothing else is lost.
 - Keeping a journey or bringing one back never earns, changes or loses a best score.
 - With two tabs open, the last one to change a village's journey decides what's kept for it. Neither tab's board moves because of the other, and neither loses the other's scores or its journeys in other villages. They share the current village, so a reload opens the one that was chosen last in either.
-- Two tabs never lose each other's villages. The last to change the draft decides what's kept of it, and a draft that can't be read counts as plain grass. If the draft can't be saved, the workshop says so, and work goes on.
+- Two tabs never lose each other's villages.
+- All tabs share one draft. When one changes it, the others show the change before they take another edit, check, trial or save. There it withdraws Check's answer as an edit does, ends a stroke, drops a piece that's half placed, and drops the steps to undo and redo. A trial that's under way goes on with its own map.
+- If the draft can't be saved, the workshop says so, and work goes on in that tab, until another saves a change. A kept draft that's gone or can't be read counts as plain grass when the page loads, and a tab that's already open goes on with the one that it has.
 - A saved best that can't be read counts as none, and so does one that's under par, which can't have been driven. Neither costs any other score, or the current village. Those only start afresh if their saved text can't be read at all.
 
 ## Limits

@@ -48,9 +48,8 @@ claim never uses Storage.set except [
   sound.toggle,
 ]
 
-// The draft is only written by a handler that has first read what's kept, so never by a tab that
-// goes by an older one.
-claim before progress.keep_draft(_) { progress.kept_draft called }
+// The draft is only written by a handler that has first looked for a newer one.
+claim before progress.keep_draft(_) { progress.newer_draft called }
 
 // Nothing is deleted without asking.
 claim before collection.delete(_) { dialog.confirm returned true }

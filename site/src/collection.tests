@@ -110,9 +110,10 @@ fn tamper(tab: BrowserTab, key: Str, part: Str, damage: Str) {
 
 test "two tabs keep each other's villages, and damage to one costs nothing else" {
   set_time_limit(120s)
-  (first, second) = (open_draft(mile()), open_draft(painted(mile(), at(1, 1), :tree)))
+  (first, second) = (open_draft(mile()), open_workshop())
   save_as(first, "First")
   key = village_keys(first)[0]
+  stroke(second, "Tree", [(1, 1)])
   save_as(second, "Second")
   expect own_names(first) == ["First", "Second"]
   choose(first, "Little Budging")

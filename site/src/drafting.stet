@@ -1,4 +1,6 @@
 // The state of the workshop.
+import storage
+import tab
 import worker
 import ./play
 import ./progress
@@ -41,13 +43,33 @@ var finding: Finding? = none
 pub live approval = if @finding is some(:passed(passed)) { passed } else { none }
 pub live contact = if @finding is some(:failed(:touching(touch))) { touch.at } else { none }
 
+pub live is_checking = find_answer.running
+
 // This is true while Try it waits for the check.
 pub var wants_trial = false
 
 pub var report = ""
 pub var is_refused = false
 
+live other_tabs = storage.watch(progress.draft_key, on.outside_change: catch_up())
+
+task come_back {
+  run while tab.visible
+
+  catch_up()
+}
+
+// Takes up any change that another tab has made. A tab that was frozen may not have heard of it, so
+// whatever uses the draft calls this first.
+fn catch_up() {
+  newer = progress.newer_draft() else return
+  let_go()
+  (@draft, @is_kept) = (Draft(newer), true)
+  withdraw_answer()
+}
+
 pub fn open() {
+  catch_up()
   play.leave_trial()
   play.put_down()
   @is_open = true
@@ -62,7 +84,14 @@ pub fn close() {
 
 pub fn type_name(text: Str) { @typed_name = text }
 
+// There's only something to save if Check has passed the newest draft.
+pub fn approval_to_save() -> Approval? {
+  catch_up()
+  @approval
+}
+
 pub fn try_it() {
+  catch_up()
   if @approval is some(approval) { return begin_trial(approval) }
   @wants_trial = true
   check()
@@ -80,6 +109,7 @@ pub fn choose(tool: Tool) {
 }
 
 pub fn press(hand: Hand, square: Square) {
+  catch_up()
   waiting = @anchor
   let_go()
   if not is_on_board(square) { return }
@@ -96,6 +126,7 @@ pub fn press(hand: Hand, square: Square) {
 }
 
 pub fn move_to(square: Square) {
+  catch_up()
   (from, before) = (@cursor, @plan)
   @cursor = square
   if @hand is not none and @tool.ground is some(ground) {
@@ -113,6 +144,7 @@ pub fn step(way: Heading) {
 
 // A piece that's dragged from its first square lands on its second. One that's only clicked waits.
 pub fn release() {
+  catch_up()
   if @anchor is some(first) and first != @cursor {
     @anchor = none
     apply(first, @cursor)
@@ -125,8 +157,8 @@ pub fn release() {
 // Ends the stroke that's under way, even if its button is still down, and drops a piece that's half
 // placed.
 pub fn let_go() {
-  @anchor = none
-  release()
+  (@anchor, @hand) = (none, none)
+  @draft.end_stroke()
 }
 
 fn apply(first: Square, second: Square) {
@@ -143,6 +175,7 @@ pub fn complain(reason: Str) {
 }
 
 pub fn begin(beginning: Plan) {
+  catch_up()
   let_go()
   before = @plan
   @draft.change_to(beginning)
@@ -151,6 +184,7 @@ pub fn begin(beginning: Plan) {
 }
 
 pub fn undo() {
+  catch_up()
   let_go()
   before = @plan
   @draft.undo()
@@ -158,6 +192,7 @@ pub fn undo() {
 }
 
 pub fn redo() {
+  catch_up()
   let_go()
   before = @plan
   @draft.redo()
@@ -166,13 +201,22 @@ pub fn redo() {
 
 fn follow_change_from(before: Plan) {
   if @plan == before { return }
-  check.stop()
-  @wants_trial = false
-  (@finding, @report, @is_refused) = (none, "", false)
+  withdraw_answer()
   @is_kept = progress.keep_draft(@plan)
 }
 
-pub action check() {
+fn withdraw_answer() {
+  find_answer.stop()
+  @wants_trial = false
+  (@finding, @report, @is_refused) = (none, "", false)
+}
+
+pub fn check() {
+  catch_up()
+  find_answer()
+}
+
+action find_answer() {
   skip if running
 
   let_go()
@@ -180,6 +224,7 @@ pub action check() {
   checked = @plan
   @finding = await worker.run(() => survey.check(checked))
   (@report, @is_refused) = (wording.report_on_check(@finding), @finding is not some(:passed(_)))
+  catch_up()
   if @wants_trial and @approval is some(approval) { begin_trial(approval) }
   @wants_trial = false
 }

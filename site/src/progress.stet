@@ -62,16 +62,30 @@ pub fn keep_route(course: Course, route: [Move]) -> Bool {
   )
 }
 
-// Like a journey, the draft is only read as the page opens.
-const draft_key = "long-blade-draft"
+// All tabs share the one draft.
+pub const draft_key = "long-blade-draft"
 
-pub fn kept_draft() -> Plan {
-  plan_text.read(Storage.get(:local, draft_key) else "") else Plan()
+// What was kept when this tab last read or wrote it. That isn't the tab's own draft if the browser
+// has refused an edit since.
+var known_draft = Storage.get(:local, draft_key)
+
+pub fn kept_draft() -> Plan { plan_text.read(@known_draft else "") else Plan() }
+
+// The draft that another tab has kept meanwhile, if any. Text that's gone or can't be read wasn't an
+// edit, so it doesn't count.
+pub fn newer_draft() -> Plan? {
+  text = try Storage.get(:local, draft_key)
+  if @known_draft == text { return none }
+  @known_draft = copy text
+  plan_text.read(text)
 }
 
 // Returns false if the browser's storage is full or turned off.
 pub fn keep_draft(plan: Plan) -> Bool {
   claim before Storage.set(_, key, _) { key == draft_key }
 
-  Storage.set(:local, draft_key, plan_text.write(plan))
+  text = plan_text.write(plan)
+  if not Storage.set(:local, draft_key, text) { return false }
+  @known_draft = text
+  true
 }

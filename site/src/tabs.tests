@@ -1,11 +1,11 @@
 // The one draft that all tabs share.
 import random
-import test_tabs { BrowserTab, wait }
+import test_tabs { BrowserTab, css, wait }
 import ./builder {
-  build_mile, check, draft_in, open_draft, open_workshop, reload, stroke, title, try_it,
+  build_mile, check, draft_in, open_draft, open_workshop, point_at, reload, stroke, title, try_it,
 }
-import ./player { color_on, open_game, score, steer }
-import ./rules/building { at, mile, painted, plus, rig_at }
+import ./player { color_on, open_game, report, score, steer }
+import ./rules/building { at, bare_lane, mile, painted, plus, rig_at }
 import ./rules/plan { Plan }
 import ./rules/plan_text
 
@@ -55,6 +55,66 @@ test "a trial goes on with its own map when another tab changes the draft" {
   expect color_of(trying, ".scenery", 3, 3) != grass
 }
 
+// Writes the draft as another tab would.
+fn change_elsewhere(tab: BrowserTab, plan: Plan, is_heard: Bool) {
+  tab.store(:local, "long-blade-draft", plan_text.write(plan), is_heard: is_heard)
+}
+
+test "another tab's change stops a check, and calls off a trial that's waiting for it" {
+  tab = open_draft(mile())
+  tab.click(each("Check", "Try it"))
+  expect report(tab) == "Checking…"
+  change_elsewhere(tab, bare_lane(), is_heard: each(true, false))
+  wait(1s)
+  expect title(tab) == "The workshop" and tab.is_disabled("Save")
+  expect report(tab) == "Check finds the par, and then you can save."
+}
+
+test "another tab's change ends a stroke, and drops a piece that's half placed" {
+  tab = open_draft(mile())
+  tool = each("Pond", "Gate")
+  tab.click(tool)
+  point_at(tab, 9, 2)
+  tab.pointer_down()
+  if tool == "Gate" { point_at(tab, 9, 3) }
+  change_elsewhere(tab, bare_lane(), is_heard: each(true, false))
+  if tool == "Pond" { point_at(tab, 9, 3) }
+  tab.pointer_up()
+  expect draft_in(tab) == bare_lane() and tab.is_disabled("Undo")
+}
+
+test "a tab that missed a change shows it on coming back into view" {
+  tab = open_draft(mile())
+  tab.hide()
+  change_elsewhere(tab, Plan(), is_heard: false)
+  expect tab.is_visible("Column 9, row 6: lane")
+  tab.show()
+  expect tab.is_visible("Column 9, row 6: grass")
+}
+
+test "a new draft that's undone brings back the newest one" {
+  tab = open_draft(mile())
+  tab.click("New draft")
+  change_elsewhere(tab, bare_lane(), is_heard: each(true, false))
+  tab.click(css(".atlas b", text: "Plain grass"))
+  expect draft_in(tab) == Plan()
+  tab.click("Undo")
+  expect draft_in(tab) == bare_lane()
+}
+
+test "a draft that the browser can't keep, or has lost, goes on in its tab with its steps" {
+  tab = open_draft(bare_lane())
+  trouble = each("full", "cleared", "damaged")
+  tab.set_storage_full(trouble == "full")
+  stroke(tab, "Rig", [(2, 6), (5, 6)])
+  stroke(tab, "Hill road", [(18, 6)])
+  if trouble == "cleared" { tab.store(:local, "long-blade-draft", none) }
+  if trouble == "damaged" { tab.store(:local, "long-blade-draft", "[[") }
+  expect check(tab).starts_with("Par is 13.")
+  tab.click("Undo")
+  expect check(tab).starts_with("The hill road is missing.")
+}
+
 // A plain model of a tab: the plans that it can undo and redo to, which of them it's at, and
 // whether it has the par. A tab that `is_behind` has missed a change, as a frozen one would.
 data Model { plans: List<Plan>, now: Int = 0, has_par: Bool = false, is_behind: Bool = false }
@@ -87,7 +147,7 @@ test "whatever two tabs do in turn, each edit, check, trial and save is of the n
       // The new tree makes it a draft that neither tab has seen.
       newest = with_rig_moved(newest)
       newest.paint(newest.village.squares_of(:grass).last() else panic("there's room"), :tree)
-      tab.store(:local, "long-blade-draft", plan_text.write(newest), is_heard: false)
+      change_elsewhere(tab, newest, is_heard: false)
       for edit model in models { model.is_behind = true }
       continue
     }

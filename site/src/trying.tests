@@ -302,12 +302,15 @@ test "a trial leaves alone what another tab is doing, even in the village that's
     steer(trying, "Fe Fe")
   }
 
+  trying.click("Workshop")
+  try_it(trying)
+  expect score(trying) == ["6", "13"]
   playing.click("Workshop")
   stroke(playing, "Tree", [(1, 1)])
   before = everything_kept(playing)
   trying.click("Workshop")
   try_it(trying)
-  expect score(trying) == ["6", "13"]
+  expect score(trying) == ["0", "13"]
   trying.click("Workshop")
   trying.click("Back to play")
   expect score(trying)[0] == "0" and everything_kept(playing) == before

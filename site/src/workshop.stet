@@ -54,7 +54,7 @@ pub view Workshop() {
 
 view Finish() {
   fn save() {
-    approval = drafting.approval else return
+    approval = drafting.approval_to_save() else return
     name = own.name_from(drafting.typed_name) else return drafting.complain(wording.bad_name)
     opening.save_and_visit(name, approval) catch reason {
       drafting.complain(wording.excuse_for_not_saving(reason))
@@ -65,7 +65,7 @@ view Finish() {
     <button type="button" aria-busy={drafting.wants_trial} on.click={drafting.try_it()}>
       <Icon name={icons.play}/>"Try it"
     </button>
-    <button type="button" aria-busy={drafting.check.running} on.click={drafting.check()}>
+    <button type="button" aria-busy={drafting.is_checking} on.click={drafting.check()}>
       <Icon name={icons.ruler}/>"Check"
     </button>
     <input

@@ -7,7 +7,7 @@ import ./tools { Tool }
 
 type Order = point(Heading) | choose(Tool) | let_go | undo | redo
 
-const general: List<Command<Order>> = [
+live general: List<Command<Order>> = [
   Command { id: :let_go, label: "Let go", keys: "escape" },
   Command { id: :undo, label: "Undo", keys: "z" },
   Command { id: :undo, label: "Undo", keys: "mod+z" },
@@ -15,7 +15,7 @@ const general: List<Command<Order>> = [
   Command { id: :redo, label: "Redo", keys: "mod+shift+z" },
 ]
 
-live all = general
+live all = @general
   + Tool.all.map(tool => Command { id: Order.choose(tool), label: tool.label, keys: tool.keys })
   + Heading.all.map(way => Command {
     id: Order.point(way),
