@@ -15,6 +15,8 @@ Drag a carrier, click its arrows, or use the arrow keys for the front one and W,
 
 A drag catches up with the pointer: one movement makes all the moves that trembling at that spot would make, as far as the first refusal or the hill road. Each counts once, and is undone on its own. A key or a button that drives, undoes, redoes or restarts ends a drag, even if it has nothing to do, and so does choosing another village.
 
+When a click or a tap closes a card, a dialog or a notice, a second one within half a second and 30 pixels of it does nothing on the board or the buttons beside it, in play or in the workshop.
+
 Par is the fewest moves possible. It earns three stars, up to five moves more earn two, and any delivery earns one. Undone moves and hints cost nothing. The card that greets a delivery waits until any other dialog, the workshop or a trial is closed, and doesn't come if you choose another village.
 
 ## The workshop

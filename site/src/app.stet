@@ -1,4 +1,5 @@
 // A puzzle in which the player steers both ends of a turbine blade through a village.
+import browser
 import icons { Icon }
 import widgets/dialog
 import widgets/toasts
@@ -7,6 +8,7 @@ import ./atlas { Atlas }
 import ./board { Board }
 import ./collection
 import ./commands
+import ./double_click
 import ./drafting
 import ./help { Help }
 import ./opening
@@ -64,6 +66,8 @@ view Page() {
 
   <div
     class="game light"
+    on.pointerdown={double_click.note_press(event)}
+    on.pointerup={double_click.note_lift(event)}
     on.keydown={
       // A key that's held doesn't carry over between the game and the workshop.
       if not event.repeat { @was_pressed_in_workshop = drafting.is_open }
@@ -93,7 +97,7 @@ view Page() {
         <Icon name={if sound.is_muted { icons.volume_x } else { icons.volume_2 }}/>
       </button>
     </header>
-    <main>
+    <main on.mount={double_click.shield(element)}>
       if drafting.is_open {
         <Workshop/>
       } else if opening.awaited is some(awaited) {

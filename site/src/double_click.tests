@@ -83,19 +83,18 @@ fn cover_draft(tab: BrowserTab, way: Str) -> Spot {
   }
 
   tab.click(way)
-  match way {
-    "New draft" => middle_of(tab, css(".atlas li:nth-child(1) button"))
-    "How to play" => middle_of(tab, "Close")
-    else => spot_on_board(tab, 1.0, 2.0)  // This is outside the dialog.
-  }
+  if way == "New draft" { return middle_of(tab, css(".atlas li:nth-child(1) button")) }
+  spot_on_board(tab, 1.0, 2.0)  // This is outside the dialog.
 }
 
 test "whatever a press closes, a second one only paints if it's later or elsewhere" {
   set_time_limit(240s)
-  (way, is_touch) = (each("New draft", "How to play", "Villages", "a notice"), each(false, true))
+  (way, is_touch) = (each("a notice", "New draft", "How to play", "Villages"), each(false, true))
   tab = open_workshop()
-  if way == "a notice" { tab.resize(390, 400) }
   stroke(tab, "Pond", [(1, 1)])
+
+  // In a window this small, a notice is over the board.
+  if way == "a notice" { tab.resize(390, 400) }
   for second in seconds {
     tab.press("z")
     before = draft_in(tab)

@@ -1,4 +1,5 @@
 // The workshop's board: a picture of the draft, under a sheet that takes the pointer and the keys.
+import ./double_click
 import ./drafting { Hand }
 import ./rules/grid { Square }
 import ./rules/levels { columns, rows }
@@ -17,6 +18,7 @@ fn is_held_by(event: PointerEvent) -> Bool { drafting.hand == Hand.pointer(event
 // A second finger doesn't steal a stroke.
 fn press(event: PointerEvent) {
   if event.button != 0 or (drafting.hand is some(:pointer(id)) and id != event.id) { return }
+  if double_click.is_stray(event) { return }
   drafting.press(:pointer(event.id), square_under(event))
 }
 

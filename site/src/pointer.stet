@@ -1,4 +1,5 @@
 // Clicking the arrows on the board, and dragging the carriers.
+import ./double_click
 import ./handles { Handle }
 import ./play { Drag }
 import ./rules/geometry { Point }
@@ -19,7 +20,7 @@ fn handle_under(event: PointerEvent) -> Handle? {
 }
 
 pub fn press(event: PointerEvent) {
-  if event.button != 0 or @is_dragging { return }
+  if event.button != 0 or @is_dragging or double_click.is_stray(event) { return }
   handle = handle_under(event) else return
   hover(none)
   match handle {
