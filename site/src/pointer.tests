@@ -1,5 +1,7 @@
 import test_tabs { BrowserTab, css, wait }
+import ./builder { open_saved }
 import ./player { color_on, open_game, pixels_at, point_to, report, score, steer, whereabouts }
+import ./rules/building { mile }
 
 with test_tabs
 
@@ -198,4 +200,39 @@ test "a drag that's let go behind a dialog is over" {
   tab.press("escape")
   point_to(tab, 8.0, 3.0)
   expect tab.count(css("dialog")) == 0 and score(tab)[0] == "2"
+}
+
+fn is_at_column(tab: BrowserTab, column: Int) -> Bool {
+  whereabouts(tab).starts_with("The front carrier is at column {column}, row 6,")
+}
+
+test "on a phone, a drag that begins off the carrier's middle follows the finger" {
+  set_time_limit(120s)
+  tab = open_saved(mile(), "Mile")
+  tab.resize(390, 844)
+  ((middle, y), (west_arrow, _)) = (pixels_at(tab, 4.0, 5.0), pixels_at(tab, 3.28, 5.0))
+  for start in [middle - 8.0, middle + 8.0, west_arrow] {
+    tab.finger_down(css(".action"), start, y)
+    tab.finger_move(css(".action"), pixels_at(tab, 9.0, 5.0).0, y)
+    tab.finger_up()
+    expect score(tab)[0] == "5" and is_at_column(tab, 10)
+    tab.press("r")
+  }
+}
+
+test "an arrow's move is made as the press lifts, unless an undo has called it off" {
+  tab = open_saved(mile(), "Mile")
+  point_to(tab, 4.72, 5.0)
+  tab.pointer_down()
+  expect score(tab)[0] == "0"
+  (x, y) = pixels_at(tab, 4.72, 5.0)
+  tab.point_at(css(".action"), x + 3.0, y)
+  tab.pointer_up()
+  expect score(tab)[0] == "1" and is_at_column(tab, 6)
+
+  point_to(tab, 5.72, 5.0)
+  tab.pointer_down()
+  tab.press("z")
+  tab.pointer_up()
+  expect score(tab)[0] == "0"
 }
