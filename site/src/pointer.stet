@@ -20,6 +20,9 @@ fn handle_under(event: PointerEvent) -> Handle? {
 }
 
 pub fn press(event: PointerEvent) {
+  // It can't be known yet whether this is a click or a drag.
+  claim never uses play.drive
+
   if event.button != 0 or @is_dragging or double_click.is_stray(event) { return }
   handle = handle_under(event) else return
   hover(none)

@@ -1,3 +1,4 @@
+import random
 import test_tabs { BrowserTab, css, wait }
 import ./builder { open_saved }
 import ./player { color_on, open_game, pixels_at, point_to, report, score, steer, whereabouts }
@@ -235,4 +236,69 @@ test "an arrow's move is made as the press lifts, unless an undo has called it o
   tab.press("z")
   tab.pointer_up()
   expect score(tab)[0] == "0"
+}
+
+// A plain model of a press on the mile's front carrier or one of its arrows. Places are in squares
+// along the lane, and `arrow` is the way that the pressed arrow points, or 0.
+data Model { carrier: F64, down_at: F64, arrow: F64, moves: Int = 0 }
+
+fn Model.step(edit self, way: F64) { (@carrier, @moves) = (@carrier + way, @moves + 1) }
+
+fn Model.slide_to(edit self, x: F64) {
+  if (x - @down_at).abs() >= 0.5 { @arrow = 0.0 }
+  if @arrow != 0.0 { return }
+  while x - @carrier > 0.65 { @step(1.0) }
+  while @carrier - x > 0.65 { @step(-1.0) }
+}
+
+type Ending = lift | interruption | redo
+
+test "any press makes its arrow's one move, or the moves of a drag, or is called off" {
+  set_time_limit(240s)
+  is_touch = each(false, true)
+  var dice = random.new(7)
+  tab = open_saved(mile(), "Mile")
+  for _ in 0..30 {
+    for key in ["r", "right", "right", "right"] { tab.press(key) }
+    offset = [-1.22, -0.72, -0.42, -0.22, 0.02, 0.32, 0.42, 0.72, 1.22][dice.below(9)]
+    arrow = if offset.abs() < 0.36 { 0.0 } else { offset / offset.abs() }
+    var model = Model { carrier: 7.0, down_at: 7.0 + offset, arrow, moves: 3 }, x = model.down_at
+    (across, down) = pixels_at(tab, x, 5.0)
+    if is_touch {
+      tab.finger_down(css(".action"), across, down)
+    } else {
+      point_to(tab, x, 5.0)
+      tab.pointer_down()
+    }
+
+    for _ in 0..dice.below(4) {
+      expect score(tab)[0] == "{model.moves}"
+      next = model.down_at + [-2.0, -0.55, -0.45, 0.0, 0.45, 0.55, 4.0][dice.below(7)]
+      if is_touch {
+        tab.finger_move(css(".action"), pixels_at(tab, next, 5.0).0, down)
+        for eighth in 1..8 { model.slide_to(x + (next - x) * F64(eighth) / 8.0) }
+      } else {
+        point_to(tab, next, 5.0)
+      }
+
+      model.slide_to(next)
+      x = next
+    }
+
+    // There's nothing to redo, but the key still ends a drag.
+    ending =
+      [Ending.lift, :lift, :redo, if is_touch { :interruption } else { :lift }][dice.below(4)]
+    if ending == :lift and model.arrow != 0.0 { model.step(model.arrow) }
+    if ending == :redo { tab.press("y") }
+    if ending == :interruption {
+      tab.cancel_touch()
+    } else if is_touch {
+      tab.finger_up()
+    } else {
+      tab.pointer_up()
+    }
+
+    expect score(tab)[0] == "{model.moves}"
+      and is_at_column(tab, 1 + model.carrier.to_int_clamped())
+  }
 }
