@@ -15,6 +15,8 @@ Drag a carrier, click its arrows, or use the arrow keys for the front one and W,
 
 A drag catches up with the pointer: one movement makes all the moves that trembling at that spot would make, as far as the first refusal or the hill road. Each counts once, and is undone on its own. A key or a button that drives, undoes, redoes or restarts ends a drag, even if it has nothing to do, and so does choosing another village.
 
+A press on a carrier's arrow on the board waits. Once it's half a square from where it went down, it's an ordinary drag of that carrier. If it lifts before that, it makes the arrow's one move. Whatever ends a drag, or an interrupted touch, calls it off with no move.
+
 When a click or a tap closes a card, a dialog or a notice, a second one within half a second and 30 pixels of it does nothing on the board or the buttons beside it, in play or in the workshop.
 
 Par is the fewest moves possible. It earns three stars, up to five moves more earn two, and any delivery earns one. Undone moves and hints cost nothing. The card that greets a delivery waits until any other dialog, the workshop or a trial is closed, and doesn't come if you choose another village.
@@ -69,6 +71,7 @@ These rules always hold:
 - A best or a journey only ever shows in the village where it was driven.
 - A trial never changes the draft, your saved villages, or any village's best or kept journey.
 - The draft only changes by an edit that you meant, made to the newest draft.
+- A press on the board makes either its arrow's one move or the moves of a drag, never both.
 
 ## What's kept
 

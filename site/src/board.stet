@@ -89,7 +89,7 @@ pub view Board() {
       on.pointerdown={pointer.press(event)}
       on.pointermove={pointer.move(event)}
       on.pointerup={pointer.release(event)}
-      on.pointercancel={pointer.release(event)}
+      on.pointercancel={pointer.cancel(event)}
       on.pointerleave={pointer.hover(none)}
       on.mount={await animate(element)}
     ></canvas>

@@ -1,13 +1,16 @@
 // Clicking the arrows on the board, and dragging the carriers.
 import ./double_click
 import ./handles { Handle }
-import ./play { Drag }
+import ./play { ArrowPress, Drag }
 import ./rules/geometry { Point }
 import ./rules/levels
 
+// How many squares a press on an arrow has to go before it's a drag.
+const least_slide = 0.5
+
 var hovered: Handle? = none
 
-pub live is_dragging = play.drag is not none
+pub live is_dragging = play.drag is some(drag) and drag.waiting is none
 pub live is_over_arrow = @hovered is some(:arrow(_))
 pub live is_over_carrier = @hovered is some(:carrier(_))
 
@@ -23,11 +26,14 @@ pub fn press(event: PointerEvent) {
   // It can't be known yet whether this is a click or a drag.
   claim never uses play.drive
 
-  if event.button != 0 or @is_dragging or double_click.is_stray(event) { return }
+  if event.button != 0 or play.drag is not none or double_click.is_stray(event) { return }
   handle = handle_under(event) else return
   hover(none)
   match handle {
-    :arrow(move) => play.drive(move)
+    :arrow(move) => {
+      waiting = ArrowPress { move, at: point_of(event) }
+      play.hold(Drag { pointer_id: event.id, end: move.end, waiting })
+    }
     :carrier(end) => play.hold(Drag { pointer_id: event.id, end })
   }
 }
@@ -43,6 +49,7 @@ pub fn move(event: PointerEvent) {
 // Drives until the carrier catches up with the pointer, is refused, or reaches the hill road, where
 // no move is on offer. It can't go to and fro, since each move that's made takes it nearer.
 fn pull(held: Drag, point: Point) {
+  if held.waiting is some(arrow) and (point - arrow.at).length() < least_slide { return }
   var refused = held.refused
   loop {
     rig = play.journey.position.rig
@@ -54,10 +61,18 @@ fn pull(held: Drag, point: Point) {
 
   // Driving ends a drag, so this takes hold again, except at the hill road. There the arrival's
   // card is about to cover the board, which then might not hear the pointer lift.
-  if not play.has_arrived { play.hold(Drag { ..held, refused }) }
+  if not play.has_arrived { play.hold(Drag { ..held, refused, waiting: none }) }
 }
 
 pub fn release(event: PointerEvent) {
+  waiting = if play.drag?.pointer_id == event.id { play.drag?.waiting } else { none }
+  cancel(event)
+  if waiting is some(arrow) { play.drive(arrow.move) }
+}
+
+pub fn cancel(event: PointerEvent) {
+  claim never uses play.drive
+
   if play.drag?.pointer_id == event.id { play.hold(none) }
 }
 
