@@ -19,9 +19,12 @@ import ./rules/logbook { Logbook }
 import ./rules/records { Records }
 import ./sharing { Sharing }
 import ./sound
+import ./speaker { BrowserSpeaker, Speaker }
 import ./waiting { Waiting }
 import ./workshop { Workshop }
 import ./workshop_keys
+
+with Speaker = BrowserSpeaker {}
 
 // A score is only recorded for a move that has just reached the hill road, and it's that journey's
 // count. The other three claims leave no way round this one.
