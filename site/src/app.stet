@@ -56,6 +56,9 @@ claim never uses Storage.set except [
 // The draft is only written by a handler that has first looked for a newer one.
 claim before progress.keep_draft(_) { progress.newer_draft called }
 
+// Every sound goes by way of the one function that won't let the browser save it up.
+claim never uses Speaker.play except [sound.play]
+
 // Nothing is deleted without asking.
 claim before collection.delete(_) { dialog.confirm returned true }
 claim before progress.forget(_) { dialog.confirm returned true }

@@ -44,6 +44,9 @@ fn tone(wave: Wave, from: F64, to: F64, seconds: F64, volume: F64, delay: F64 = 
 }
 
 fn play(tones: List<Tone>) {
+  // The browser is never handed a tone that it would hold back.
+  claim before Speaker.play(_) { last Speaker.is_on returned true }
+
   if @is_muted { return }
   for note in tones { Speaker.play(note) }
 }

@@ -1,32 +1,51 @@
+import random
 import test_tabs { BrowserTab, css, wait }
 import ./builder { open_saved }
-import ./player { pixels_at, score }
+import ./player { first_route, open_game, pixels_at, score }
 import ./rules/building { mile }
 
 port Ears {
-  // Lets the page make sound from now on, as a finger's lift does.
-  allow()
+  // Lets the page make sound from now on, as a finger's lift does. The speaker takes `lag` to
+  // start.
+  allow(lag: Duration)
+  forbid()
 
   // What has been heard since this was last asked.
   take_heard() -> List<Tone>
 }
 
-// Like Chromium, it holds tones while it's off, and only comes on when the page next uses it.
-shared type FakeBrowser { is_allowed: Bool = false, held: List<Tone> = [], heard: List<Tone> = [] }
+// Like Chromium, it holds tones while it's off, and only starts when the page next uses it. `lag`
+// is none while it's forbidden.
+shared type FakeBrowser { lag: Duration? = none, starts_at: Moment? = none, held: List<Tone> = [] }
+
+fn FakeBrowser.start(edit self) {
+  if @starts_at is none and @lag is some(lag) { @starts_at = Clock.now() + lag }
+}
+
+fn FakeBrowser.has_started(self) -> Bool { @starts_at is some(moment) and moment <= Clock.now() }
 
 FakeBrowser is Speaker {
+  fn is_on(self) -> Bool { @has_started() }
+
   fn play(edit self, tone: Tone) {
+    @start()
     @held.push(tone)
-    if @is_allowed { @heard.append(replace(edit @held, [])) }
   }
 }
 
 FakeBrowser is Ears {
-  fn allow(edit self) { @is_allowed = true }
-  fn take_heard(edit self) -> List<Tone> { replace(edit @heard, []) }
+  fn allow(edit self, lag: Duration) { @lag = lag }
+  fn forbid(edit self) { (@lag, @starts_at) = (none, none) }
+
+  fn take_heard(edit self) -> List<Tone> {
+    if @has_started() { replace(edit @held, []) } else { [] }
+  }
 }
 
 with test_tabs, Speaker, Ears = FakeBrowser {}
+
+// A sound is told by the volumes of its tones.
+fn volumes_heard() -> List<F64> { Ears.take_heard().map(note => note.volume) }
 
 // Drags a carrier along the mile, at about three squares a second.
 fn drag(tab: BrowserTab, from: Int, to: Int) {
@@ -38,7 +57,7 @@ fn drag(tab: BrowserTab, from: Int, to: Int) {
   }
 
   tab.finger_up()
-  Ears.allow()
+  Ears.allow(30ms)
 }
 
 test "a first drag by touch is silent, and the next move makes one engine sound" {
@@ -46,8 +65,78 @@ test "a first drag by touch is silent, and the next move makes one engine sound"
   tab = open_saved(mile(), "Mile")
   drag(tab, 5, 15)
   wait(2s)
-  expect Ears.take_heard() == []
+  expect volumes_heard() == []
   drag(tab, 15, 16)
   wait(2s)
-  expect score(tab)[0] == "11" and Ears.take_heard().map(note => note.volume) == [0.16]
+  expect score(tab)[0] == "11" and volumes_heard() == [0.16]
+}
+
+type Act = drive | be_refused | allow | forbid
+
+test "however the browser turns sound on and off, each is heard when it's due or never" {
+  set_time_limit(120s)
+  var dice = random.new(each(1, 2)), is_allowed = false, is_ahead = false
+  tab = open_game()
+  for _ in 0..40 {
+    var due = List<F64>()
+    match Act.all[dice.below(Act.all.size)] {
+      :drive => {
+        tab.press(if is_ahead { "left" } else { "right" })
+        (due, is_ahead) = ([0.16], not is_ahead)
+      }
+      :be_refused => {
+        tab.press("up")
+        due = [0.03, 0.03]
+      }
+      :allow => {
+        Ears.allow([0ms, 30ms][dice.below(2)])
+        is_allowed = true
+      }
+      :forbid => {
+        Ears.forbid()
+        is_allowed = false
+      }
+    }
+
+    wait(110ms)
+    expect volumes_heard() == if is_allowed { due } else { [] }
+  }
+}
+
+test "a sound that the speaker is too slow for is dropped" {
+  tab = open_game()
+  Ears.allow(600ms)
+  tab.press("right")
+  wait(2s)
+  expect volumes_heard() == []
+  tab.press("right")
+  expect volumes_heard() == [0.16]
+}
+
+test "a delivery that's the first sound has its engine and its fanfare" {
+  tab = open_game()
+  tab.store(:local, "long-blade-journey/Little Budging", first_route[..first_route.size - 3])
+  tab.reload()
+  Ears.allow(30ms)
+  tab.press("down")
+  wait(110ms)
+  expect Ears.take_heard().map(note => note.from) == [70.0, 392.0, 494.0, 587.0, 784.0]
+}
+
+test "a knock isn't saved up while the board is out of sight" {
+  tab = open_game()
+  tab.store(:local, "long-blade-journey/Little Budging", "Fe Fe Fe Fs Fs Fs")
+  tab.reload()
+  Ears.allow(0ms)
+  tab.press("down")
+  way = each("staying", "the workshop", "another tab")
+  if way == "the workshop" { tab.click("Workshop") }
+  if way == "another tab" { tab.hide() }
+  wait(2s)
+  expect volumes_heard() == if way == "staying" { [0.16, 0.35] } else { [0.16] }
+
+  if way == "the workshop" { tab.click("Back to play") }
+  if way == "another tab" { tab.show() }
+  wait(2s)
+  expect volumes_heard() == []
 }

@@ -9,6 +9,8 @@ pub data Tone { wave: Wave, from: F64, to: F64, seconds: F64, volume: F64, delay
 // A browser keeps its speaker off until a click, a key press or a finger's lift, and may turn it
 // off again, as for a phone call.
 pub port Speaker {
+  is_on() -> Bool
+
   // If the speaker is off, the browser holds the tone until it's on.
   play(tone: Tone)
 }
@@ -24,6 +26,8 @@ fn audio_context() -> AudioContext? {
 }
 
 pub BrowserSpeaker is Speaker {
+  fn is_on(self) -> Bool { audio_context()?.state == AudioContextState.running }
+
   fn play(self, tone: Tone) {
     context = audio_context() else return
     start = context.current_time + tone.delay
