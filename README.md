@@ -19,6 +19,8 @@ A press on a carrier's arrow on the board waits. Once it's half a square from wh
 
 When a click or a tap closes a card, a dialog or a notice, a second one within half a second and 30 pixels of it does nothing on the board or the buttons beside it, in play or in the workshop.
 
+A sound that the browser won't play when it's due is never played, so a first drag by touch may be silent. Only the newest sound waits for the browser's sound to start, and for a quarter of a second at most. A move that's still being shown when the board goes out of sight is over when it comes back, with no knock.
+
 Par is the fewest moves possible. It earns three stars, up to five moves more earn two, and any delivery earns one. Undone moves and hints cost nothing. The card that greets a delivery waits until any other dialog, the workshop or a trial is closed, and doesn't come if you choose another village.
 
 ## The workshop
@@ -72,6 +74,7 @@ These rules always hold:
 - A trial never changes the draft, your saved villages, or any village's best or kept journey.
 - The draft only changes by an edit that you meant, made to the newest draft.
 - A press on the board makes either its arrow's one move or the moves of a drag, never both.
+- No sound is saved up and played late.
 
 ## What's kept
 

@@ -57,7 +57,7 @@ claim never uses Storage.set except [
 claim before progress.keep_draft(_) { progress.newer_draft called }
 
 // Every sound goes by way of the one function that won't let the browser save it up.
-claim never uses Speaker.play except [sound.play]
+claim never uses Speaker.play except [sound.play_if_on]
 
 // Nothing is deleted without asking.
 claim before collection.delete(_) { dialog.confirm returned true }

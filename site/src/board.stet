@@ -14,10 +14,16 @@ import ./wording
 
 live haunts = life.haunts_of(play.village)
 
+// A longer gap between frames, in milliseconds, means that the tab was hidden or stalled.
+const longest_gap = 500.0
+
 fn animate(canvas: HTMLCanvasElement) {
+  // What was left to show when the board went out of sight is skipped, since its knocks would be late.
+  play.skip_picture_to_end()
   var last_frame = await Window.next_frame()
   loop {
     now = await Window.next_frame()
+    if now - last_frame > longest_gap { play.skip_picture_to_end() }
 
     // For someone who'd rather not see motion, each move is over at once and the ducks hold still.
     is_calm = Window.matches_media("(prefers-reduced-motion: reduce)")

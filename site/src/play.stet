@@ -263,6 +263,8 @@ fn preview_of(aim: Move?) -> Swing? {
   if @offered.has(move) { moves.attempt(@village, @journey.position, move) } else { none }
 }
 
+pub fn skip_picture_to_end() { @motion = Motion(@journey.position) }
+
 pub fn advance_picture(seconds: F64) {
   knocked = @motion.advance(seconds)
   for prop in knocked { sound.knock(prop) }

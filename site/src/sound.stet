@@ -31,7 +31,8 @@ pub fn knock(prop: Prop) {
 }
 
 pub fn fanfare() {
-  var notes = List<Tone>()
+  // The last move's engine is due at the same time, and may be waiting.
+  var notes = copy @waiting
   for beat, pitch in [392.0, 494.0, 587.0, 784.0] {
     notes.push(tone(:triangle, pitch, pitch, 0.5, volume: 0.16, delay: 0.3 + 0.11 * F64(beat)))
   }
@@ -43,10 +44,33 @@ fn tone(wave: Wave, from: F64, to: F64, seconds: F64, volume: F64, delay: F64 = 
   Tone { wave, from, to, seconds, volume, delay }
 }
 
-fn play(tones: List<Tone>) {
+// The speaker takes a moment to come on. A sound can wait this long for it and still be in time.
+const longest_wait = 250ms
+
+// The sound that's waiting. A newer one takes its place, so they can't pile up.
+var waiting: List<Tone> = []
+
+action play(tones: List<Tone>) {
+  restart if running
+
+  @waiting = []
+  if @is_muted or play_if_on(tones) { return }
+  Speaker.switch_on()
+  @waiting = tones
+  asked = Clock.monotonic()
+  loop {
+    await sleep(10ms)
+    if Clock.monotonic() - asked > longest_wait or @is_muted or play_if_on(tones) { break }
+  }
+
+  @waiting = []
+}
+
+fn play_if_on(tones: [Tone]) -> Bool {
   // The browser is never handed a tone that it would hold back.
   claim before Speaker.play(_) { last Speaker.is_on returned true }
 
-  if @is_muted { return }
+  if not Speaker.is_on() { return false }
   for note in tones { Speaker.play(note) }
+  true
 }

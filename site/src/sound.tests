@@ -5,27 +5,27 @@ import ./player { first_route, open_game, pixels_at, score }
 import ./rules/building { mile }
 
 port Ears {
-  // Lets the page make sound from now on, as a finger's lift does. The speaker takes `lag` to
-  // start.
-  allow(lag: Duration)
+  // Lets the page make sound from now on, as a finger's lift does.
+  allow()
   forbid()
+  finish_starting()
 
   // What has been heard since this was last asked.
   take_heard() -> List<Tone>
 }
 
-// Like Chromium, it holds tones while it's off, and only starts when the page next uses it. `lag`
-// is none while it's forbidden.
-shared type FakeBrowser { lag: Duration? = none, starts_at: Moment? = none, held: List<Tone> = [] }
+type Power = forbidden | allowed | starting | on
+
+// Like Chromium, it holds tones while it's off, and only starts when the page next uses it.
+shared type FakeBrowser { power: Power = :forbidden, held: List<Tone> = [] }
 
 fn FakeBrowser.start(edit self) {
-  if @starts_at is none and @lag is some(lag) { @starts_at = Clock.now() + lag }
+  if @power == :allowed { @power = :starting }
 }
 
-fn FakeBrowser.has_started(self) -> Bool { @starts_at is some(moment) and moment <= Clock.now() }
-
 FakeBrowser is Speaker {
-  fn is_on(self) -> Bool { @has_started() }
+  fn is_on(self) -> Bool { @power == :on }
+  fn switch_on(edit self) { @start() }
 
   fn play(edit self, tone: Tone) {
     @start()
@@ -34,18 +34,33 @@ FakeBrowser is Speaker {
 }
 
 FakeBrowser is Ears {
-  fn allow(edit self, lag: Duration) { @lag = lag }
-  fn forbid(edit self) { (@lag, @starts_at) = (none, none) }
+  fn allow(edit self) {
+    if @power == :forbidden { @power = :allowed }
+  }
+
+  fn forbid(edit self) { @power = :forbidden }
+
+  fn finish_starting(edit self) {
+    if @power == :starting { @power = :on }
+  }
 
   fn take_heard(edit self) -> List<Tone> {
-    if @has_started() { replace(edit @held, []) } else { [] }
+    if @power == :on { replace(edit @held, []) } else { [] }
   }
 }
 
 with test_tabs, Speaker, Ears = FakeBrowser {}
 
+// Lets a little time pass, in which a speaker that's starting comes on after `lag`.
+fn listen(lag: Duration = 30ms) -> List<Tone> {
+  wait(lag)
+  Ears.finish_starting()
+  wait(80ms)
+  Ears.take_heard()
+}
+
 // A sound is told by the volumes of its tones.
-fn volumes_heard() -> List<F64> { Ears.take_heard().map(note => note.volume) }
+fn volumes_heard(lag: Duration = 30ms) -> List<F64> { listen(lag: lag).map(note => note.volume) }
 
 // Drags a carrier along the mile, at about three squares a second.
 fn drag(tab: BrowserTab, from: Int, to: Int) {
@@ -57,7 +72,7 @@ fn drag(tab: BrowserTab, from: Int, to: Int) {
   }
 
   tab.finger_up()
-  Ears.allow(30ms)
+  Ears.allow()
 }
 
 test "a first drag by touch is silent, and the next move makes one engine sound" {
@@ -67,8 +82,8 @@ test "a first drag by touch is silent, and the next move makes one engine sound"
   wait(2s)
   expect volumes_heard() == []
   drag(tab, 15, 16)
-  wait(2s)
   expect score(tab)[0] == "11" and volumes_heard() == [0.16]
+  expect volumes_heard(lag: 2s) == []
 }
 
 type Act = drive | be_refused | allow | forbid
@@ -89,7 +104,7 @@ test "however the browser turns sound on and off, each is heard when it's due or
         due = [0.03, 0.03]
       }
       :allow => {
-        Ears.allow([0ms, 30ms][dice.below(2)])
+        Ears.allow()
         is_allowed = true
       }
       :forbid => {
@@ -98,17 +113,15 @@ test "however the browser turns sound on and off, each is heard when it's due or
       }
     }
 
-    wait(110ms)
     expect volumes_heard() == if is_allowed { due } else { [] }
   }
 }
 
 test "a sound that the speaker is too slow for is dropped" {
   tab = open_game()
-  Ears.allow(600ms)
+  Ears.allow()
   tab.press("right")
-  wait(2s)
-  expect volumes_heard() == []
+  expect volumes_heard(lag: 600ms) == []
   tab.press("right")
   expect volumes_heard() == [0.16]
 }
@@ -117,18 +130,18 @@ test "a delivery that's the first sound has its engine and its fanfare" {
   tab = open_game()
   tab.store(:local, "long-blade-journey/Little Budging", first_route[..first_route.size - 3])
   tab.reload()
-  Ears.allow(30ms)
+  Ears.allow()
   tab.press("down")
-  wait(110ms)
-  expect Ears.take_heard().map(note => note.from) == [70.0, 392.0, 494.0, 587.0, 784.0]
+  expect listen().map(note => note.from) == [70.0, 392.0, 494.0, 587.0, 784.0]
 }
 
 test "a knock isn't saved up while the board is out of sight" {
   tab = open_game()
   tab.store(:local, "long-blade-journey/Little Budging", "Fe Fe Fe Fs Fs Fs")
   tab.reload()
-  Ears.allow(0ms)
+  Ears.allow()
   tab.press("down")
+  Ears.finish_starting()
   way = each("staying", "the workshop", "another tab")
   if way == "the workshop" { tab.click("Workshop") }
   if way == "another tab" { tab.hide() }
@@ -139,4 +152,17 @@ test "a knock isn't saved up while the board is out of sight" {
   if way == "another tab" { tab.show() }
   wait(2s)
   expect volumes_heard() == []
+}
+
+test "sounds that were refused a moment ago don't join the first that's allowed" {
+  tab = open_game()
+  tab.set_frame_rate(60)
+  for _ in 0..3 {
+    tab.press("right")
+    wait(40ms)
+  }
+
+  Ears.allow()
+  tab.press("up")
+  expect volumes_heard() == [0.03, 0.03] and volumes_heard(lag: 1s) == []
 }

@@ -11,6 +11,9 @@ pub data Tone { wave: Wave, from: F64, to: F64, seconds: F64, volume: F64, delay
 pub port Speaker {
   is_on() -> Bool
 
+  // Asks for it to come on, which takes a moment if the browser allows it at all.
+  switch_on()
+
   // If the speaker is off, the browser holds the tone until it's on.
   play(tone: Tone)
 }
@@ -25,8 +28,39 @@ fn audio_context() -> AudioContext? {
   @audio
 }
 
+action resume() {
+  restart if running
+
+  context = audio_context() else return
+  await context.resume()
+}
+
+// The tones that may still be sounding end here, so that they can be cut off together.
+var output: GainNode? = none
+
+fn output_of(context: AudioContext) -> GainNode {
+  if @output is some(node) { return node }
+  node = GainNode(context)
+  node.connect(context.destination)
+  @output = node
+  node
+}
+
+// The browser would play the rest of an interrupted tone once the speaker was on again.
+task cut_off_when_interrupted {
+  run while @audio is not none
+
+  context = @audio else return
+  loop {
+    _ = await context.next_statechange()
+    if context.state != :running and @output.take() is some(node) { node.disconnect() }
+  }
+}
+
 pub BrowserSpeaker is Speaker {
   fn is_on(self) -> Bool { audio_context()?.state == AudioContextState.running }
+
+  fn switch_on(self) { resume() }
 
   fn play(self, tone: Tone) {
     context = audio_context() else return
@@ -39,7 +73,7 @@ pub BrowserSpeaker is Speaker {
     fader.gain.set_value_at_time(tone.volume, start)
     fader.gain.exponential_ramp_to_value_at_time(0.001, start + tone.seconds)
     oscillator.connect(fader)
-    fader.connect(context.destination)
+    fader.connect(output_of(context))
     oscillator.start(start)
     oscillator.stop(start + tone.seconds)
   }
