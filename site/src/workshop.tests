@@ -1,6 +1,6 @@
 import test_tabs { css, wait }
 import ./builder {
-  begin, build_mile, check, draft_in, open_draft, open_saved, open_workshop, save_as, stroke,
+  begin, build_mile, check, draft_in, open_draft, open_saved, open_workshop, save_as, stroke, title,
 }
 import ./player { color_on, report }
 import ./rules/building { at, copy_of, crowded_field, mile, open_field, painted, plus, wagon }
@@ -88,6 +88,17 @@ test "a new draft is grass or a copy, and beginning one can be undone and redone
   expect draft_in(tab) == mile()
   tab.click("Redo")
   expect draft_in(tab) == copy_of(1)
+}
+
+test "once a save has worked, the workshop no longer refuses the name" {
+  tab = open_draft(mile())
+  save_as(tab, "")
+  expect report(tab) == "Give it a name of 1 to 30 characters."
+  tab.type("Name", "m")
+  tab.press_in("Name", "enter")
+  expect title(tab) == "m"
+  tab.click("Workshop")
+  expect report(tab) == "Par is 13."
 }
 
 test "How to play explains the workshop" {
