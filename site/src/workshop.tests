@@ -1,9 +1,12 @@
-import test_tabs { css, wait }
+import test_tabs { BrowserTab, css, wait }
 import ./builder {
   begin, build_mile, check, draft_in, open_draft, open_saved, open_workshop, save_as, stroke, title,
 }
 import ./player { color_on, report }
-import ./rules/building { at, copy_of, crowded_field, mile, open_field, painted, plus, wagon }
+import ./rules/building {
+  at, bare_lane, copy_of, crowded_field, mile, open_field, painted, plus, rig_at, wagon,
+}
+import ./rules/own { OwnVillage }
 import ./rules/plan { Plan }
 
 with test_tabs
@@ -99,6 +102,46 @@ test "once a save has worked, the workshop no longer refuses the name" {
   expect title(tab) == "m"
   tab.click("Workshop")
   expect report(tab) == "Par is 13."
+}
+
+type Trouble = long_name | no_room | too_many | misfit | draft_not_kept
+
+test "whatever was refused before, the workshop gives just the par after a save that works" {
+  set_time_limit(240s)
+  (trouble, is_known) = (each(Trouble.all), each(false, true))
+  tab = open_draft(plus(bare_lane(), [rig_at(2, 6, :east)]))
+  tab.set_storage_full(trouble == :draft_not_kept)
+  stroke(tab, "Hill road", [(18, 6)])
+  tab.set_storage_full(trouble is :no_room | :draft_not_kept)
+  if trouble == :too_many {
+    for place in 0..50 { store_village(tab, painted(mile(), at(1, 1), :pond), place) }
+  }
+
+  if trouble == :misfit {
+    _ = check(tab)
+    stroke(tab, "Hill road", [(1, 1)])
+  } else {
+    save_as(tab, if trouble == :long_name { "m".repeat(31) } else { "m" })
+  }
+
+  expect tab.count(css(".refused")) == 1
+  tab.set_storage_full(false)
+  if is_known {
+    store_village(tab, mile(), 0)
+  } else {
+    tab.store(:local, "long-blade-village/0", none)
+  }
+
+  tab.type("Name", "m")
+  tab.click("Save")
+  expect title(tab) == if is_known { "Known" } else { "m" }
+  tab.click("Workshop")
+  expect report(tab) == "Par is 13." and tab.count(css(".refused")) == 0 and draft_in(tab) == mile()
+}
+
+fn store_village(tab: BrowserTab, plan: Plan, place: Int) {
+  text = OwnVillage { id: "", name: "Known", plan, noted_par: 13, place }.write()
+  tab.store(:local, "long-blade-village/{place}", text, is_heard: false)
 }
 
 test "How to play explains the workshop" {
