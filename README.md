@@ -58,7 +58,7 @@ Try it, in the workshop, lets you drive the draft without naming or saving it, e
 
 ## Your villages, and links
 
-- A draft that has a par can be saved, and then opens for play. Its name has 1 to 30 characters (Unicode code points) once the spaces round it are trimmed. Names may repeat.
+- A draft that has a par can be saved, and then opens for play. Its name has 1 to 30 characters (Unicode code points) once the spaces round it are trimmed. Names may repeat. Once a save has worked, any earlier refusal is gone, and the workshop gives the par.
 - Villages lists yours after the twelve, oldest first, up to 50. One more is refused, and so is a save that the browser can't keep.
 - They play like the twelve, but never count toward the wind farm, and "Next village" never leads to one.
 - A saved village never changes. Saving a map that's already among yours opens that one, under its old name, even if you have 50.

@@ -90,6 +90,12 @@ pub fn approval_to_save() -> Approval? {
   @approval
 }
 
+// A save that works makes any earlier refusal old news, even the browser's refusal of the draft.
+pub fn note_save() {
+  give_answer()
+  if not @is_kept { @is_kept = progress.keep_draft(@plan) }
+}
+
 pub fn try_it() {
   catch_up()
   if @approval is some(approval) { return begin_trial(approval) }
@@ -205,6 +211,10 @@ fn follow_change_from(before: Plan) {
   @is_kept = progress.keep_draft(@plan)
 }
 
+fn give_answer() {
+  (@report, @is_refused) = (wording.report_on_check(@finding), @finding is not some(:passed(_)))
+}
+
 fn withdraw_answer() {
   find_answer.stop()
   @wants_trial = false
@@ -223,7 +233,7 @@ action find_answer() {
   (@finding, @report, @is_refused) = (none, "Checking…", false)
   checked = @plan
   @finding = await worker.run(() => survey.check(checked))
-  (@report, @is_refused) = (wording.report_on_check(@finding), @finding is not some(:passed(_)))
+  give_answer()
   catch_up()
   if @wants_trial and @approval is some(approval) { begin_trial(approval) }
   @wants_trial = false

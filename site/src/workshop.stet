@@ -57,8 +57,10 @@ view Finish() {
     approval = drafting.approval_to_save() else return
     name = own.name_from(drafting.typed_name) else return drafting.complain(wording.bad_name)
     opening.save_and_visit(name, approval) catch reason {
-      drafting.complain(wording.excuse_for_not_saving(reason))
+      return drafting.complain(wording.excuse_for_not_saving(reason))
     }
+
+    drafting.note_save()
   }
 
   <form class="finish" on.submit={save()}>
