@@ -6,8 +6,8 @@ import ./rules/geometry { Point }
 const most_milliseconds = 500.0
 const most_pixels = 30.0
 
-// The last click on a dialog, its backdrop or a notice. The next can only land behind that if it
-// has closed.
+// The last click on a dialog, its backdrop or a notice's button. The next can only land behind
+// that if it has closed.
 data Closing { at: Point, time_stamp: F64 }
 var closing: Closing? = none
 
@@ -25,7 +25,7 @@ pub fn note_press(event: PointerEvent) { @was_last_press_stray = is_stray(event)
 
 pub fn note_lift(event: PointerEvent) {
   target = browser.event_of(event.handle)?.target?.as<Element>() else return
-  if target.closest("dialog, .toast") is not none {
+  if target.closest("dialog, .toast button") is not none {
     @closing = Closing { at: place_of(event), time_stamp: event.time_stamp }
   }
 }
