@@ -112,7 +112,7 @@ Your best scores, your current village, each village's journey, your own village
 - The push is straight out from the blade at the moment that they first touch. A wagon rolls north, east, south or west, whichever is nearest to the push, and an exact diagonal counts as east or west. A gate swings away from the push, and jams if it's pushed nearly end on, or would still be touching the blade.
 - A carrier can only leave a signposted junction by the way that the sign points. The sign turns a quarter clockwise each time that an end arrives over it.
 
-The brief leaves some things open, and these were decided here: the low girder, which way a shove goes, what a signpost does, and that the blade has to arrive tip first.
+The brief leaves some things open, and these were decided here: the low girder, which way a shove goes, what a signpost does, and that a delivery is the front carrier stopping on the hill road, whichever way the rig faces.
 
 ## What's proved
 

@@ -42,6 +42,12 @@ test outcome {
   plus(mile(), [rig_at(14, 6, :east)])           => "par 1"
 }
 
+test "the front carrier delivers the blade whichever way the rig faces" {
+  var plan = Plan()
+  for column in 1..=18 { plan.paint(at(column, 12), :lane) }
+  expect outcome(plus(plan, [rig_at(5, 12, :east), :hill_road(at(4, 12))])) == "par 4"
+}
+
 test "an end that starts over a signpost would turn it, and so touches it" {
   plan = plus(painted(mile(), at(1, 6), :grass), [:prop(:signpost(at(1, 6), at(2, 6), :east))])
   expect outcome(plan) == "root signpost 1.3,6"
