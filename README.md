@@ -98,6 +98,7 @@ Your best scores, your current village, each village's journey, your own village
 - A check takes as long as its search. Here that was under a tenth of a second for a single lane, a second for a board that's all lanes, ten seconds to give up with three wagons on that, and 105 seconds with 114 wagons. One of your villages takes as long to open after a reload, and so does its link, or a trial after an edit.
 - A check runs in a worker, whose script the browser has to fetch. If it can't, the game says so, and nothing is saved or opened.
 - Until one of your villages has been opened, its stars in Villages go by the par that was noted when it was saved. Listing 50 that are all gardens, the slowest to draw, holds the page up for a second.
+- A browser has no lock on its storage, so if two tabs edit the draft within a few milliseconds of each other, one edit may be lost.
 - A window of 568 by 320 isn't supported. Such a phone has to be held upright.
 - A journey may be of any length. Bringing one back takes about a quarter of a second for each 10,000 moves, so saved text that's been made to hold millions would stall the page.
 - Journeys take three bytes a move from the five megabytes that they share with the scores. A finished journey gives up its room before its score is saved, but other villages' journeys don't.
@@ -136,12 +137,15 @@ These hold for every input, whenever the call returns. They share three gaps:
 - **A refused move leaves the position, the move count, and the steps to undo and redo as they were.** Any other move counts once.
 - **Undo, straight after a move or a restart, brings back exactly the position and the count from before it,** and redo then brings back those from after it. Longer runs of them are only tested.
 - **Aiming a preview changes neither the game nor what's saved. A hint never drives, undoes, redoes, restarts or saves.** It's only tested that a hint doesn't swap in another journey.
+- **A press on the board makes no move as it goes down, or when its touch is interrupted.** It's only tested that it then makes its arrow's one move or the moves of a drag, and never both.
+- **A tone is only handed to the browser just after it has said that its sound is on.** It's only tested that a sound waits no longer than it should, that sounds don't pile up, and that they're played at all.
 
 ### The workshop and your villages
 
 - **A village or a draft that passes the check starts clear, can be finished, and has the fewest moves as its par.** Yours can't be opened or tried without passing. Clear means that the rig touches no prop, and nothing else that would stop it. For the twelve, all this is only tested.
 - **When the search behind Check and hints finds no way through, there's none, and a route that it finds is a shortest one.** It's only tested that a hint searches from where you are and gives that route's first move, and that the search gives up no sooner than it should. So are Check's other reasons, and that an edit withdraws its answer.
 - **In any draft, saved village or link that's read, each piece stands where the rules allow,** and no two props share a square or govern the same one. Painting removes just the props that can no longer stand, and placing a piece that's refused changes nothing. It's only tested that a piece that fits is accepted, and that painting removes the rig or the hill road only when it must.
+- **A tab only writes the draft just after looking for another tab's change.** It's only tested that it takes up a change that it finds, and that a check, a trial or a save is of the newest draft.
 - **Saving a map that's among yours finds that village, and any other is added only if you have fewer than 50.**
 - **Deleting one of your villages waits for a yes,** and dropping its best changes no other's. It's only tested that the village that goes is the one that you were asked about, and that no other is lost.
 - **A move, an undo, a redo, a restart or a hint in a trial saves nothing.** It's only tested that Try it and the ways back save nothing, and that the draft, its undo steps and the village that's waiting are as you left them.
@@ -180,11 +184,15 @@ The other tests cover these:
 - Random plans read back the same from their text and their links, no cut in either goes unnoticed, and random routes through them never panic.
 - Random strokes, undos and redos agree with a plain list of plans.
 - In any arrangement that's tried, the roofs cover just the houses, the hill road leads off the board, its sign covers nothing else, and the ducks have room.
+- Two tabs that edit, check, try and save the draft in turn at random agree with a plain list of plans, even when they miss a change.
+- Random presses on a carrier and its arrows, by mouse and by finger, agree with a plain model.
+- A second press after one that closes a dialog or a notice, just inside and just outside its time and distance.
+- Which sounds are played, as a stand-in for the browser turns sound on and off. The real browser's part (speaker.stet), including cutting off a tone that's interrupted, was only tried by hand.
 - The workshop by mouse, finger and keyboard, every answer of Check, saving, deleting, links, saved text that's been tampered with, and two tabs. The tests stand in for the worker, so it was only seen by hand that the page stays smooth during a check.
 - Trials: by mouse, finger and keyboard, their card, calling one off, 50 villages on a phone, two tabs, and a village that's checked, deleted or opened meanwhile.
 - The page: buttons, keys, held keys, drags and flicks, keys during a drag, previews, undo, hints, the card and the other dialogs, saved scores and journeys, two tabs at once, the layout on five screens, the size of the canvases, and all twelve villages driven at par. Tests read pixels back for the rig, the props, the ghosts and the point of contact.
 
-Nothing checks how the sounds sound or when they're played, or the smoke and the ducks, or that the painted blade stays inside the shapes that the rules test. The carriers' corners, the gates' posts and the trees' crowns are painted about a tenth of a square beyond theirs.
+Nothing checks how the sounds sound, or the smoke and the ducks, or that the painted blade stays inside the shapes that the rules test. The carriers' corners, the gates' posts and the trees' crowns are painted about a tenth of a square beyond theirs.
 
 ## The code
 
@@ -199,8 +207,9 @@ Everything is in site/src.
 | drafting.stet, tools.stet | The state of the workshop, and what each tool does |
 | collection.stet, opening.stet | Your saved villages, and the check before one of them or a link opens |
 | motion.stet | The picture, as it catches up with the game |
-| pointer.stet, handles.stet, commands.stet | The pointer and the keys. The workshop's are in easel.stet and workshop_keys.stet |
-| app.stet and the other files | The views, their wording and the sounds |
+| pointer.stet, handles.stet, commands.stet | The pointer and the keys. The workshop's are in easel.stet and workshop_keys.stet, and double_click.stet tells a stray press |
+| sound.stet, speaker.stet | The sounds and when they may be played, and the browser's part in that |
+| app.stet and the other files | The views and their wording |
 
 The page uses Stet's look, icons, dialogs, shortcuts and extra/undo, and toasts for a link or a village that can't be opened. It leaves these parts, which might have fitted:
 
