@@ -32,7 +32,9 @@ action resume() {
   restart if running
 
   context = audio_context() else return
-  await context.resume()
+
+  // If the browser refuses, the speaker stays off, and the sound is dropped like any other.
+  await context.resume() catch _ {}
 }
 
 // The tones that may still be sounding end here, so that they can be cut off together.
