@@ -18,7 +18,8 @@ live haunts = life.haunts_of(play.village)
 const longest_gap = 500.0
 
 fn animate(canvas: HTMLCanvasElement) {
-  // What was left to show when the board went out of sight is skipped, since its knocks would be late.
+  // What was left to show when the board went out of sight is skipped, since its knocks would be
+  // late.
   play.skip_picture_to_end()
   var last_frame = await Window.next_frame()
   loop {

@@ -83,7 +83,9 @@ pub fn open_saved(plan: Plan, name: Str) -> BrowserTab {
 }
 
 // Waits for any check that's under way.
-pub fn settle(tab: BrowserTab) { expect becomes_true(1s, () => not report(tab).starts_with("Checking…")) }
+pub fn settle(tab: BrowserTab) {
+  expect becomes_true(1s, () => not report(tab).starts_with("Checking…"))
+}
 
 pub fn reload(tab: BrowserTab) {
   tab.reload()

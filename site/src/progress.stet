@@ -71,8 +71,8 @@ var known_draft = Storage.get(:local, draft_key)
 
 pub fn kept_draft() -> Plan { plan_text.read(@known_draft else "") else Plan() }
 
-// The draft that another tab has kept meanwhile, if any. Text that's gone or can't be read wasn't an
-// edit, so it doesn't count.
+// The draft that another tab has kept meanwhile, if any. Text that's gone or can't be read wasn't
+// an edit, so it doesn't count.
 pub fn newer_draft() -> Plan? {
   text = try Storage.get(:local, draft_key)
   if @known_draft == text { return none }

@@ -82,8 +82,8 @@ pub BrowserSpeaker is Speaker {
 }
 
 table type_of(wave: Wave) -> OscillatorType {
-  :sine => :sine
-  :square => :square
+  :sine     => :sine
+  :square   => :square
   :sawtooth => :sawtooth
   :triangle => :triangle
 }
