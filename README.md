@@ -11,7 +11,7 @@ It's written in Stet, whose pages are experimental, and it has only been tried i
 
 ## Playing
 
-Drag a carrier, click its arrows, or use the arrow keys for the front one and W, A, S and D for the rear. To preview a move, point at its arrow or press its key with Shift. Z undoes, as far as a thousand steps back. Y redoes, R restarts and H gives a hint. A key that's held repeats only the command that it began as, and does nothing once you've gone into or out of the workshop. Asking for a hint or another move ends a preview.
+Drag a carrier, click its arrows, or use the arrow keys for the front one and W, A, S and D for the rear. To preview a move, point at its arrow or press its key with Shift. Z undoes, as far as a thousand steps back. Y redoes, R restarts and H gives a hint. A key that's held repeats only the command that it began as, and only on the side where it went down. So one from the game does nothing in the workshop, and one from the workshop does nothing in the game. Asking for a hint or another move ends a preview.
 
 A drag catches up with the pointer: one movement makes all the moves that trembling at that spot would make, as far as the first refusal or the hill road. Each counts once, and is undone on its own. A key or a button that drives, undoes, redoes or restarts ends a drag, even if it has nothing to do, and so does choosing another village.
 
@@ -100,6 +100,9 @@ Your best scores, your current village, each village's journey, your own village
 - Until one of your villages has been opened, its stars in Villages go by the par that was noted when it was saved. Listing 50 that are all gardens, the slowest to draw, holds the page up for a second.
 - A browser has no lock on its storage, so if two tabs edit the draft within a few milliseconds of each other, one edit may be lost.
 - A window of 568 by 320 isn't supported. Such a phone has to be held upright.
+- A window that's just over 600 pixels wide, and wider than it's tall, can scroll sideways, as it does at 620 by 580.
+- A key that's held while you go out of the workshop and back wakes again, and goes on repeating its command. So does one that's held while you go in and back out.
+- The card says "1 moves." after a delivery that took one move.
 - A journey may be of any length. Bringing one back takes about a quarter of a second for each 10,000 moves, so saved text that's been made to hold millions would stall the page.
 - Journeys take three bytes a move from the five megabytes that they share with the scores. A finished journey gives up its room before its score is saved, but other villages' journeys don't.
 
