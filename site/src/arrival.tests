@@ -1,8 +1,12 @@
+import json
 import test_tabs { css, role, wait }
+import ./builder { check, open_saved, open_workshop, stroke, try_it }
 import ./commands
+import ./player { choose, first_route, open_game, report, score, steer, whereabouts }
+import ./rules/building { mile }
 import ./rules/driving { moves_in }
+import ./rules/records { Records }
 import ./rules/routes
-import ./player { choose, first_route, open_game, report, score, steer }
 
 with test_tabs
 
@@ -166,4 +170,33 @@ test "whichever dialog is open, for however long, the card comes after it, and o
     // Arrive again.
     for key in ["z", "y"] { tab.press(key) }
   }
+}
+
+test "with all twelve delivered, the card of one of your own takes no credit, and leads nowhere" {
+  tab = open_saved(mile(), "Mile")
+  records = Records { fewest_moves: Map.of(levels.all, level => (level.course().key, 99)) }
+  tab.store(:local, "long-blade", json.encode(records))
+  steer(tab, "Fe ".repeat(13))
+  wait(1s)
+  expect tab.texts(css(".arrival h2")) == ["Up the hill it goes!"]
+  expect tab.name_of(css(".arrival .wind-farm")) == "12 of 12 blades delivered"
+  expect tab.texts(css(".arrival button")) == ["Drive it again", "Done"]
+}
+
+test "no card comes for a front carrier that rolls across the hill road, until it backs onto it" {
+  set_time_limit(120s)
+  tab = open_workshop()
+  stroke(tab, "Lane", [(5, 1), (5, 12), (18, 12)])
+  stroke(tab, "Rig", [(5, 9), (5, 12)])
+  stroke(tab, "Hill road", [(6, 12)])
+  expect check(tab) == "Par is 1."
+  try_it(tab)
+  steer(tab, "Rs")
+  wait(2s)
+  expect whereabouts(tab).starts_with("The front carrier is at column 7.2, row 12,")
+  expect tab.count(css("dialog")) == 0
+
+  steer(tab, "Fw Fw")
+  wait(1s)
+  expect tab.texts(css(".verdict")) == ["3 moves. It can be done in 1."]
 }

@@ -233,3 +233,14 @@ fn expect_to_show(tab: BrowserTab, model: Model) {
   expect tab.is_enabled("Redo") == (model.now < model.plans.size - 1)
   expect tab.is_enabled("Save") == model.has_par
 }
+
+test "an edit that another tab undoes leaves a trial to carry on" {
+  (trying, building) = (open_draft(mile()), open_workshop())
+  try_it(trying)
+  steer(trying, "Fe Fe")
+  stroke(building, "Tree", [(3, 3)])
+  building.click("Undo")
+  trying.click("Workshop")
+  try_it(trying)
+  expect title(trying) == "Your draft" and score(trying) == ["2", "13"]
+}

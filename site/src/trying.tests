@@ -390,3 +390,14 @@ test "with fifty villages saved, a tap tries the draft on a phone, where the wor
   expect title(tab) == "Your draft" and score(tab) == ["0", "13"]
   expect own_names(tab) == List.filled_by(50, place => "Pond {place}")
 }
+
+test "a trial's card waits until How to play is closed" {
+  tab = open_draft(mile())
+  try_it(tab)
+  steer(tab, "Fe ".repeat(13))
+  tab.click("How to play")
+  wait(3s)
+  expect tab.count(css("dialog")) == 1 and tab.name_of(css("dialog")) == "How to play"
+  tab.click("Close")
+  expect tab.texts(css(".arrival button")) == ["Drive it again", "Back to the workshop"]
+}

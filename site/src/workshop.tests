@@ -172,3 +172,18 @@ test "random clicks and keys never break the workshop" {
   tab.click("Workshop")
   tab.run_random_steps(60)
 }
+
+test "a refusal during a check shows until the answer comes, even if Check is pressed again" {
+  tab = open_draft(mile())
+  tab.click("Check")
+  stroke(tab, "Hill road", [(1, 1)])
+  tab.click("Check")
+  expect report(tab) == "The hill road has to be on a lane at the board's edge."
+  expect tab.count(css(".refused")) == 1 and tab.attribute("Check", "aria-busy") == "true"
+  wait(1s)
+  expect report(tab) == "Par is 13." and tab.count(css(".refused")) == 0
+
+  // One that comes afterward leaves the par standing.
+  stroke(tab, "Hill road", [(1, 1)])
+  expect tab.count(css(".refused")) == 1 and tab.is_enabled("Save")
+}
