@@ -6,10 +6,10 @@ with test_tabs
 test "the first village is painted as its map says" {
   tab = open_game()
   wait(300ms)
-  expect color_on(tab, ".scenery", 8.0, 5.0) == "#fffdf4"  // A road marker.
-  expect color_on(tab, ".scenery", 8.0, 5.5) == "#ecdcb0"  // The lane.
-  expect color_on(tab, ".action", 6.9, 3.0) == "#e23b32"   // The blade's red tip.
-  expect color_on(tab, ".action", 7.6, 3.0) == ""
+  expect color_on(tab, ".scenery", 9.0, 6.0) == "#fffdf4"  // A road marker.
+  expect color_on(tab, ".scenery", 9.0, 6.5) == "#ecdcb0"  // The lane.
+  expect color_on(tab, ".action", 7.9, 4.0) == "#e23b32"   // The blade's red tip.
+  expect color_on(tab, ".action", 8.6, 4.0) == ""
 }
 
 test "the buttons and the keys drive both carriers, and each move counts once" {
@@ -23,11 +23,11 @@ test "the buttons and the keys drive both carriers, and each move counts once" {
   expect whereabouts(tab)
     == "The front carrier is at column 9, row 5, and the rear one is at column 6.2, row 4."
 
-  // The front is at (8, 4) and the rear at (5.17, 3), so the tip is at (9.89, 4.67).
+  // The front is at (9, 5) and the rear at (6.17, 4), so the tip is at (10.89, 5.67).
   wait(2s)
-  expect color_on(tab, ".action", 9.79, 4.63) == "#e23b32"
-  expect color_on(tab, ".action", 8.0, 4.0) == "#e8641b"
-  expect color_on(tab, ".action", 5.17, 3.0) == "#2274d0"
+  expect color_on(tab, ".action", 10.79, 5.63) == "#e23b32"
+  expect color_on(tab, ".action", 9.0, 5.0) == "#e8641b"
+  expect color_on(tab, ".action", 6.17, 4.0) == "#2274d0"
 }
 
 test "a move into the church is refused, costs nothing, and shows the point of contact" {
@@ -38,9 +38,9 @@ test "a move into the church is refused, costs nothing, and shows the point of c
   expect report(tab) == "The tip would hit a house."
   expect score(tab)[0] == "3" and whereabouts(tab) == before
 
-  // The church's west wall is at x = 10.5.
+  // The church's west wall is at column 11.5.
   wait(2s)
-  expect color_on(tab, ".action", 10.5, 3.0) == "#e0231b"
+  expect color_on(tab, ".action", 11.5, 4.0) == "#e0231b"
   tab.press("up")
   expect report(tab) == "The front carrier has no lane that way."
 }
@@ -51,7 +51,7 @@ test "the point of contact is shown even if another move was being previewed" {
   tab.press_in("Front east", "enter")
   wait(2s)
   expect report(tab) == "The tip would hit a house."
-  expect color_on(tab, ".action", 10.5, 3.0) == "#e0231b"
+  expect color_on(tab, ".action", 11.5, 4.0) == "#e0231b"
 }
 
 test "a wagon that's shoved is drawn on its new square" {
@@ -59,8 +59,8 @@ test "a wagon that's shoved is drawn on its new square" {
   steer(tab, "Fe Fe Fe Fs Fs Fs Fs")
   expect report(tab) == "A hay wagon trundles off."
   wait(2s)
-  expect color_on(tab, ".action", 7.635, 10.0) == "#9a4a2a"
-  expect color_on(tab, ".action", 7.635, 9.0) == ""
+  expect color_on(tab, ".action", 8.635, 11.0) == "#9a4a2a"
+  expect color_on(tab, ".action", 8.635, 10.0) == ""
 }
 
 test "a key that's held goes no faster than the picture" {
@@ -78,19 +78,19 @@ test "the point of contact goes at the next move" {
   steer(tab, "Fe Fe Fe Fe Fw")
   tab.hover(css("h1"))
   wait(2s)
-  expect report(tab) == "" and color_on(tab, ".action", 10.5, 3.0) == ""
+  expect report(tab) == "" and color_on(tab, ".action", 11.5, 4.0) == ""
 }
 
 test "pointing at a button, or pressing its key with Shift, previews the move without making it" {
   tab = open_game()
   if each(true, false) { tab.hover("Front east") } else { tab.press("shift+right") }
   wait(300ms)
-  expect color_on(tab, ".action", 7.8, 3.0) == "#ffffff"
+  expect color_on(tab, ".action", 8.8, 4.0) == "#ffffff"
   expect score(tab)[0] == "0"
 
   tab.hover("Front north")
   wait(300ms)
-  expect color_on(tab, ".action", 7.8, 3.0) == ""
+  expect color_on(tab, ".action", 8.8, 4.0) == ""
 }
 
 test "a preview that's held doesn't become a move when Shift is let go first" {
@@ -109,11 +109,11 @@ test "undo takes back a move and its shove, and redo makes them again" {
   steer(tab, "Fe Fe Fe Fe Fs Fs Fs Fs")
   tab.click("Undo")
   wait(2s)
-  expect score(tab)[0] == "6" and color_on(tab, ".action", 7.635, 9.0) == "#9a4a2a"
+  expect score(tab)[0] == "6" and color_on(tab, ".action", 8.635, 10.0) == "#9a4a2a"
 
   tab.press("y")
   wait(2s)
-  expect score(tab)[0] == "7" and color_on(tab, ".action", 7.635, 10.0) == "#9a4a2a"
+  expect score(tab)[0] == "7" and color_on(tab, ".action", 8.635, 11.0) == "#9a4a2a"
 }
 
 test "a refused move leaves nothing to undo, and a restart can be undone" {
@@ -135,7 +135,7 @@ test "with reduced motion, a move is drawn at once" {
   tab.set_reduced_motion(true)
   steer(tab, "Fe")
   wait(110ms)
-  expect color_on(tab, ".action", 7.95, 3.0) == "#e23b32"
+  expect color_on(tab, ".action", 8.95, 4.0) == "#e23b32"
 }
 
 test "the sound stays off after a reload" {
@@ -172,7 +172,7 @@ test "a board that's 300 pixels wide shows the hill road, in its bottom row" {
   tab.visit("/")
   wait(300ms)
   expect tab.bounding_box(css(".board")).width == 300.0
-  expect color_on(tab, ".scenery", 12.0, 11.35) == "#59616b"
+  expect color_on(tab, ".scenery", 13.0, 12.35) == "#59616b"
 }
 
 test "a gate is drawn across the lane, and then along the verge" {
@@ -180,13 +180,13 @@ test "a gate is drawn across the lane, and then along the verge" {
   choose(tab, "Swinging Sodbury")
   wait(300ms)
 
-  // The first gate's post is at (9, 7).
-  expect color_on(tab, ".action", 9.0, 8.0) != "" and color_on(tab, ".action", 10.0, 7.0) == ""
+  // The first gate's post is at (10, 8).
+  expect color_on(tab, ".action", 10.0, 9.0) != "" and color_on(tab, ".action", 11.0, 8.0) == ""
   steer(tab, "Fe Fe Fe")
   expect report(tab) == "A gate swings east."
   steer(tab, "Fw Fw")
   wait(2s)
-  expect color_on(tab, ".action", 9.0, 8.0) == "" and color_on(tab, ".action", 10.0, 7.0) != ""
+  expect color_on(tab, ".action", 10.0, 9.0) == "" and color_on(tab, ".action", 11.0, 8.0) != ""
 }
 
 test "the arrow on a junction points the way that its signpost does" {
@@ -194,17 +194,17 @@ test "the arrow on a junction points the way that its signpost does" {
   choose(tab, "Fingerpost Cross")
   wait(300ms)
 
-  // The junction is at (11, 7). An arrow's barbs are on the half that it points to.
+  // The junction is at (12, 8). An arrow's barbs are on the half that it points to.
   (white, purple) = ("#ffffff", "#7b3fb8")
-  expect color_on(tab, ".action", 10.895, 6.895) == white
-  expect color_on(tab, ".action", 11.105, 7.105) == purple
+  expect color_on(tab, ".action", 11.895, 7.895) == white
+  expect color_on(tab, ".action", 12.105, 8.105) == purple
 
   steer(tab, "Fe Fe Fe Fe Fe Fe Fe Fe")
   expect report(tab) == "The signpost won't let the front carrier go that way."
   steer(tab, "Re Re")
   expect report(tab) == "A signpost now points east."
   wait(2s)
-  expect color_on(tab, ".action", 11.105, 7.105) == white
+  expect color_on(tab, ".action", 12.105, 8.105) == white
 }
 
 test "random clicks and keys never break the page" {
@@ -215,10 +215,10 @@ test "random clicks and keys never break the page" {
 test "the scenery is painted afresh for another village" {
   tab = open_game()
   wait(300ms)
-  expect color_on(tab, ".scenery", 3.0, 8.0) != "#fffdf4"
+  expect color_on(tab, ".scenery", 4.0, 9.0) != "#fffdf4"
   choose(tab, "Haywain End")
   wait(300ms)
-  expect color_on(tab, ".scenery", 3.0, 8.0) == "#fffdf4"  // A road marker.
+  expect color_on(tab, ".scenery", 4.0, 9.0) == "#fffdf4"  // A road marker.
 }
 
 test "a preview shows the square that a wagon would land on" {
@@ -226,8 +226,8 @@ test "a preview shows the square that a wagon would land on" {
   steer(tab, "Fe Fe Fe Fs Fs Fs")
   tab.hover(css("h1"))
   wait(2s)
-  expect color_on(tab, ".action", 8.0, 10.0) == ""
+  expect color_on(tab, ".action", 9.0, 11.0) == ""
   tab.hover("Front south")
   wait(300ms)
-  expect color_on(tab, ".action", 8.0, 10.0) != ""
+  expect color_on(tab, ".action", 9.0, 11.0) != ""
 }

@@ -1,6 +1,6 @@
 // What a player does and sees in the workshop, for the page tests. Columns and rows count from 1.
 import test_tabs { BrowserTab, becomes_true, css }
-import ./player { open_game, pixels_at, report }
+import ./player { open_game, point_to, report }
 import ./rules/plan { Plan }
 import ./rules/plan_text
 
@@ -35,13 +35,8 @@ pub fn try_it(tab: BrowserTab) {
   settle(tab)
 }
 
-pub fn point_at(tab: BrowserTab, column: Int, row: Int) {
-  (across, down) = pixels_at(tab, F64(column - 1), F64(row - 1))
-  tab.point_at(css(".sheet"), across, down)
-}
-
 pub fn click_on(tab: BrowserTab, column: Int, row: Int) {
-  point_at(tab, column, row)
+  point_to(tab, F64(column), F64(row))
   tab.pointer_down()
   tab.pointer_up()
 }
@@ -50,7 +45,7 @@ pub fn click_on(tab: BrowserTab, column: Int, row: Int) {
 pub fn stroke(tab: BrowserTab, tool: Str, squares: [(Int, Int)]) {
   tab.click(tool)
   for index, (column, row) in squares {
-    point_at(tab, column, row)
+    point_to(tab, F64(column), F64(row))
     if index == 0 { tab.pointer_down() }
   }
 

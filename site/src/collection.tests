@@ -171,7 +171,7 @@ test "nothing can be driven while a village is checked, and the wait can be call
 
   choose_own(tab, 1)
   wait(300ms)
-  expect score(tab)[0] == "0" and color_on(tab, ".scenery", 12.0, 5.0) == "#fffdf4"
+  expect score(tab)[0] == "0" and color_on(tab, ".scenery", 13.0, 6.0) == "#fffdf4"
 }
 
 test "a village shares nothing with its namesake, and deleting it takes its best and its journey" {

@@ -59,8 +59,8 @@ test "a double click or a double tap in New draft gives an exact copy" {
   expect draft_in(tab) == copy_of(index) and check(tab) == "Par is {par}."
 }
 
-fn spot_on_board(tab: BrowserTab, x: F64, y: F64) -> Spot {
-  (board, (across, down)) = (tab.bounding_box(css(".board")), pixels_at(tab, x, y))
+fn spot_on_board(tab: BrowserTab, column: F64, row: F64) -> Spot {
+  (board, (across, down)) = (tab.bounding_box(css(".board")), pixels_at(tab, column, row))
   Spot { x: board.x + across, y: board.y + down }
 }
 
@@ -84,7 +84,7 @@ fn cover_draft(tab: BrowserTab, way: Str) -> Spot {
 
   tab.click(way)
   if way == "New draft" { return middle_of(tab, css(".atlas li:nth-child(1) button")) }
-  spot_on_board(tab, 1.0, 2.0)  // This is outside the dialog.
+  spot_on_board(tab, 2.0, 3.0)  // This is outside the dialog.
 }
 
 test "whatever a press closes, a second one only paints if it's later or elsewhere" {
@@ -118,7 +118,7 @@ test "whatever a press closes, a second one only drives if it's later or elsewhe
     wait(1s)
 
     // Both presses are outside the dialog, and the second is on the rear carrier's west arrow.
-    arrow = spot_on_board(tab, 0.28, 5.0)
+    arrow = spot_on_board(tab, 1.28, 6.0)
     press(tab, Spot { x: arrow.x - second.across, y: arrow.y - second.down }, is_touch: is_touch)
     wait(second.delay)
     press(tab, arrow, is_touch: is_touch)
@@ -146,6 +146,6 @@ test "a double click that closes a dialog doesn't press Undo behind it" {
 test "a double click that closes nothing is two presses" {
   tab = open_draft(mile())
   tab.click("Turn")
-  for _ in 0..2 { press(tab, spot_on_board(tab, 2.0, 5.0)) }
+  for _ in 0..2 { press(tab, spot_on_board(tab, 3.0, 6.0)) }
   expect draft_in(tab) == mile() and tab.is_enabled("Undo")
 }

@@ -1,9 +1,9 @@
 import test_tabs { css, wait }
-import ./builder { build_mile, click_on, draft_in, open_workshop, point_at, stroke }
-import ./player { color_on, pixels_at, report, score }
+import ./builder { build_mile, click_on, draft_in, open_workshop, stroke }
+import ./player { color_on, pixels_at, point_to, report, score }
 import ./rules/building { at, bare_lane, mile, painted, plus, rig_at, wagon }
-import ./rules/village { Ground }
 import ./rules/plan { Plan }
+import ./rules/village { Ground }
 
 with test_tabs
 
@@ -26,8 +26,8 @@ test "each brush paints its own ground, and the draft outlasts a reload" {
   expect draft_in(tab) == built
   for _ in 0..2 {
     wait(300ms)
-    expect color_on(tab, ".sketch", 2.0, 5.0) == "#fffdf4"    // A road marker.
-    expect color_on(tab, ".sketch", 10.0, 5.44) == "#d5cf9a"  // The pond's bank.
+    expect color_on(tab, ".sketch", 3.0, 6.0) == "#fffdf4"    // A road marker.
+    expect color_on(tab, ".sketch", 11.0, 6.44) == "#d5cf9a"  // The pond's bank.
     tab.reload()
     tab.click("Workshop")
   }
@@ -48,11 +48,11 @@ test "undo and redo take a whole stroke, even one that left the board, and a no-
 
 test "an undo in the middle of a stroke ends it" {
   tab = open_workshop()
-  point_at(tab, 1, 6)
+  point_to(tab, 1.0, 6.0)
   tab.pointer_down()
-  point_at(tab, 9, 6)
+  point_to(tab, 9.0, 6.0)
   tab.press_in("Undo", "enter")
-  point_at(tab, 12, 6)
+  point_to(tab, 12.0, 6.0)
   tab.pointer_up()
   expect draft_in(tab) == Plan() and tab.is_enabled("Redo")
 }
@@ -60,7 +60,7 @@ test "an undo in the middle of a stroke ends it" {
 test "a finger paints on a phone, and a second one doesn't steal its stroke" {
   tab = open_workshop()
   tab.resize(375, 740)
-  ((left, y), (right, top)) = (pixels_at(tab, 0.0, 5.0), pixels_at(tab, 17.0, 0.0))
+  ((left, y), (right, top)) = (pixels_at(tab, 1.0, 6.0), pixels_at(tab, 18.0, 1.0))
   tab.finger_down(css(".sheet"), left, y)
   tab.finger_down(css(".sheet"), right, top, finger: 2)
   tab.finger_move(css(".sheet"), left, top, finger: 2)
@@ -113,10 +113,10 @@ test "each piece is placed by clicks or by a drag, and is drawn where it stands"
     :prop(:signpost(at(14, 7), at(15, 6), :east)),
   ])
   wait(300ms)
-  expect color_on(tab, ".sketch", 8.635, 5.0) == "#9a4a2a"  // The wagon's side.
-  expect color_on(tab, ".sketch", 14.0, 5.25) == "#7b3fb8"  // The arrow on the junction.
-  expect color_on(tab, ".sketch", 5.9, 5.0) == "#e23b32"    // The blade's red tip.
-  expect color_on(tab, ".sketch", 17.35, 5.0) == "#59616b"  // The hill road.
+  expect color_on(tab, ".sketch", 9.635, 6.0) == "#9a4a2a"  // The wagon's side.
+  expect color_on(tab, ".sketch", 15.0, 6.25) == "#7b3fb8"  // The arrow on the junction.
+  expect color_on(tab, ".sketch", 6.9, 6.0) == "#e23b32"    // The blade's red tip.
+  expect color_on(tab, ".sketch", 18.35, 6.0) == "#59616b"  // The hill road.
 }
 
 test "a piece that doesn't fit is refused with the reason, and leaves nothing to undo" {
@@ -169,12 +169,12 @@ test "a piece that's half placed is dropped at a second click there, or another 
 
 test "a stroke that's let go behind a dialog is over" {
   tab = open_workshop()
-  point_at(tab, 1, 6)
+  point_to(tab, 1.0, 6.0)
   tab.pointer_down()
-  point_at(tab, 18, 6)
+  point_to(tab, 18.0, 6.0)
   tab.press_in(each("New draft", "How to play"), "enter")
   tab.pointer_up()
   tab.press("escape")
-  point_at(tab, 9, 9)
+  point_to(tab, 9.0, 9.0)
   expect draft_in(tab) == bare_lane()
 }

@@ -72,7 +72,7 @@ fn look_west(tab: BrowserTab, aiming: Aiming, front: F64) {
   match aiming {
     :shift_key => tab.press("shift+left")
     :over_button => tab.hover("Front west")
-    :over_arrow => point_to(tab, front - 0.8, 3.0)
+    :over_arrow => point_to(tab, front - 0.8, 4.0)
   }
 }
 
@@ -93,18 +93,18 @@ test "whatever was being previewed, the board shows the hint or the refusal that
   tab = open_game()
   var unseen = List<Text>()
   for input in Input.all {
-    look_west(tab, aiming, 5.0)
+    look_west(tab, aiming, 6.0)
     ask_for(tab, input, "Hint", "h")
     wait(1s)
     expect report(tab).starts_with("Drive the front carrier east.")
-    if color_on(tab, ".action", 7.8, 3.0) != "#ffffff" { unseen.push("hint by {input.name}") }
+    if color_on(tab, ".action", 8.8, 4.0) != "#ffffff" { unseen.push("hint by {input.name}") }
 
     for _ in 0..3 { tab.press("right") }
-    look_west(tab, aiming, 8.0)
+    look_west(tab, aiming, 9.0)
     ask_for(tab, input, "Front east", "right")
     wait(2s)
     expect report(tab) == "The tip would hit a house."
-    if color_on(tab, ".action", 10.5, 3.0) != "#e0231b" { unseen.push("refusal by {input.name}") }
+    if color_on(tab, ".action", 11.5, 4.0) != "#e0231b" { unseen.push("refusal by {input.name}") }
     tab.press("r")
   }
 

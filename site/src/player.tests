@@ -1,4 +1,5 @@
-// What a player does and sees, for the page tests.
+// What a player does and sees, for the page tests. Columns and rows count from 1, and a whole
+// number is the middle of its square.
 import test_tabs { BrowserTab, TestColor, css, open_tab, wait }
 import ./rules/driving { moves_in }
 import ./rules/routes
@@ -27,19 +28,20 @@ pub fn report(tab: BrowserTab) -> Text { tab.texts(css(".report")).join("") }
 pub fn whereabouts(tab: BrowserTab) -> Text { tab.name_of(css(".action")) }
 
 // Where a place on the map is, in pixels from the board's corner.
-pub fn pixels_at(tab: BrowserTab, x: F64, y: F64) -> (F64, F64) {
+pub fn pixels_at(tab: BrowserTab, column: F64, row: F64) -> (F64, F64) {
   square = tab.bounding_box(css(".board")).width / 18.0
-  ((x + 0.5) * square, (y + 0.5) * square)
+  ((column - 0.5) * square, (row - 0.5) * square)
 }
 
-pub fn point_to(tab: BrowserTab, x: F64, y: F64) {
-  (across, down) = pixels_at(tab, x, y)
-  tab.point_at(css(".action"), across, down)
+// Moves the mouse to a place on the map, in the game or the workshop.
+pub fn point_to(tab: BrowserTab, column: F64, row: F64) {
+  (across, down) = pixels_at(tab, column, row)
+  tab.point_at(css(".board"), across, down)
 }
 
 // The color that one of the board's canvases has at a place on the map, or "" if it's clear there.
-pub fn color_on(tab: BrowserTab, canvas: Str, x: F64, y: F64) -> Text {
-  (across, down) = pixels_at(tab, x, y)
+pub fn color_on(tab: BrowserTab, canvas: Str, column: F64, row: F64) -> Text {
+  (across, down) = pixels_at(tab, column, row)
   TestColor { r, g, b, a } = tab.color_at(css(".board {canvas}"), across, down)
   if a == 0 { "" } else { "#{r.hex(2)}{g.hex(2)}{b.hex(2)}" }
 }

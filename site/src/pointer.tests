@@ -8,9 +8,9 @@ with test_tabs
 
 test "an arrow on the board previews its move, and a click makes it" {
   tab = open_game()
-  point_to(tab, 5.9, 3.1)
+  point_to(tab, 6.9, 4.1)
   wait(300ms)
-  expect color_on(tab, ".action", 7.8, 3.0) == "#ffffff"
+  expect color_on(tab, ".action", 8.8, 4.0) == "#ffffff"
   tab.pointer_down()
   tab.pointer_up()
   expect whereabouts(tab).starts_with("The front carrier is at column 7, row 4,")
@@ -18,31 +18,31 @@ test "an arrow on the board previews its move, and a click makes it" {
 
 test "a click on the grass does nothing" {
   tab = open_game()
-  point_to(tab, 7.0, 5.0)
+  point_to(tab, 8.0, 6.0)
   tab.pointer_down()
-  point_to(tab, 9.0, 3.0)
+  point_to(tab, 10.0, 4.0)
   tab.pointer_up()
   expect score(tab)[0] == "0"
 }
 
 test "a carrier follows a drag round a corner, and stays put once it's let go" {
   tab = open_game()
-  point_to(tab, 5.0, 3.0)
+  point_to(tab, 6.0, 4.0)
   tab.pointer_down()
-  for x in [5.5, 5.8, 5.5, 6.9, 8.0, 9.0] { point_to(tab, x, 3.0) }
+  for x in [6.5, 6.8, 6.5, 7.9, 9.0, 10.0] { point_to(tab, x, 4.0) }
   expect score(tab)[0] == "3" and report(tab) == "The tip would hit a house."
 
-  point_to(tab, 8.2, 4.0)
+  point_to(tab, 9.2, 5.0)
   tab.pointer_up()
-  point_to(tab, 8.0, 6.0)
+  point_to(tab, 9.0, 7.0)
   expect score(tab)[0] == "4"
   expect whereabouts(tab).starts_with("The front carrier is at column 9, row 5,")
 }
 
 test "a second finger doesn't steal a drag, and a canceled touch ends it" {
   tab = open_game()
-  (x, y) = pixels_at(tab, 5.0, 3.0)
-  (further, _) = pixels_at(tab, 6.0, 3.0)
+  (x, y) = pixels_at(tab, 6.0, 4.0)
+  (further, _) = pixels_at(tab, 7.0, 4.0)
   tab.finger_down(css(".action"), x, y)
   tab.finger_down(css(".action"), further, y, finger: 2)
   tab.finger_move(css(".action"), further + 40.0, y, finger: 2)
@@ -58,13 +58,13 @@ test "a second finger doesn't steal a drag, and a canceled touch ends it" {
 test "a drag that ends on the hill road doesn't carry on into the next village" {
   tab = open_game()
   steer(tab, "Fe Fe Fe Fs Fs Fs Fs Rs Fe Fe Re Fs")
-  point_to(tab, 12.0, 10.0)
+  point_to(tab, 13.0, 11.0)
   tab.pointer_down()
-  point_to(tab, 12.0, 11.0)
+  point_to(tab, 13.0, 12.0)
   wait(1s)
   expect tab.count(css(".dragging")) == 0
   tab.press("enter")
-  point_to(tab, 9.0, 8.0)
+  point_to(tab, 10.0, 9.0)
   expect tab.is_visible("Haywain End") and score(tab)[0] == "0"
 }
 
@@ -76,7 +76,7 @@ fn flick(tab: BrowserTab, from: (F64, F64), to: (F64, F64)) {
 
 test "a flick over three markers drives all three, and each is undone on its own" {
   tab = open_game()
-  flick(tab, (5.0, 3.0), (8.0, 3.0))
+  flick(tab, (6.0, 4.0), (9.0, 4.0))
   expect score(tab)[0] == "3" and report(tab) == ""
   tab.pointer_up()
   tab.click("Undo")
@@ -86,16 +86,16 @@ test "a flick over three markers drives all three, and each is undone on its own
 
 test "a flick stops at the first refusal, and shows its point of contact" {
   tab = open_game()
-  flick(tab, (5.0, 3.0), (10.0, 3.0))
+  flick(tab, (6.0, 4.0), (11.0, 4.0))
   expect score(tab)[0] == "3" and report(tab) == "The tip would hit a house."
   wait(2s)
-  expect color_on(tab, ".action", 10.5, 3.0) == "#e0231b"
+  expect color_on(tab, ".action", 11.5, 4.0) == "#e0231b"
 }
 
 test "a flick stops at the hill road, and its moves are the score" {
   tab = open_game()
   steer(tab, "Fe Fe Fe Fs Fs Fs Fs Rs Fe Fe Re")
-  flick(tab, (12.0, 9.0), (12.0, 12.2))
+  flick(tab, (13.0, 10.0), (13.0, 13.2))
   expect score(tab) == ["13", "13", "13"] and tab.count(css(".dragging")) == 0
 }
 
@@ -103,9 +103,9 @@ test "wherever a flick ends, trembling there makes no more moves" {
   set_time_limit(120s)
   tab = open_game()
   var counts = List<Text>()
-  for carrier in [5.0, 2.0] {
-    for (x, y) in [(0.0, 3.0), (5.6, 3.0), (8.0, 6.0), (8.0, 0.0), (17.0, 5.0), (9.0, 11.0)] {
-      flick(tab, (carrier, 3.0), (x, y))
+  for carrier in [6.0, 3.0] {
+    for (x, y) in [(1.0, 4.0), (6.6, 4.0), (9.0, 7.0), (9.0, 1.0), (18.0, 6.0), (10.0, 12.0)] {
+      flick(tab, (carrier, 4.0), (x, y))
       before = (score(tab), whereabouts(tab), report(tab))
       for tremble in [0.02, 0.0] { point_to(tab, x + tremble, y) }
       expect (score(tab), whereabouts(tab), report(tab)) == before
@@ -121,9 +121,9 @@ test "wherever a flick ends, trembling there makes no more moves" {
 
 // Drags the first village's front carrier two markers east, and keeps the button down.
 fn drag_two_markers(tab: BrowserTab) {
-  point_to(tab, 5.0, 3.0)
+  point_to(tab, 6.0, 4.0)
   tab.pointer_down()
-  for x in [6.0, 7.0] { point_to(tab, x, 3.0) }
+  for x in [7.0, 8.0] { point_to(tab, x, 4.0) }
 }
 
 test "a restart or an undo isn't followed by a move when the pointer stirs" {
@@ -132,7 +132,7 @@ test "a restart or an undo isn't followed by a move when the pointer stirs" {
   drag_two_markers(tab)
   expect score(tab)[0] == "2"
   tab.press(key)
-  point_to(tab, 7.05, 3.0)
+  point_to(tab, 8.05, 4.0)
   expect score(tab)[0] == count
 
   tab.pointer_up()
@@ -143,8 +143,8 @@ test "a restart or an undo isn't followed by a move when the pointer stirs" {
 // Whether the drag that's under way still pulls its carrier. This lets go, and starts over.
 fn still_pulls(tab: BrowserTab) -> Bool {
   before = whereabouts(tab)
-  for x in [4.0, 8.0] {
-    point_to(tab, x, 3.0)
+  for x in [5.0, 9.0] {
+    point_to(tab, x, 4.0)
     if whereabouts(tab) != before { break }
   }
 
@@ -176,7 +176,7 @@ test "a drag ends at any button that changes the game, when that's pressed from 
   for button in ["Front east", "Rear west", "Front north", "Undo", "Redo", "Restart"] {
     steer(tab, "Fe Fe")
     tab.press("z")
-    point_to(tab, 6.0, 3.0)
+    point_to(tab, 7.0, 4.0)
     tab.pointer_down()
     tab.press_in(button, "enter")
     if still_pulls(tab) { survived.push(button) }
@@ -199,7 +199,7 @@ test "a drag that's let go behind a dialog is over" {
   tab.press_in(each("Villages", "How to play"), "enter")
   tab.pointer_up()
   tab.press("escape")
-  point_to(tab, 8.0, 3.0)
+  point_to(tab, 9.0, 4.0)
   expect tab.count(css("dialog")) == 0 and score(tab)[0] == "2"
 }
 
@@ -211,10 +211,10 @@ test "on a phone, a drag that begins off the carrier's middle follows the finger
   set_time_limit(120s)
   tab = open_saved(mile(), "Mile")
   tab.resize(390, 844)
-  ((middle, y), (west_arrow, _)) = (pixels_at(tab, 4.0, 5.0), pixels_at(tab, 3.28, 5.0))
+  ((middle, y), (west_arrow, _)) = (pixels_at(tab, 5.0, 6.0), pixels_at(tab, 4.28, 6.0))
   for start in [middle - 8.0, middle + 8.0, west_arrow] {
     tab.finger_down(css(".action"), start, y)
-    tab.finger_move(css(".action"), pixels_at(tab, 9.0, 5.0).0, y)
+    tab.finger_move(css(".action"), pixels_at(tab, 10.0, 6.0).0, y)
     tab.finger_up()
     expect score(tab)[0] == "5" and is_at_column(tab, 10)
     tab.press("r")
@@ -223,22 +223,22 @@ test "on a phone, a drag that begins off the carrier's middle follows the finger
 
 test "an arrow's move is made as the press lifts, unless an undo has called it off" {
   tab = open_saved(mile(), "Mile")
-  point_to(tab, 4.72, 5.0)
+  point_to(tab, 5.72, 6.0)
   tab.pointer_down()
   expect score(tab)[0] == "0"
-  (x, y) = pixels_at(tab, 4.72, 5.0)
+  (x, y) = pixels_at(tab, 5.72, 6.0)
   tab.point_at(css(".action"), x + 3.0, y)
   tab.pointer_up()
   expect score(tab)[0] == "1" and is_at_column(tab, 6)
 
-  point_to(tab, 5.72, 5.0)
+  point_to(tab, 6.72, 6.0)
   tab.pointer_down()
   tab.press("z")
   tab.pointer_up()
   expect score(tab)[0] == "0"
 }
 
-// A plain model of a press on the mile's front carrier or one of its arrows. Places are in squares
+// A plain model of a press on the mile's front carrier or one of its arrows. Places are columns
 // along the lane, and `arrow` is the way that the pressed arrow points, or 0.
 data Model { carrier: F64, down_at: F64, arrow: F64, moves: Int = 0 }
 
@@ -262,12 +262,12 @@ test "any press makes its arrow's one move, or the moves of a drag, or is called
     for key in ["r", "right", "right", "right"] { tab.press(key) }
     offset = [-1.22, -0.72, -0.42, -0.22, 0.02, 0.32, 0.42, 0.72, 1.22][dice.below(9)]
     arrow = if offset.abs() < 0.36 { 0.0 } else { offset / offset.abs() }
-    var model = Model { carrier: 7.0, down_at: 7.0 + offset, arrow, moves: 3 }, x = model.down_at
-    (across, down) = pixels_at(tab, x, 5.0)
+    var model = Model { carrier: 8.0, down_at: 8.0 + offset, arrow, moves: 3 }, x = model.down_at
+    (across, down) = pixels_at(tab, x, 6.0)
     if is_touch {
       tab.finger_down(css(".action"), across, down)
     } else {
-      point_to(tab, x, 5.0)
+      point_to(tab, x, 6.0)
       tab.pointer_down()
     }
 
@@ -275,10 +275,10 @@ test "any press makes its arrow's one move, or the moves of a drag, or is called
       expect score(tab)[0] == "{model.moves}"
       next = model.down_at + [-2.0, -0.55, -0.45, 0.0, 0.45, 0.55, 4.0][dice.below(7)]
       if is_touch {
-        tab.finger_move(css(".action"), pixels_at(tab, next, 5.0).0, down)
+        tab.finger_move(css(".action"), pixels_at(tab, next, 6.0).0, down)
         for eighth in 1..8 { model.slide_to(x + (next - x) * F64(eighth) / 8.0) }
       } else {
-        point_to(tab, next, 5.0)
+        point_to(tab, next, 6.0)
       }
 
       model.slide_to(next)
@@ -298,7 +298,6 @@ test "any press makes its arrow's one move, or the moves of a drag, or is called
       tab.pointer_up()
     }
 
-    expect score(tab)[0] == "{model.moves}"
-      and is_at_column(tab, 1 + model.carrier.to_int_clamped())
+    expect score(tab)[0] == "{model.moves}" and is_at_column(tab, model.carrier.to_int_clamped())
   }
 }

@@ -96,7 +96,7 @@ test "a journey outlasts a reload, wagons and all, and can be undone or finished
   expect score(tab) == ["5", "16", "–"] and tab.is_disabled("Redo")
   expect whereabouts(tab)
     == "The front carrier is at column 7, row 6, and the rear one is at column 7, row 9."
-  expect color_on(tab, ".action", 6.0, 5.0) == "#e8641b"
+  expect color_on(tab, ".action", 7.0, 6.0) == "#e8641b"
   expect wagons_painted(tab) == wagons_as_left
 
   if each(true, false) {
@@ -117,7 +117,7 @@ test "a journey outlasts a reload, wagons and all, and can be undone or finished
 
 // The squares at the top of Haywain End's first lane that have a wagon painted on them.
 fn wagons_painted(tab: BrowserTab) -> List<(F64, F64)> {
-  [(4.0, 4.0), (5.0, 4.0), (5.0, 3.0), (6.0, 3.0), (6.0, 2.0), (5.0, 2.0)].filter(
+  [(5.0, 5.0), (6.0, 5.0), (6.0, 4.0), (7.0, 4.0), (7.0, 3.0), (6.0, 3.0)].filter(
     ((x, y)) => color_on(tab, ".action", x - 0.365, y) == "#9a4a2a"
   )
 }
@@ -138,7 +138,7 @@ test "each village keeps its own journey, and a restart clears only that one" {
   expect score(tab)[0] == "4"
   expect whereabouts(tab).starts_with("The front carrier is at column 9, row 5,")
   wait(200ms)
-  expect color_on(tab, ".action", 8.0, 4.0) == "#e8641b"
+  expect color_on(tab, ".action", 9.0, 5.0) == "#e8641b"
 
   tab.click("Restart")
   tab.reload()

@@ -64,11 +64,11 @@ fn volumes_heard(lag: Duration = 30ms) -> List<F64> { listen(lag: lag).map(note 
 
 // Drags a carrier along the mile, at about three squares a second.
 fn drag(tab: BrowserTab, from: Int, to: Int) {
-  (x, y) = pixels_at(tab, F64(from - 1), 5.0)
+  (x, y) = pixels_at(tab, F64(from), 6.0)
   tab.finger_down(css(".action"), x, y)
   for column in from + 1..=to {
     wait(330ms)
-    tab.finger_move(css(".action"), pixels_at(tab, F64(column - 1), 5.0).0, y)
+    tab.finger_move(css(".action"), pixels_at(tab, F64(column), 6.0).0, y)
   }
 
   tab.finger_up()

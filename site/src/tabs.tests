@@ -2,9 +2,9 @@
 import random
 import test_tabs { BrowserTab, css, wait }
 import ./builder {
-  build_mile, check, draft_in, open_draft, open_workshop, point_at, reload, stroke, title, try_it,
+  build_mile, check, draft_in, open_draft, open_workshop, reload, stroke, title, try_it,
 }
-import ./player { color_on, open_game, report, score, steer }
+import ./player { color_on, open_game, point_to, report, score, steer }
 import ./rules/building { at, bare_lane, mile, painted, plus, rig_at }
 import ./rules/plan { Plan }
 import ./rules/plan_text
@@ -13,7 +13,7 @@ with test_tabs
 
 fn color_of(tab: BrowserTab, canvas: Str, column: Int, row: Int) -> Text {
   wait(200ms)
-  color_on(tab, canvas, F64(column - 1), F64(row - 1))
+  color_on(tab, canvas, F64(column), F64(row))
 }
 
 test "a tab that was opened earlier edits the newest draft, and the other tab shows its edit" {
@@ -74,11 +74,11 @@ test "another tab's change ends a stroke, and drops a piece that's half placed" 
   tab = open_draft(mile())
   tool = each("Pond", "Gate")
   tab.click(tool)
-  point_at(tab, 9, 2)
+  point_to(tab, 9.0, 2.0)
   tab.pointer_down()
-  if tool == "Gate" { point_at(tab, 9, 3) }
+  if tool == "Gate" { point_to(tab, 9.0, 3.0) }
   change_elsewhere(tab, bare_lane(), is_heard: each(true, false))
-  if tool == "Pond" { point_at(tab, 9, 3) }
+  if tool == "Pond" { point_to(tab, 9.0, 3.0) }
   tab.pointer_up()
   expect draft_in(tab) == bare_lane() and tab.is_disabled("Undo")
 }
@@ -226,7 +226,7 @@ fn Model.add(edit self, plan: Plan) {
 fn expect_to_show(tab: BrowserTab, model: Model) {
   for column in 1..=3 {
     has_pond = model.plans[model.now].village.has(:pond, at(column, 1))
-    expect (color_on(tab, ".sketch", F64(column - 1), 0.44) == pond_color) == has_pond
+    expect (color_on(tab, ".sketch", F64(column), 1.44) == pond_color) == has_pond
   }
 
   expect tab.is_enabled("Undo") == (model.now > 0)

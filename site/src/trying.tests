@@ -140,11 +140,11 @@ test "choosing a village leaves a trial, even if it's the one that was waiting" 
   try_it(tab)
   steer(tab, "Fe Fe")
   wait(300ms)
-  expect color_on(tab, ".scenery", 16.0, 5.0) == "#fffdf4"
+  expect color_on(tab, ".scenery", 17.0, 6.0) == "#fffdf4"
   choose(tab, village)
   wait(300ms)
   expect title(tab) == village and score(tab).join(" ") == shown
-  expect color_on(tab, ".scenery", 16.0, 5.0) != "#fffdf4"
+  expect color_on(tab, ".scenery", 17.0, 6.0) != "#fffdf4"
 
   tab.click("Workshop")
   try_it(tab)
@@ -338,10 +338,10 @@ test "a trial can be begun, previewed, driven and left by the keyboard" {
   tab.press(each("enter", "space"))
   settle(tab)
   wait(300ms)
-  expect color_on(tab, ".action", 6.6, 5.0) == ""
+  expect color_on(tab, ".action", 7.6, 6.0) == ""
   tab.press("shift+right")
   wait(300ms)
-  expect color_on(tab, ".action", 6.6, 5.0) != "" and score(tab) == ["0", "13"]
+  expect color_on(tab, ".action", 7.6, 6.0) != "" and score(tab) == ["0", "13"]
 
   for _ in 0..13 { tab.press("right") }
   wait(1s)

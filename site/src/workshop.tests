@@ -32,10 +32,10 @@ test "a touch at the start is shown until the next edit" {
   stroke(tab, "Wagon", [(7, 6)])
   expect check(tab) == "At its start, the tip touches a wagon." and tab.is_disabled("Save")
   wait(200ms)
-  expect color_on(tab, ".sketch", 5.64, 5.0) == "#e0231b"
+  expect color_on(tab, ".sketch", 6.64, 6.0) == "#e0231b"
   tab.click("Undo")
   wait(200ms)
-  expect report(tab) == unchecked and color_on(tab, ".sketch", 5.64, 5.0) != "#e0231b"
+  expect report(tab) == unchecked and color_on(tab, ".sketch", 6.64, 6.0) != "#e0231b"
 }
 
 test "a wagon, a gate or a signpost may shut the mile, or leave it open" {

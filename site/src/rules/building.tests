@@ -1,5 +1,4 @@
-// Helpers for the tests of the workshop's rules. Columns and rows count from 1 here, as they do for
-// a player.
+// Squares and plans for the tests. Columns and rows count from 1 here, as they do for a player.
 import random
 import ./grid { Heading, Square }
 import ./levels

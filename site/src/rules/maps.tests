@@ -1,4 +1,4 @@
-fn at(column: Int, row: Int) -> Square { Square { column, row } }
+import ./building { at }
 
 test "a map gives the ground, the rig and the props" {
   puzzle = read("""
@@ -10,12 +10,12 @@ test "a map gives the ground, the rig and the props" {
   expect (puzzle.village.width(), puzzle.village.height()) == (9, 3)
   expect puzzle.village.rows[0][..5] == [:house, :wall, :pond, :tree, :grass]
   expect puzzle.village.squares_of(:lane).size == 10
-  expect puzzle.village.ground_at(at(-1, 0)) is none
-  expect puzzle.village.hill_road == at(7, 2)
-  expect puzzle.start.rig.front.marker() == at(3, 1)
-  expect puzzle.start.rig.rear.marker() == at(0, 1)
+  expect puzzle.village.ground_at(at(0, 1)) is none
+  expect puzzle.village.hill_road == at(8, 3)
+  expect puzzle.start.rig.front.marker() == at(4, 2)
+  expect puzzle.start.rig.rear.marker() == at(1, 2)
   expect puzzle.start.props
-    == [:gate(at(5, 0), :south), :signpost(at(7, 0), at(7, 1), :south), :wagon(at(1, 2))]
+    == [:gate(at(6, 1), :south), :signpost(at(8, 1), at(8, 2), :south), :wagon(at(2, 3))]
 }
 
 expect read("R++FX\n..") fails BadMap.ragged

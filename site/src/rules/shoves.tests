@@ -1,10 +1,9 @@
+import ./building { at }
 import ./driving { drive }
 import ./levels
 import ./moves { Swing }
 import ./ruler { Stance, stays_clear, thing_for }
 import ./tour { first_fault }
-
-fn at(column: Int, row: Int) -> Square { Square { column, row } }
 
 fn props_after(map: Str, route: Str) -> List<Prop> {
   swing = drive(map, route)
@@ -13,11 +12,11 @@ fn props_after(map: Str, route: Str) -> List<Prop> {
 }
 
 test "the tip pushes a wagon along the lane, a square at a time" {
-  expect props_after("R++F++W+X", "Fe") == [:wagon(at(7, 0))]
-  expect props_after("R++F++W+X", "Fe Fe Fw") == [:wagon(at(8, 0))]
+  expect props_after("R++F++W+X", "Fe") == [:wagon(at(8, 1))]
+  expect props_after("R++F++W+X", "Fe Fe Fw") == [:wagon(at(9, 1))]
 }
 
-test "the root pushes too" { expect props_after(".W+R++FX", "Rw") == [:wagon(at(0, 0))] }
+test "the root pushes too" { expect props_after(".W+R++FX", "Rw") == [:wagon(at(1, 1))] }
 
 test "a wagon can't land on a wall, a pond, a house, a tree or another wagon, or off the map" {
   behind = each("#", "~", "H", "T", "w", "")
@@ -33,7 +32,7 @@ test "on a corner, the tip sweeps a wagon sideways for as long as it catches up 
     ...X...
     .......
     """
-  expect props_after(map, "Fs") == [:wagon(at(5, 3))]
+  expect props_after(map, "Fs") == [:wagon(at(6, 4))]
 }
 
 test "near a diagonal, a wagon rolls the way that it was pushed as the blade first touched it" {
@@ -43,13 +42,13 @@ test "near a diagonal, a wagon rolls the way that it was pushed as the blade fir
     "Fe Fs Fs Fs Rw Fn Rw Fe Fe Fe Rs Fw Rs Fw Fw Fw Re Fe Fe Fe Fe Fe Fn Rw",
   )
   backwater = try levels.all.first_where(level => level.name == "Backwater")
-  expect props_after(backwater.map, route) == [:wagon(at(8, 4))]
+  expect props_after(backwater.map, route) == [:wagon(at(9, 5))]
 }
 
 test "the first push is found closely enough to settle a much nearer diagonal" {
   backwater = try levels.all.first_where(level => level.name == "Backwater")
   frames = drive(backwater.map, "Fe Fs Fs Fs Rw Fn Rw Fe Fe Fe Rs Fw Fw Fe Fe Fn Re").frames
-  step = try frames.find_where(frame => frame.props == [:wagon(at(8, 4))])
+  step = try frames.find_where(frame => frame.props == [:wagon(at(9, 5))])
   (wagon, before, rig) = (frames[step - 1].props[0], frames[step - 1].rig, frames[step].rig)
   (end, contact) = try touch(rig, wagon, is_overhang: true)
 
@@ -73,8 +72,8 @@ const gateway = """
   """
 
 test "a gate swings a quarter turn away from the tip" {
-  expect props_after(gateway, "Fe Fe Fe Fe") == [:gate(at(6, 0), :east)]
-  expect props_after(".o......\nXG++F++R", "Fw") == [:gate(at(1, 0), :west)]
+  expect props_after(gateway, "Fe Fe Fe Fe") == [:gate(at(7, 1), :east)]
+  expect props_after(".o......\nXG++F++R", "Fw") == [:gate(at(2, 1), :west)]
 }
 
 test "a gate needs room to land, and room to swing" {
@@ -88,9 +87,9 @@ test "a gate that's pushed end on doesn't swing" {
 
 test "a signpost turns clockwise once each time that an end arrives over it" {
   map = "+R++F+Xs\n......^."
-  expect props_after(map, "Fe") == [:signpost(at(7, 0), at(6, 1), :east)]
-  expect props_after(map, "Fe Fe") == [:signpost(at(7, 0), at(6, 1), :east)]
-  expect props_after(map, "Fe Fw Fe") == [:signpost(at(7, 0), at(6, 1), :south)]
+  expect props_after(map, "Fe") == [:signpost(at(8, 1), at(7, 2), :east)]
+  expect props_after(map, "Fe Fe") == [:signpost(at(8, 1), at(7, 2), :east)]
+  expect props_after(map, "Fe Fw Fe") == [:signpost(at(8, 1), at(7, 2), :south)]
 }
 
 // The props after a swing whose every step is cut into pieces, or none if one wouldn't give way.
