@@ -1,5 +1,5 @@
 import test_tabs { css, open_blank_tab, wait }
-import ./player { choose, color_on, open_game, report, score, steer, whereabouts }
+import ./player { choose, color_on, open_game, report, rig_place, score, steer }
 
 with test_tabs
 
@@ -20,7 +20,7 @@ test "the buttons and the keys drive both carriers, and each move counts once" {
   tab.press("d")
   tab.press("down")
   expect score(tab) == ["4", "13", "–"]
-  expect whereabouts(tab)
+  expect rig_place(tab)
     == "The front carrier is at column 9, row 5, and the rear one is at column 6.2, row 4."
 
   // The front is at (9, 5) and the rear at (6.17, 4), so the tip is at (10.89, 5.67).
@@ -33,10 +33,10 @@ test "the buttons and the keys drive both carriers, and each move counts once" {
 test "a move into the church is refused, costs nothing, and shows the point of contact" {
   tab = open_game()
   steer(tab, "Fe Fe Fe")
-  before = whereabouts(tab)
+  before = rig_place(tab)
   steer(tab, "Fe")
   expect report(tab) == "The tip would hit a house."
-  expect score(tab)[0] == "3" and whereabouts(tab) == before
+  expect score(tab)[0] == "3" and rig_place(tab) == before
 
   // The church's west wall is at column 11.5.
   wait(2s)
@@ -118,14 +118,14 @@ test "undo takes back a move and its shove, and redo makes them again" {
 
 test "a refused move leaves nothing to undo, and a restart can be undone" {
   tab = open_game()
-  start = whereabouts(tab)
+  start = rig_place(tab)
   steer(tab, "Fe Fe Fe Fe")
   tab.press("z")
   expect score(tab)[0] == "2" and report(tab) == ""
 
   tab.press("r")
   tab.press("r")
-  expect score(tab)[0] == "0" and whereabouts(tab) == start
+  expect score(tab)[0] == "0" and rig_place(tab) == start
   tab.click("Undo")
   expect score(tab)[0] == "2"
 }

@@ -2,7 +2,7 @@ import json
 import test_tabs { css, role, wait }
 import ./builder { check, open_saved, open_workshop, stroke, try_it }
 import ./commands
-import ./player { choose, first_route, open_game, report, score, steer, whereabouts }
+import ./player { choose, first_route, open_game, report, rig_place, score, steer }
 import ./rules/building { mile }
 import ./rules/driving { moves_in }
 import ./rules/records { Records }
@@ -193,7 +193,7 @@ test "no card comes for a front carrier that rolls across the hill road, until i
   try_it(tab)
   steer(tab, "Rs")
   wait(2s)
-  expect whereabouts(tab).starts_with("The front carrier is at column 7.2, row 12,")
+  expect rig_place(tab).starts_with("The front carrier is at column 7.2, row 12,")
   expect tab.count(css("dialog")) == 0
 
   steer(tab, "Fw Fw")

@@ -1,9 +1,9 @@
 import test_tabs { BrowserTab, wait }
-import ./player { open_game, report, score, steer, whereabouts }
+import ./player { open_game, report, rig_place, score, steer }
 
 with test_tabs
 
-fn game_in(tab: BrowserTab) -> Text { "{score(tab)[0]} {whereabouts(tab)} {report(tab)}" }
+fn game_in(tab: BrowserTab) -> Text { "{score(tab)[0]} {rig_place(tab)} {report(tab)}" }
 
 test "letting go of a modifier never turns a held key into another command" {
   set_time_limit(120s)

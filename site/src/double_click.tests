@@ -1,7 +1,7 @@
 // The second half of a double click, when its first has closed a card or a dialog.
 import test_tabs { BrowserTab, css, wait }
 import ./builder { check, draft_in, open_draft, open_saved, open_workshop, stroke, try_it }
-import ./player { pixels_at, score, steer }
+import ./player { Device, pixels_at, score, steer }
 import ./rules/building { at, copy_of, mile, painted }
 
 with test_tabs
@@ -15,17 +15,11 @@ fn middle_of(tab: BrowserTab, target: Str) -> Spot {
 }
 
 // Presses whatever is there.
-fn press(tab: BrowserTab, spot: Spot, is_touch: Bool = false) {
+fn press(tab: BrowserTab, spot: Spot, device: Device = :mouse) {
   layer = css(if tab.count(css("dialog")) > 0 { "dialog" } else { "html" })
   box = tab.bounding_box(layer)
-  if is_touch {
-    tab.finger_down(layer, spot.x - box.x, spot.y - box.y)
-    tab.finger_up()
-  } else {
-    tab.point_at(layer, spot.x - box.x, spot.y - box.y)
-    tab.pointer_down()
-    tab.pointer_up()
-  }
+  device.press(tab, layer, spot.x - box.x, spot.y - box.y)
+  device.lift(tab)
 }
 
 test "a double click on the way back from a trial paints nothing, but a later click does" {
@@ -48,14 +42,14 @@ test "a double click on the way back from a trial paints nothing, but a later cl
 
 test "a double click or a double tap in New draft gives an exact copy" {
   set_time_limit(120s)
-  (index, par, is_phone) = each((1, 16, false), (0, 13, true))
+  (index, par, device) = each((1, 16, Device.mouse), (0, 13, :finger))
   tab = open_workshop()
-  if is_phone { tab.resize(390, 844) }
+  if device == :finger { tab.resize(390, 844) }
   tab.click("New draft")
   spot = middle_of(tab, css(".atlas li:nth-child({index + 2}) button"))
-  press(tab, spot, is_touch: is_phone)
+  press(tab, spot, device: device)
   wait(100ms)
-  press(tab, spot, is_touch: is_phone)
+  press(tab, spot, device: device)
   expect draft_in(tab) == copy_of(index) and check(tab) == "Par is {par}."
 }
 
@@ -89,7 +83,7 @@ fn cover_draft(tab: BrowserTab, way: Str) -> Spot {
 
 test "whatever a press closes, a second one only paints if it's later or elsewhere" {
   set_time_limit(240s)
-  (way, is_touch) = (each("a notice", "New draft", "How to play", "Villages"), each(false, true))
+  (way, device) = (each("a notice", "New draft", "How to play", "Villages"), each(Device.all))
   tab = open_workshop()
   stroke(tab, "Pond", [(1, 1)])
 
@@ -100,9 +94,9 @@ test "whatever a press closes, a second one only paints if it's later or elsewhe
     before = draft_in(tab)
     spot = cover_draft(tab, way)
     wait(1s)
-    press(tab, spot, is_touch: is_touch)
+    press(tab, spot, device: device)
     wait(second.delay)
-    press(tab, Spot { x: spot.x + second.across, y: spot.y + second.down }, is_touch: is_touch)
+    press(tab, Spot { x: spot.x + second.across, y: spot.y + second.down }, device: device)
     expect tab.count(css("dialog")) == 0 and (draft_in(tab) != before) == second.should_work
     wait(1s)
   }
@@ -110,7 +104,7 @@ test "whatever a press closes, a second one only paints if it's later or elsewhe
 
 test "whatever a press closes, a second one only drives if it's later or elsewhere" {
   set_time_limit(240s)
-  (way, is_touch) = (each("Share", "Villages", "How to play"), each(false, true))
+  (way, device) = (each("Share", "Villages", "How to play"), each(Device.all))
   tab = open_saved(mile(), "Mile")
   for second in seconds {
     tab.press("r")
@@ -119,9 +113,9 @@ test "whatever a press closes, a second one only drives if it's later or elsewhe
 
     // Both presses are outside the dialog, and the second is on the rear carrier's west arrow.
     arrow = spot_on_board(tab, 1.28, 6.0)
-    press(tab, Spot { x: arrow.x - second.across, y: arrow.y - second.down }, is_touch: is_touch)
+    press(tab, Spot { x: arrow.x - second.across, y: arrow.y - second.down }, device: device)
     wait(second.delay)
-    press(tab, arrow, is_touch: is_touch)
+    press(tab, arrow, device: device)
     expect tab.count(css("dialog")) == 0
       and score(tab)[0] == if second.should_work { "1" } else { "0" }
     wait(1s)
@@ -134,9 +128,9 @@ test "a double click that closes a dialog doesn't press Undo behind it" {
   spot = middle_of(tab, "Undo")
   tab.click("How to play")
   wait(1s)
-  is_touch = each(false, true)
+  device = each(Device.all)
   for _ in 0..2 {
-    press(tab, spot, is_touch: is_touch)
+    press(tab, spot, device: device)
     wait(100ms)
   }
 

@@ -1,9 +1,9 @@
 import test_tabs { BrowserTab, becomes_true, css, wait }
 import ./builder { open_saved }
-import ./rules/building { open_field, plus, rig_at, wagon }
 import ./player {
-  choose, color_on, first_route, open_game, point_to, report, score, steer, whereabouts,
+  choose, color_on, first_route, open_game, point_to, report, rig_place, score, steer,
 }
+import ./rules/building { open_field, plus, rig_at, wagon }
 
 with test_tabs
 
@@ -29,17 +29,17 @@ test "a hint and a preview of the winning move change nothing, and record no sco
   tab = open_game()
   steer(tab, "{try first_route.strip_suffix("Fs")} Fn")
   tab.press("z")
-  before = whereabouts(tab)
+  before = rig_place(tab)
 
   expect ask(tab) == "Drive the front carrier south. The hill road is 1 move away."
   tab.hover("Front south")
   tab.press("shift+down")
   wait(2s)
-  expect whereabouts(tab) == before and score(tab) == ["12", "13", "–"]
+  expect rig_place(tab) == before and score(tab) == ["12", "13", "–"]
   expect tab.is_enabled("Redo")
 
   tab.reload()
-  expect whereabouts(tab) == before and score(tab) == ["12", "13", "–"]
+  expect rig_place(tab) == before and score(tab) == ["12", "13", "–"]
 }
 
 test "a hint says when the position is hopeless" {

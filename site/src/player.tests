@@ -1,6 +1,6 @@
 // What a player does and sees, for the page tests. Columns and rows count from 1, and a whole
 // number is the middle of its square.
-import test_tabs { BrowserTab, TestColor, css, open_tab, wait }
+import test_tabs { BrowserTab, TestColor, css, open_tab }
 import ./rules/driving { moves_in }
 import ./rules/routes
 import ./wording
@@ -25,7 +25,7 @@ pub fn choose(tab: BrowserTab, village: Str) {
 
 pub fn score(tab: BrowserTab) -> List<Text> { tab.texts(css(".score dd")) }
 pub fn report(tab: BrowserTab) -> Text { tab.texts(css(".report")).join("") }
-pub fn whereabouts(tab: BrowserTab) -> Text { tab.name_of(css(".action")) }
+pub fn rig_place(tab: BrowserTab) -> Text { tab.name_of(css(".action")) }
 
 // Where a place on the map is, in pixels from the board's corner.
 pub fn pixels_at(tab: BrowserTab, column: F64, row: F64) -> (F64, F64) {
@@ -37,6 +37,33 @@ pub fn pixels_at(tab: BrowserTab, column: F64, row: F64) -> (F64, F64) {
 pub fn point_to(tab: BrowserTab, column: F64, row: F64) {
   (across, down) = pixels_at(tab, column, row)
   tab.point_at(css(".board"), across, down)
+}
+
+// What presses on the page. Its places are in pixels from the target's corner.
+pub type Device = mouse | finger
+
+pub fn Device.press(self, tab: BrowserTab, target: Str, x: F64, y: F64) {
+  match self {
+    :mouse => {
+      tab.point_at(target, x, y)
+      tab.pointer_down()
+    }
+    :finger => tab.finger_down(target, x, y)
+  }
+}
+
+pub fn Device.slide(self, tab: BrowserTab, target: Str, x: F64, y: F64) {
+  match self {
+    :mouse => tab.point_at(target, x, y)
+    :finger => tab.finger_move(target, x, y)
+  }
+}
+
+pub fn Device.lift(self, tab: BrowserTab) {
+  match self {
+    :mouse => tab.pointer_up()
+    :finger => tab.finger_up()
+  }
 }
 
 // The color that one of the board's canvases has at a place on the map, or "" if it's clear there.

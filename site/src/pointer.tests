@@ -1,7 +1,9 @@
 import random
 import test_tabs { BrowserTab, css, wait }
 import ./builder { open_saved }
-import ./player { color_on, open_game, pixels_at, point_to, report, score, steer, whereabouts }
+import ./player {
+  Device, color_on, open_game, pixels_at, point_to, report, rig_place, score, steer,
+}
 import ./rules/building { mile }
 
 with test_tabs
@@ -13,7 +15,7 @@ test "an arrow on the board previews its move, and a click makes it" {
   expect color_on(tab, ".action", 8.8, 4.0) == "#ffffff"
   tab.pointer_down()
   tab.pointer_up()
-  expect whereabouts(tab).starts_with("The front carrier is at column 7, row 4,")
+  expect rig_place(tab).starts_with("The front carrier is at column 7, row 4,")
 }
 
 test "a click on the grass does nothing" {
@@ -36,7 +38,7 @@ test "a carrier follows a drag round a corner, and stays put once it's let go" {
   tab.pointer_up()
   point_to(tab, 9.0, 7.0)
   expect score(tab)[0] == "4"
-  expect whereabouts(tab).starts_with("The front carrier is at column 9, row 5,")
+  expect rig_place(tab).starts_with("The front carrier is at column 9, row 5,")
 }
 
 test "a second finger doesn't steal a drag, and a canceled touch ends it" {
@@ -81,7 +83,7 @@ test "a flick over three markers drives all three, and each is undone on its own
   tab.pointer_up()
   tab.click("Undo")
   expect score(tab)[0] == "2"
-  expect whereabouts(tab).starts_with("The front carrier is at column 8, row 4,")
+  expect rig_place(tab).starts_with("The front carrier is at column 8, row 4,")
 }
 
 test "a flick stops at the first refusal, and shows its point of contact" {
@@ -106,9 +108,9 @@ test "wherever a flick ends, trembling there makes no more moves" {
   for carrier in [6.0, 3.0] {
     for (x, y) in [(1.0, 4.0), (6.6, 4.0), (9.0, 7.0), (9.0, 1.0), (18.0, 6.0), (10.0, 12.0)] {
       flick(tab, (carrier, 4.0), (x, y))
-      before = (score(tab), whereabouts(tab), report(tab))
+      before = (score(tab), rig_place(tab), report(tab))
       for tremble in [0.02, 0.0] { point_to(tab, x + tremble, y) }
-      expect (score(tab), whereabouts(tab), report(tab)) == before
+      expect (score(tab), rig_place(tab), report(tab)) == before
       counts.push(score(tab)[0])
       tab.pointer_up()
       tab.press("r")
@@ -142,13 +144,13 @@ test "a restart or an undo isn't followed by a move when the pointer stirs" {
 
 // Whether the drag that's under way still pulls its carrier. This lets go, and starts over.
 fn still_pulls(tab: BrowserTab) -> Bool {
-  before = whereabouts(tab)
+  before = rig_place(tab)
   for x in [5.0, 9.0] {
     point_to(tab, x, 4.0)
-    if whereabouts(tab) != before { break }
+    if rig_place(tab) != before { break }
   }
 
-  has_pulled = whereabouts(tab) != before or tab.count(css(".dragging")) > 0
+  has_pulled = rig_place(tab) != before or tab.count(css(".dragging")) > 0
   tab.pointer_up()
   tab.press("r")
   has_pulled
@@ -204,7 +206,7 @@ test "a drag that's let go behind a dialog is over" {
 }
 
 fn is_at_column(tab: BrowserTab, column: Int) -> Bool {
-  whereabouts(tab).starts_with("The front carrier is at column {column}, row 6,")
+  rig_place(tab).starts_with("The front carrier is at column {column}, row 6,")
 }
 
 test "on a phone, a drag that begins off the carrier's middle follows the finger" {
@@ -255,7 +257,7 @@ type Ending = lift | interruption | redo
 
 test "any press makes its arrow's one move, or the moves of a drag, or is called off" {
   set_time_limit(240s)
-  is_touch = each(false, true)
+  device = each(Device.all)
   var dice = random.new(7)
   tab = open_saved(mile(), "Mile")
   for _ in 0..30 {
@@ -264,21 +266,14 @@ test "any press makes its arrow's one move, or the moves of a drag, or is called
     arrow = if offset.abs() < 0.36 { 0.0 } else { offset / offset.abs() }
     var model = Model { carrier: 8.0, down_at: 8.0 + offset, arrow, moves: 3 }, x = model.down_at
     (across, down) = pixels_at(tab, x, 6.0)
-    if is_touch {
-      tab.finger_down(css(".action"), across, down)
-    } else {
-      point_to(tab, x, 6.0)
-      tab.pointer_down()
-    }
+    device.press(tab, css(".action"), across, down)
 
     for _ in 0..dice.below(4) {
       expect score(tab)[0] == "{model.moves}"
       next = model.down_at + [-2.0, -0.55, -0.45, 0.0, 0.45, 0.55, 4.0][dice.below(7)]
-      if is_touch {
-        tab.finger_move(css(".action"), pixels_at(tab, next, 6.0).0, down)
+      device.slide(tab, css(".action"), pixels_at(tab, next, 6.0).0, down)
+      if device == :finger {
         for eighth in 1..8 { model.slide_to(x + (next - x) * F64(eighth) / 8.0) }
-      } else {
-        point_to(tab, next, 6.0)
       }
 
       model.slide_to(next)
@@ -286,17 +281,15 @@ test "any press makes its arrow's one move, or the moves of a drag, or is called
     }
 
     // There's nothing to redo, but the key still ends a drag.
-    ending =
-      [Ending.lift, :lift, :redo, if is_touch { :interruption } else { :lift }][dice.below(4)]
+    ending = [
+      Ending.lift,
+      :lift,
+      :redo,
+      if device == :finger { :interruption } else { :lift },
+    ][dice.below(4)]
     if ending == :lift and model.arrow != 0.0 { model.step(model.arrow) }
     if ending == :redo { tab.press("y") }
-    if ending == :interruption {
-      tab.cancel_touch()
-    } else if is_touch {
-      tab.finger_up()
-    } else {
-      tab.pointer_up()
-    }
+    if ending == :interruption { tab.cancel_touch() } else { device.lift(tab) }
 
     expect score(tab)[0] == "{model.moves}" and is_at_column(tab, model.carrier.to_int_clamped())
   }

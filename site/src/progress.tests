@@ -1,6 +1,6 @@
 import random
 import test_tabs { BrowserTab, css, wait }
-import ./player { choose, color_on, first_route, open_game, report, score, steer, whereabouts }
+import ./player { choose, color_on, first_route, open_game, report, rig_place, score, steer }
 import ./rules/driving
 import ./rules/levels
 import ./wording
@@ -85,7 +85,7 @@ test "a journey outlasts a reload, wagons and all, and can be undone or finished
   set_time_limit(120s)
   tab = open_game()
   choose(tab, "Haywain End")
-  (start, wagons_at_start) = (whereabouts(tab), wagons_in(tab))
+  (start, wagons_at_start) = (rig_place(tab), wagons_in(tab))
   steer(tab, "Fe Fe Fn Fn Fn")
   wagons_as_left = wagons_in(tab)
   expect wagons_as_left != wagons_at_start
@@ -94,7 +94,7 @@ test "a journey outlasts a reload, wagons and all, and can be undone or finished
   tab.reload()
   wait(200ms)
   expect score(tab) == ["5", "16", "–"] and tab.is_disabled("Redo")
-  expect whereabouts(tab)
+  expect rig_place(tab)
     == "The front carrier is at column 7, row 6, and the rear one is at column 7, row 9."
   expect color_on(tab, ".action", 7.0, 6.0) == "#e8641b"
   expect wagons_painted(tab) == wagons_as_left
@@ -105,7 +105,7 @@ test "a journey outlasts a reload, wagons and all, and can be undone or finished
       expect score(tab)[0] == "{count}"
     }
 
-    expect whereabouts(tab) == start and wagons_in(tab) == wagons_at_start
+    expect rig_place(tab) == start and wagons_in(tab) == wagons_at_start
     expect tab.is_disabled("Undo")
   } else {
     steer(tab, "Re Fn Fn Rn Fe Fe Fe Fe Re Fn Fn")
@@ -136,7 +136,7 @@ test "each village keeps its own journey, and a restart clears only that one" {
   steer(tab, "Fe")
   choose(tab, "Little Budging")
   expect score(tab)[0] == "4"
-  expect whereabouts(tab).starts_with("The front carrier is at column 9, row 5,")
+  expect rig_place(tab).starts_with("The front carrier is at column 9, row 5,")
   wait(200ms)
   expect color_on(tab, ".action", 9.0, 5.0) == "#e8641b"
 
@@ -209,7 +209,7 @@ test "of two tabs, the last to change a journey decides what's kept, and neither
   first.reload()
   expect first.is_visible("Backwater") and score(first)[0] == "1"
   choose(first, "Little Budging")
-  expect score(first)[0] == "2" and whereabouts(first) == whereabouts(second)
+  expect score(first)[0] == "2" and rig_place(first) == rig_place(second)
 }
 
 // A plain model of a tab in one of the first two villages: its routes, oldest first, and which of
@@ -281,6 +281,6 @@ test "whatever two tabs do in turn, each shows what a plain list of routes says"
 fn expect_to_show(tab: BrowserTab, model: Model) {
   (level, route) = (levels.all[model.village], model.routes[model.now])
   expect score(tab) == ["{driving.moves_in(route).size}", "{level.par}", "–"]
-  expect whereabouts(tab) == wording.describe(driving.drive(level.map, route).last())
+  expect rig_place(tab) == wording.describe(driving.drive(level.map, route).last())
   expect tab.is_enabled("Undo") == (model.now > 0)
 }

@@ -2,10 +2,10 @@
 import json
 import test_tabs { BrowserTab, css, open_blank_tab, wait }
 import ./builder {
-  begin, build_mile, check, draft_in, delete_own, everything_kept, open_draft, open_saved,
+  begin, build_mile, check, delete_own, draft_in, everything_kept, open_draft, open_saved,
   open_workshop, own_names, reload, settle, stroke, title, try_it,
 }
-import ./player { choose, color_on, first_route, open_game, report, score, steer, whereabouts }
+import ./player { choose, color_on, first_route, open_game, report, rig_place, score, steer }
 import ./rules/building { at, copy_of, mile, painted }
 import ./rules/invitation { Invitation }
 import ./rules/levels
@@ -32,7 +32,7 @@ test "a trial has undo, redo and hints, and carries on after a visit to the work
   tab.click("Workshop")
   tab.click("Try it")
   expect score(tab) == ["3", "13"]
-  expect whereabouts(tab).starts_with("The front carrier is at column 8, row 6,")
+  expect rig_place(tab).starts_with("The front carrier is at column 8, row 6,")
   tab.press("r")
   expect score(tab)[0] == "0"
   for _ in 0..2 { tab.press("z") }
@@ -43,14 +43,14 @@ test "the village from before a trial waits with its moves, and is the one that 
   tab = open_game()
   choose(tab, "Backwater")
   steer(tab, "Fe")
-  before = (score(tab), whereabouts(tab))
+  before = (score(tab), rig_place(tab))
   tab.click("Workshop")
   build_mile(tab)
   try_it(tab)
   steer(tab, "Fe Fe")
   tab.click("Workshop")
   tab.click("Back to play")
-  expect title(tab) == "Backwater" and (score(tab), whereabouts(tab)) == before
+  expect title(tab) == "Backwater" and (score(tab), rig_place(tab)) == before
 
   tab.click("Workshop")
   try_it(tab)

@@ -1,6 +1,6 @@
 import test_tabs { BrowserTab, css }
 import ./builder { draft_in, open_workshop }
-import ./rules/building { at, bare_lane, mile, painted, plus, wagon }
+import ./rules/building { at, mile, painted, plus, wagon }
 import ./rules/plan { Piece, Plan }
 
 with test_tabs
@@ -13,12 +13,12 @@ fn type_keys(tab: BrowserTab, keys: Str) {
   }
 }
 
-fn whereabouts(tab: BrowserTab) -> Text { tab.texts(css(".whereabouts")).join("") }
+fn cursor_square(tab: BrowserTab) -> Text { tab.texts(css(".whereabouts")).join("") }
 
 test "a village can be built by the keyboard alone, where a held key makes one stroke" {
   tab = open_workshop()
   type_keys(tab, "left*10")
-  expect whereabouts(tab) == "Column 1, row 6: grass"
+  expect cursor_square(tab) == "Column 1, row 6: grass"
   tab.key_down("space")
   tab.key_repeat("space")
   type_keys(tab, "right*17")
@@ -27,12 +27,12 @@ test "a village can be built by the keyboard alone, where a held key makes one s
   expect draft_in(tab) == Plan()
 
   type_keys(tab, "y h enter r left*16 space right space")
-  expect draft_in(tab) == mile() and whereabouts(tab) == "Column 3, row 6: lane, rig facing east"
+  expect draft_in(tab) == mile() and cursor_square(tab) == "Column 3, row 6: lane, rig facing east"
 
   type_keys(tab, "right*7 w space up g space escape s space down right space t space*3")
   signpost = Piece.prop(:signpost(at(10, 5), at(11, 6), :north))
   expect draft_in(tab) == plus(mile(), [wagon(10, 6), signpost])
-  expect whereabouts(tab) == "Column 11, row 6: lane, signed north"
+  expect cursor_square(tab) == "Column 11, row 6: lane, signed north"
 
   type_keys(tab, "x space left space 6 up*7 space")
   expect draft_in(tab) == painted(mile(), at(10, 1), :tree)
