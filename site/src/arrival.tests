@@ -1,11 +1,11 @@
-import json
 import test_tabs { css, role, wait }
 import ./builder { check, open_saved, open_workshop, stroke, try_it }
 import ./commands
-import ./player { choose, first_route, open_game, report, rig_place, score, steer }
+import ./player {
+  choose, first_route, open_game, report, rig_place, score, steer, store_bests, store_twelve_bests,
+}
 import ./rules/building { mile }
 import ./rules/driving { moves_in }
-import ./rules/records { Records }
 import ./rules/routes
 
 with test_tabs
@@ -75,8 +75,7 @@ test "saved text that makes no sense is passed over" {
 
 test "a saved best that can't have been driven isn't shown, and a delivery replaces it" {
   tab = open_game()
-  scores = "\"Little Budging\":{each(-4, 12)},\"Haywain End\":16"
-  tab.store(:local, "long-blade", "\{\"fewest_moves\":\{{scores}}}")
+  store_bests(tab, [("Little Budging", each(-4, 12)), ("Haywain End", 16)])
   tab.reload()
   expect score(tab) == ["0", "13", "–"]
   expect tab.name_of(css(".wind-farm")) == "1 of 12 blades delivered"
@@ -104,7 +103,7 @@ test "all twelve villages can be driven at par from the keyboard, and then every
 
 test "the next village is the first that still needs a blade" {
   tab = open_game()
-  tab.store(:local, "long-blade", `{"fewest_moves":{"Haywain End":30}}`)
+  store_bests(tab, [("Haywain End", 30)])
   tab.reload()
   steer(tab, first_route)
   wait(1s)
@@ -174,8 +173,7 @@ test "whichever dialog is open, for however long, the card comes after it, and o
 
 test "with all twelve delivered, the card of one of your own takes no credit, and leads nowhere" {
   tab = open_saved(mile(), "Mile")
-  records = Records { fewest_moves: Map.of(levels.all, level => (level.course().key, 99)) }
-  tab.store(:local, "long-blade", json.encode(records))
+  store_twelve_bests(tab)
   steer(tab, "Fe ".repeat(13))
   wait(1s)
   expect tab.texts(css(".arrival h2")) == ["Up the hill it goes!"]

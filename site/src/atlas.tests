@@ -1,5 +1,5 @@
 import test_tabs { css, role, wait }
-import ./player { choose, open_game, score, steer }
+import ./player { choose, open_game, score, steer, store_bests }
 
 with test_tabs
 
@@ -25,8 +25,9 @@ test "the keys don't drive while the villages are on show" {
 
 test "the stars and the turbines show what has been delivered" {
   tab = open_game()
-  scores = `"Little Budging":13,"Haywain End":21,"Backwater":28,"Fingerpost Cross":19`
-  tab.store(:local, "long-blade", "\{\"fewest_moves\":\{{scores}}}")
+  store_bests(tab, [
+    ("Little Budging", 13), ("Haywain End", 21), ("Backwater", 28), ("Fingerpost Cross", 19),
+  ])
   tab.reload()
   expect tab.name_of(css(".wind-farm")) == "4 of 12 blades delivered"
   expect tab.count(css(".rotor.turning")) == 1 and tab.count(css(".blade.missing")) == 8

@@ -1,6 +1,9 @@
 // What a player does and sees in the workshop, for the page tests. Columns and rows count from 1.
 import test_tabs { BrowserTab, becomes_true, css }
 import ./player { open_game, point_to, report }
+import ./rules/building { at, mile, painted }
+import ./rules/invitation { Invitation }
+import ./rules/own { Name, OwnVillage }
 import ./rules/plan { Plan }
 import ./rules/plan_text
 
@@ -75,6 +78,28 @@ pub fn open_saved(plan: Plan, name: Str) -> BrowserTab {
   tab = open_draft(plan)
   save_as(tab, name)
   tab
+}
+
+// Saves a village with the mile's par, as another tab would. Its place is its id too.
+pub fn store_village(tab: BrowserTab, name: Name, plan: Plan, place: Int, is_heard: Bool = true) {
+  text = OwnVillage { id: "", name, plan, noted_par: 13, place }.write()
+  tab.store(:local, "long-blade-village/{place}", text, is_heard: is_heard)
+}
+
+// They're "Pond 0" to "Pond 49", and each is the mile with a pond on another square.
+pub fn store_fifty_villages(tab: BrowserTab, is_heard: Bool = true) {
+  for place in 0..50 {
+    plan = painted(mile(), at(1 + place % 18, 1 + place / 18), :pond)
+    store_village(tab, "Pond {place}", plan, place, is_heard: is_heard)
+  }
+}
+
+pub fn link_to(name: Name, plan: Plan) -> Text { "/#{Invitation { name, plan }.write()}" }
+
+// A visit alone would only change the address of the page that's open.
+pub fn load_afresh(tab: BrowserTab, address: Str) {
+  tab.visit("/?elsewhere")
+  tab.visit(address)
 }
 
 // Waits for any check that's under way.

@@ -1,10 +1,11 @@
 import test_tabs { BrowserTab, css, wait }
 import ./builder {
   begin, build_mile, check, choose_own, delete_own, draft_in, everything_kept, notice, open_draft,
-  open_saved, open_workshop, own_names, reload, save_as, settle, stroke, title, village_keys,
+  open_saved, open_workshop, own_names, reload, save_as, settle, store_fifty_villages, stroke,
+  title, village_keys,
 }
 import ./player { choose, color_on, first_route, open_game, report, score, steer }
-import ./rules/building { at, copy_of, mile, painted }
+import ./rules/building { copy_of, mile }
 
 with test_tabs
 
@@ -90,13 +91,7 @@ test "a save is refused with the reason, for a bad name, full storage or a fifty
   expect own_names(tab) == []
   tab.set_storage_full(false)
 
-  // This tab doesn't hear of these.
-  for place in 0..50 {
-    plan = painted(mile(), at(1 + place % 18, 1 + place / 18), :pond)
-    text = OwnVillage { id: "", name: "Pond", plan, noted_par: 13, place }.write()
-    tab.store(:local, "long-blade-village/{place}", text, is_heard: false)
-  }
-
+  store_fifty_villages(tab, is_heard: false)
   tab.click("Save")
   expect report(tab) == "You already have 50 villages. Delete one to make room."
   tab.store(:local, "long-blade-village/7", none)

@@ -1,9 +1,8 @@
 // Keys that are held, in the game and the workshop and on the way between them.
 import test_tabs { BrowserTab, wait }
-import ./builder { draft_in, open_draft, stroke, title }
+import ./builder { draft_in, link_to, open_draft, stroke, title }
 import ./player { open_game, report, score }
 import ./rules/building { at, mile, painted }
-import ./rules/invitation { Invitation }
 
 with test_tabs
 
@@ -50,7 +49,7 @@ test "a key that goes down during a check only repeats if it's the last that the
   (last, moves) = each(("right", "1"), ("left", "0"))
   tab = open_game()
   tab.press(last)
-  tab.visit("/#{Invitation { name: "Gift", plan: mile() }.write()}")
+  tab.visit(link_to("Gift", mile()))
   expect report(tab) == "Checking…"
   tab.key_down("right")
   wait(1s)

@@ -1,21 +1,15 @@
 // Villages that are waiting for their check, and what else goes on meanwhile.
-import test_tabs { BrowserTab, wait }
+import test_tabs { wait }
 import ./builder {
-  check, everything_kept, notice, open_draft, open_saved, own_names, reload, settle, title, try_it,
+  check, everything_kept, link_to, load_afresh, notice, open_draft, open_saved, own_names, reload,
+  settle, title, try_it,
 }
 import ./player { choose, open_game, report, score, steer }
 import ./rules/building { at, mile, painted }
 
 with test_tabs
 
-fn gift() -> Text {
-  "/#{Invitation { name: "Gift", plan: painted(mile(), at(1, 1), :tree) }.write()}"
-}
-
-fn load_afresh(tab: BrowserTab, address: Str) {
-  tab.visit("/?elsewhere")
-  tab.visit(address)
-}
+fn gift() -> Text { link_to("Gift", painted(mile(), at(1, 1), :tree)) }
 
 test "a link that passes takes over from a trial that was begun during its check" {
   tab = open_draft(mile())

@@ -1,7 +1,10 @@
 // What a player does and sees, for the page tests. Columns and rows count from 1, and a whole
 // number is the middle of its square.
+import json
 import test_tabs { BrowserTab, TestColor, css, open_tab }
 import ./rules/driving { moves_in }
+import ./rules/levels
+import ./rules/records { Records }
 import ./rules/routes
 import ./wording
 
@@ -21,6 +24,15 @@ pub fn steer(tab: BrowserTab, route: Str) {
 pub fn choose(tab: BrowserTab, village: Str) {
   tab.click("Villages")
   tab.click(css(".atlas b", text: village))
+}
+
+// Saves these bests by their villages' names, as another tab would, in place of any others.
+pub fn store_bests(tab: BrowserTab, bests: [(Text, Int)]) {
+  tab.store(:local, "long-blade", json.encode(Records { fewest_moves: Map.of(bests, it => it) }))
+}
+
+pub fn store_twelve_bests(tab: BrowserTab) {
+  store_bests(tab, levels.all.map(level => (level.course().key, 99)))
 }
 
 pub fn score(tab: BrowserTab) -> List<Text> { tab.texts(css(".score dd")) }

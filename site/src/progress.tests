@@ -1,16 +1,34 @@
 import random
 import test_tabs { BrowserTab, css, wait }
-import ./player { choose, color_on, first_route, open_game, report, rig_place, score, steer }
+import ./player {
+  choose, color_on, first_route, open_game, report, rig_place, score, steer, store_bests,
+}
 import ./rules/driving
 import ./rules/levels
 import ./wording
 
 with test_tabs
 
+// The tests of the saved text's form spell it out, and the others use store_bests.
+test "scores are read in the form in which they've been saved, with a current village or without" {
+  (text, village, best) = each(
+    (`{"fewest_moves":{"Backwater":25},"last_visited":"Backwater"}`, "Backwater", "25"),
+    (`{"fewest_moves":{"Little Budging":14}}`, "Little Budging", "14"),
+  )
+  tab = open_game()
+  tab.store(:local, "long-blade", text)
+  tab.reload()
+  expect tab.is_visible(village) and score(tab)[2] == best
+}
+
+fn text_with(scores: Str, village: Str = `"Backwater"`) -> Text {
+  `{"fewest_moves":` + scores + `,"last_visited":` + village + "}"
+}
+
 test "one unreadable score costs neither the others nor the current village" {
   tab = open_game()
   scores = `{"Little Budging":13,"Haywain End":16.5,"Backwater":22}`
-  tab.store(:local, "long-blade", "\{\"fewest_moves\":{scores},\"last_visited\":\"Backwater\"}")
+  tab.store(:local, "long-blade", text_with(scores))
   tab.reload()
   expect tab.is_visible("Backwater") and score(tab) == ["0", "22", "22"]
   expect tab.name_of(css(".wind-farm")) == "2 of 12 blades delivered"
@@ -37,13 +55,14 @@ const junk: List<Text> = [
 type Part = first_score | second_score | third_score | all_scores | village
 
 fn saved_text(damaged: Part, damage: Str) -> Text {
-  first = if damaged == :first_score { damage } else { "13" }
-  second = if damaged == :second_score { damage } else { "21" }
-  third = if damaged == :third_score { damage } else { "28" }
-  listed = "\{\"Little Budging\":{first},\"Haywain End\":{second},\"Backwater\":{third}}"
-  scores = if damaged == :all_scores { damage } else { listed[..] }
-  village = if damaged == :village { damage } else { `"Backwater"` }
-  "\{\"fewest_moves\":{scores},\"last_visited\":{village}}"
+  listed = `{"Little Budging":13,"Haywain End":21,"Backwater":28}`
+  match damaged {
+    :first_score => text_with(listed.replace("13", damage))
+    :second_score => text_with(listed.replace("21", damage))
+    :third_score => text_with(listed.replace("28", damage))
+    :all_scores => text_with(damage)
+    :village => text_with(listed, village: damage)
+  }
 }
 
 // The village that opens, its best, and how many blades are on the turbines.
@@ -75,8 +94,8 @@ test "whichever part of the saved text is damaged, and however, only that part i
 
 test "a score that's saved twice costs no other" {
   tab = open_game()
-  scores = `{"Haywain End":21,"Little Budging":13,"Haywain End":21}`
-  tab.store(:local, "long-blade", "\{\"fewest_moves\":{scores}}")
+  text = `{"fewest_moves":{"Haywain End":21,"Little Budging":13,"Haywain End":21}}`
+  tab.store(:local, "long-blade", text)
   tab.reload()
   expect score(tab) == ["0", "13", "13"]
 }
@@ -163,7 +182,7 @@ test "a finished journey isn't kept, unless its last move is undone" {
 test "a saved journey that's unreadable, refused or finished is passed over, and costs nothing else" {
   set_time_limit(120s)
   tab = open_game()
-  tab.store(:local, "long-blade", `{"fewest_moves":{"Backwater":25}}`)
+  store_bests(tab, [("Backwater", 25)])
   tab.store(:local, "long-blade-journey/Backwater", "Fe")
   for text in ["Fe Fe Fe Fe", first_route, "{first_route} Fn", "Fe Fe banana", "[[", ""] {
     tab.store(:local, "long-blade-journey/Little Budging", text)

@@ -1,21 +1,18 @@
 import test_tabs { BrowserTab, css, open_tab, wait }
 import ./builder {
-  draft_in, everything_kept, notice, open_draft, open_saved, own_names, reload, settle, title,
+  draft_in, everything_kept, link_to, load_afresh, notice, open_draft, open_saved, own_names,
+  reload, title,
 }
 import ./player { choose, open_game, report, score, steer }
 import ./rules/building { at, bare_lane, mile, painted, plus, wagon }
-import ./rules/plan { Plan }
 
 with test_tabs
 
 const odd_name = "Ŵ & <b>#1?"
 
-fn link_to(plan: Plan) -> Text { "/#{Invitation { name: "Mile", plan }.write()}" }
-
 // Either pastes a link into the page that's open, or loads the page afresh from it.
 fn follow(tab: BrowserTab, address: Str, is_afresh: Bool) {
-  if is_afresh { tab.visit("/?elsewhere") }
-  tab.visit(address)
+  if is_afresh { load_afresh(tab, address) } else { tab.visit(address) }
   wait(1s)
 }
 
@@ -51,14 +48,17 @@ test "a link that's cut short, can't be read or fails the check says why, and ch
   choose(tab, "Backwater")
   steer(tab, "Fe")
   before = everything_kept(tab)
-  whole = link_to(mile())
+  whole = link_to("Mile", mile())
   tries: List<(Text, Text)> = [
     (whole[..whole.size - 10], "That link is no good. It's been cut short."),
     (whole.replace("Rbfe", "Rbfs"), "That link is no good. It can't be read."),
     ("/#%E0%A4%", "That link is no good. It can't be read."),
-    (link_to(bare_lane()), "Mile can't be opened. The rig and the hill road are missing."),
-    (link_to(plus(mile(), [wagon(7, 6)])), "Mile can't be opened. At its start, the tip touches"),
-    (link_to(plus(mile(), [wagon(10, 6)])), "Mile can't be opened. There's no way through"),
+    (link_to("Mile", bare_lane()), "Mile can't be opened. The rig and the hill road are missing."),
+    (
+      link_to("Mile", plus(mile(), [wagon(7, 6)])),
+      "Mile can't be opened. At its start, the tip touches",
+    ),
+    (link_to("Mile", plus(mile(), [wagon(10, 6)])), "Mile can't be opened. There's no way through"),
   ]
   for (address, reason) in tries {
     follow(tab, address, is_afresh)
@@ -73,10 +73,10 @@ test "a link that fails leaves one of your own villages open, and one that passe
   tab = open_saved(painted(mile(), at(1, 1), :tree), "Mine")
   steer(tab, "Fe")
   before = everything_kept(tab)
-  follow(tab, link_to(plus(mile(), [wagon(10, 6)])), true)
+  follow(tab, link_to("Mile", plus(mile(), [wagon(10, 6)])), true)
   expect title(tab) == "Mine" and score(tab)[0] == "1" and everything_kept(tab) == before
 
-  follow(tab, link_to(mile()), true)
+  follow(tab, link_to("Mile", mile()), true)
   expect title(tab) == "Mile" and own_names(tab) == ["Mine", "Mile"]
   reload(tab)
   expect title(tab) == "Mile"
@@ -84,18 +84,18 @@ test "a link that fails leaves one of your own villages open, and one that passe
 
 test "a link leaves the draft alone, and one that can't be saved or is called off adds nothing" {
   tab = open_draft(bare_lane())
-  tab.visit(link_to(mile()))
+  tab.visit(link_to("Mile", mile()))
   expect title(tab) == "Mile" and report(tab) == "Checking…"
   tab.click("Cancel")
   wait(1s)
   expect title(tab) == "Little Budging" and own_names(tab) == []
 
   tab.set_storage_full(true)
-  follow(tab, link_to(mile()), false)
+  follow(tab, link_to("Mile", mile()), false)
   expect notice(tab).starts_with("Mile can't be opened. This browser couldn't save the village.")
   expect title(tab) == "Little Budging"
 
   tab.set_storage_full(false)
-  follow(tab, link_to(mile()), false)
+  follow(tab, link_to("Mile", mile()), false)
   expect title(tab) == "Mile" and draft_in(tab) == bare_lane()
 }

@@ -1,16 +1,13 @@
 // Trying the draft, and coming back to it.
-import json
 import test_tabs { BrowserTab, css, open_blank_tab, wait }
 import ./builder {
-  begin, build_mile, check, delete_own, draft_in, everything_kept, open_draft, open_saved,
-  open_workshop, own_names, reload, settle, stroke, title, try_it,
+  begin, build_mile, check, delete_own, draft_in, everything_kept, link_to, open_draft, open_saved,
+  open_workshop, own_names, reload, settle, store_fifty_villages, stroke, title, try_it,
 }
-import ./player { choose, color_on, first_route, open_game, report, rig_place, score, steer }
+import ./player {
+  choose, color_on, first_route, open_game, report, rig_place, score, steer, store_twelve_bests,
+}
 import ./rules/building { at, copy_of, mile, painted }
-import ./rules/invitation { Invitation }
-import ./rules/levels
-import ./rules/own { OwnVillage }
-import ./rules/records { Records }
 
 with test_tabs
 
@@ -191,8 +188,7 @@ test "a draft that's been tried can be saved straight away, and has no moves and
 
 test "a trial's card doesn't take the credit for the twelve" {
   tab = open_draft(mile())
-  records = Records { fewest_moves: Map.of(levels.all, level => (level.course().key, 99)) }
-  tab.store(:local, "long-blade", json.encode(records))
+  store_twelve_bests(tab)
   try_it(tab)
   steer(tab, "Fe ".repeat(13))
   wait(1s)
@@ -288,7 +284,7 @@ test "a link leaves a trial, and opens its village without the trial's moves" {
   tab = open_draft(mile())
   try_it(tab)
   steer(tab, "Fe Fe")
-  tab.visit("/#{Invitation { name: "Gift", plan: mile() }.write()}")
+  tab.visit(link_to("Gift", mile()))
   expect title(tab) == "Gift" and report(tab) == "Checking…"
   settle(tab)
   expect title(tab) == "Gift" and score(tab) == ["0", "13", "–"]
@@ -371,12 +367,7 @@ test "with fifty villages saved, a tap tries the draft on a phone, where the wor
   tab.resize(390, 844)
   tab.visit("/")
   tab.set_frame_rate(10)
-  for place in 0..50 {
-    plan = painted(mile(), at(1 + place % 18, 1 + place / 18), :pond)
-    text = OwnVillage { id: "", name: "Pond {place}", plan, noted_par: 13, place }.write()
-    tab.store(:local, "long-blade-village/{place}", text)
-  }
-
+  store_fifty_villages(tab)
   tab.tap("Workshop")
   build_mile(tab)
   expect not tab.overflows_horizontally(css("html"))

@@ -1,12 +1,10 @@
-import test_tabs { BrowserTab, css, wait }
+import test_tabs { css, wait }
 import ./builder {
-  begin, build_mile, check, draft_in, open_draft, open_saved, open_workshop, save_as, stroke, title,
+  begin, build_mile, check, draft_in, open_draft, open_saved, open_workshop, save_as,
+  store_fifty_villages, store_village, stroke, title,
 }
 import ./player { color_on, report }
-import ./rules/building {
-  at, bare_lane, copy_of, crowded_field, mile, open_field, painted, plus, rig_at, wagon,
-}
-import ./rules/own { OwnVillage }
+import ./rules/building { at, bare_lane, copy_of, mile, open_field, painted, plus, rig_at, wagon }
 import ./rules/plan { Plan }
 
 with test_tabs
@@ -113,9 +111,7 @@ test "whatever was refused before, the workshop gives just the par after a save 
   tab.set_storage_full(trouble == :draft_not_kept)
   stroke(tab, "Hill road", [(18, 6)])
   tab.set_storage_full(trouble is :no_room | :draft_not_kept)
-  if trouble == :too_many {
-    for place in 0..50 { store_village(tab, painted(mile(), at(1, 1), :pond), place) }
-  }
+  if trouble == :too_many { store_fifty_villages(tab, is_heard: false) }
 
   if trouble == :misfit {
     _ = check(tab)
@@ -127,7 +123,7 @@ test "whatever was refused before, the workshop gives just the par after a save 
   expect tab.count(css(".refused")) == 1
   tab.set_storage_full(false)
   if is_known {
-    store_village(tab, mile(), 0)
+    store_village(tab, "Known", mile(), 0, is_heard: false)
   } else {
     tab.store(:local, "long-blade-village/0", none)
   }
@@ -137,11 +133,6 @@ test "whatever was refused before, the workshop gives just the par after a save 
   expect title(tab) == if is_known { "Known" } else { "m" }
   tab.click("Workshop")
   expect report(tab) == "Par is 13." and tab.count(css(".refused")) == 0 and draft_in(tab) == mile()
-}
-
-fn store_village(tab: BrowserTab, plan: Plan, place: Int) {
-  text = OwnVillage { id: "", name: "Known", plan, noted_par: 13, place }.write()
-  tab.store(:local, "long-blade-village/{place}", text, is_heard: false)
 }
 
 test "How to play explains the workshop" {
