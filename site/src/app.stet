@@ -3,7 +3,7 @@ import browser
 import icons { Icon }
 import widgets/dialog
 import widgets/toasts
-import ./arrival { Arrival }
+import ./arrival { Arrivals }
 import ./atlas { Atlas }
 import ./board { Board }
 import ./collection
@@ -114,9 +114,7 @@ view Page() {
         <Controls/>
       }
     </main>
-    // A trial has its own card, so the village's neither comes twice nor is lost.
-    if play.is_delivered { <Arrival must_wait={@is_covered or play.is_trying}/> }
-    if play.is_trying and play.has_arrived { <Arrival must_wait={@is_covered}/> }
+    <Arrivals must_wait={@is_covered}/>
     if @shows_atlas { <Atlas on.close={@shows_atlas = false}/> }
     if @shows_help { <Help on.close={@shows_help = false}/> }
     <Sharing/>

@@ -63,7 +63,7 @@ pub view Atlas(on.close) {
 }
 
 view Card(name: Str, course: Course, children: view(), on.choose) {
-  live is_current = course.key == play.course.key
+  live is_current = play.is_current(course)
 
   <button class="plain" aria-current={@is_current} autofocus={@is_current} on.click={on.choose()}>
     children()

@@ -81,11 +81,7 @@ fn paint_refusal(pen: Pen, refusal: Refusal) {
 
 pub view Board() {
   <div class="board">
-    <Scenery
-      key={(play.is_trying, play.course.key)}
-      village={play.village}
-      props={play.puzzle.start.props}
-    />
+    <Scenery key={play.course?.key} village={play.village} props={play.puzzle.start.props}/>
     <canvas
       class="action"
       class.over-arrow={pointer.is_over_arrow}

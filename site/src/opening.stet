@@ -51,7 +51,11 @@ pub fn course_of(village: OwnVillage) -> Course {
 pub fn visit(venue: Venue) {
   (@wanted, @invited) = (none, none)
   drafting.close()
-  if venue.course() == play.course { progress.note_visit(play.course) } else { play.visit(venue) }
+  if play.is_current(venue.course()) {
+    play.remember_current()
+  } else {
+    play.switch_and_remember(venue)
+  }
 }
 
 pub fn visit_own(village: OwnVillage) {
@@ -82,7 +86,10 @@ pub action ask_to_delete(village: OwnVillage) {
 
   collection.delete(village)
   progress.forget(course_of(village))
-  if play.venue is :own(id, _, _) and id == village.id { play.visit(:listed(0)) }
+  if play.current_venue is :own(id, _, _) and id == village.id {
+    play.switch_and_remember(:listed(0))
+  }
+
   if @wanted?.village.id == village.id { stop_waiting() }
 }
 
@@ -93,7 +100,7 @@ pub fn cancel() {
 // Goes back to the village that's on the board.
 fn stop_waiting() {
   @wanted = none
-  progress.note_visit(play.course)
+  play.remember_current()
 }
 
 task check_wanted {
@@ -110,7 +117,7 @@ task check_wanted {
   @approvals.push(approval)
   @wanted = none
   venue = Venue.own(village.id, village.name, approval)
-  if is_chosen { play.visit(venue) } else { play.show(venue) }
+  if is_chosen { play.switch_and_remember(venue) } else { play.switch_to(venue) }
 }
 
 task take_link {

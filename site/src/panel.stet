@@ -13,18 +13,18 @@ import ./wording
 
 pub view Briefing() {
   <section class="briefing">
-    match play.venue {
-      _ if play.is_trying => {
+    match play.stage {
+      :trial(_, _) => {
         <p class="eyebrow">"A trial"</p>
         <h2>"Your draft"</h2>
         <p class="advice">"Nothing is saved here. Workshop takes you back to the draft."</p>
       }
-      :listed(index) => {
+      :village(:listed(index)) => {
         <p class="eyebrow">"Village {index + 1} of {levels.all.size}"</p>
         <h2>{levels.all[index].name}</h2>
         <p class="advice">{levels.all[index].advice}</p>
       }
-      :own(_, name, approval) => {
+      :village(:own(_, name, approval)) => {
         <p class="eyebrow">"One of your villages"</p>
         <header>
           <h2>{name}</h2>
@@ -42,11 +42,11 @@ pub view Controls() {
     <dl class="score">
       <div><dt>"Moves"</dt><dd>{play.journey.move_count()}</dd></div>
       <div><dt>"Par"</dt><dd>{play.par}</dd></div>
-      if not play.is_trying {
+      if play.course is some(course) {
         <div>
           <dt>"Your best"</dt>
           <dd>
-            if progress.best_in(play.course) is some(best) { {best} } else { "–" }
+            if progress.best_in(course) is some(best) { {best} } else { "–" }
           </dd>
         </div>
       }

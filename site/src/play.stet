@@ -8,6 +8,7 @@ import ./rules/levels
 import ./rules/logbook { Logbook }
 import ./rules/maps { Puzzle }
 import ./rules/moves { Swing }
+import ./rules/records { Course }
 import ./rules/rig { End }
 import ./rules/solver { Search }
 import ./rules/steering { Move }
@@ -17,31 +18,59 @@ import ./rules/venue { Venue }
 import ./sound
 import ./wording
 
-// The current village, which is out of sight during a trial.
-pub var venue =
-  Venue.listed(levels.all.find_where(level => progress.was_last_visited(level.course())) else 0)
+// What's on the board. That's the current village, which is the one that a reload opens, or else a
+// trial of the draft, with the current village parked behind it.
+pub type Stage = village(Venue) | trial(approval: Approval, behind: Parked)
+pub data Parked { venue: Venue, logbook: Logbook }
 
-pub live course = @venue.course()
+pub var stage = Stage.village(first_venue())
+pub live is_trying = @stage is :trial(_, _)
 
-// While a trial has the board, the current village's logbook waits here.
-data Detour { approval: Approval, waiting: Logbook }
-var detour: Detour? = none
+// Try it may carry on with this.
 var last_trial: Trial? = none
-pub live is_trying = @detour is not none
 
-// Whether the current village's blade is on the hill road, even if a trial hides it.
-pub live is_delivered = if @detour is some(detour) {
-  moves.has_arrived(@venue.puzzle().village, detour.waiting.journey.position)
-} else {
-  @has_arrived
+// Whether the board's journey and its score are kept. Another tab may have deleted the village.
+type Keeping = kept(Course) | only_a_trial | deleted
+
+fn keeping() -> Keeping {
+  match @stage {
+    :village(venue) => if collection.is_deleted(venue) { :deleted } else { :kept(@current_course) }
+    :trial(_, _) => :only_a_trial
+  }
 }
 
-// The rest is about whatever is on the board.
-pub live puzzle = @detour?.approval.puzzle else @venue.puzzle()
-pub live par = @detour?.approval.par else @course.par
+// The names with "current" are about the current village, whether it's on the board or parked.
+pub live current_venue = match @stage {
+  :village(venue) => venue
+  :trial(_, behind) => behind.venue
+}
+
+live current_course = @current_venue.course()
+pub fn is_current(course: Course) -> Bool { course.key == @current_course.key }
+
+pub live current_has_arrived = match @stage {
+  :village(_) => @has_arrived
+  :trial(_, Parked { venue, logbook }) =>
+    moves.has_arrived(venue.puzzle().village, logbook.journey.position)
+}
+
+// All the others are about what's on the board.
+pub live puzzle = match @stage {
+  :village(venue) => venue.puzzle()
+  :trial(approval, _) => approval.puzzle
+}
+
+pub live par = match @stage {
+  :village(_) => @current_course.par
+  :trial(approval, _) => approval.par
+}
+
+// A trial has no course, and so no best.
+pub live course: Course? = if @stage is :village(_) { @current_course } else { none }
+
 pub live village = @puzzle.village
 
-var logbook = kept_logbook()
+var logbook = kept_logbook(@current_venue)
 pub live journey = @logbook.journey
 pub var motion = Motion(@journey.position)
 pub var report = ""
@@ -76,20 +105,33 @@ pub live offered = if @has_arrived {
   steering.moves_on_offer(@village, @journey.position.rig)
 }
 
-pub fn visit(venue: Venue) {
+// If the last village was one of the player's, opening.stet switches to it once it's been checked.
+fn first_venue() -> Venue {
+  :listed(levels.all.find_where(level => progress.was_last_visited(level.course())) else 0)
+}
+
+// Makes a village the current one, in this tab alone. A trial stays on the board, in front of it.
+pub fn switch_to(venue: Venue) {
+  claim never uses Storage.set
+
+  book = kept_logbook(venue)
+  if edit @stage is :trial(_, behind) {
+    behind = Parked { venue, logbook: book }
+  } else {
+    @stage = :village(venue)
+    set_out(book)
+  }
+}
+
+// Has a reload open this tab's current village, in any tab.
+pub fn remember_current() { progress.note_visit(@current_course) }
+
+pub fn switch_and_remember(venue: Venue) {
   // Opening a village saves only that it's the current one.
   claim never uses Storage.set except [progress.note_visit]
 
-  show(venue)
-  progress.note_visit(@course)
-}
-
-pub fn show(venue: Venue) {
-  claim never uses Storage.set
-
-  @venue = venue
-  kept = kept_logbook()
-  if edit @detour is some(detour) { detour.waiting = kept } else { set_out(kept) }
+  switch_to(venue)
+  remember_current()
 }
 
 pub fn try_out(approval: Approval) {
@@ -97,16 +139,17 @@ pub fn try_out(approval: Approval) {
 
   leave_trial()
   next = Trial(approval, @last_trial)
-  @detour = Detour { approval: next.approval, waiting: @logbook }
+  @stage = :trial(next.approval, Parked { venue: @current_venue, logbook: @logbook })
   set_out(next.logbook)
 }
 
 pub fn leave_trial() {
   claim never uses Storage.set
 
-  Detour { approval, waiting } = @detour.take() else return
+  :trial(approval, behind) = @stage else return
   @last_trial = Trial { approval, logbook: @logbook }
-  set_out(waiting)
+  @stage = :village(behind.venue)
+  set_out(behind.logbook)
 }
 
 fn set_out(book: Logbook) {
@@ -119,12 +162,12 @@ fn set_out(book: Logbook) {
 // The board is about to go, so it won't hear the pointer lift or leave.
 pub fn put_down() { (@drag, @aim) = (none, none) }
 
-fn kept_logbook() -> Logbook {
+fn kept_logbook(venue: Venue) -> Logbook {
   // Bringing a journey back saves nothing, and so leaves the scores alone.
   claim never uses Storage.set
 
-  current = @venue.puzzle()
-  Logbook.resume(current.village, current.start, progress.kept_route(@course))
+  laid_out = venue.puzzle()
+  Logbook.resume(laid_out.village, laid_out.start, progress.kept_route(venue.course()))
 }
 
 // A journey that stands at the hill road is finished, so none of it is kept.
@@ -132,21 +175,24 @@ fn keep_journey() {
   claim never uses Storage.set except [progress.keep_route]
 
   // Nor is any of a trial.
-  claim before progress.keep_route(_, _) { old @detour is none }
+  claim before progress.keep_route(_, _) { old @stage is :village(_) }
 
-  if @detour is not none { return }
-  if collection.is_deleted(@venue) {
-    @report = "{@report} {wording.deleted}".trim()
-  } else if not progress.keep_route(@course, if @has_arrived { [] } else { @journey.route() }) {
-    @report = "{@report} {wording.not_kept}".trim()
+  match keeping() {
+    :kept(course) => {
+      route = if @has_arrived { [] } else { @journey.route() }
+      if not progress.keep_route(course, route) { add_to_report(wording.not_kept) }
+    }
+    :deleted => add_to_report(wording.deleted)
+    :only_a_trial => {}
   }
 }
+
+fn add_to_report(news: Str) { @report = "{@report} {news}".trim() }
 
 fn keep_score(move_count: Int) {
   claim never uses Storage.set except [progress.note_delivery]
 
-  if collection.is_deleted(@venue) or @is_trying { return }
-  progress.note_delivery(@course, move_count)
+  if keeping() is :kept(course) { progress.note_delivery(course, move_count) }
 }
 
 pub fn drive(move: Move) {
@@ -225,7 +271,7 @@ pub action find_hint() {
   skip if running
 
   // A hint makes no move, takes none back, and saves nothing.
-  claim never uses show
+  claim never uses switch_to
   claim never uses set_out
   claim Logbook.drive never called
   claim never uses Logbook.undo
@@ -250,7 +296,7 @@ pub action find_hint() {
 
 // The preview itself is a live value, which can't change any var.
 pub fn aim_at(move: Move?) {
-  claim identical(@logbook, old @logbook) and identical(@venue, old @venue)
+  claim identical(@logbook, old @logbook) and identical(@stage, old @stage)
   claim never uses Storage.set
 
   @aim = move
