@@ -11,6 +11,7 @@ import ./commands
 import ./double_click
 import ./drafting
 import ./help { Help }
+import ./kept_draft
 import ./opening
 import ./panel { Briefing, Controls }
 import ./play
@@ -46,15 +47,15 @@ claim never uses Storage.set except [
   progress.note_delivery,
   progress.note_visit,
   progress.keep_route,
-  progress.keep_draft,
   progress.forget,
+  kept_draft.keep,
   collection.save,
   collection.delete,
   sound.toggle,
 ]
 
 // The draft is only written by a handler that has first looked for a newer one.
-claim before progress.keep_draft(_) { progress.newer_draft called }
+claim before kept_draft.keep(_) { kept_draft.newer called }
 
 // Every sound goes by way of the one function that won't let the browser save it up.
 claim never uses Speaker.play except [sound.play_if_on]

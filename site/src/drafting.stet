@@ -2,11 +2,13 @@
 import storage
 import tab
 import worker
+import ./kept_draft
+import ./opening
 import ./play
-import ./progress
 import ./rules/draft { Draft }
 import ./rules/grid { Heading, Square }
 import ./rules/levels { columns, rows }
+import ./rules/own
 import ./rules/plan { Misfit, Plan, is_on_board }
 import ./rules/survey { Approval, Finding }
 import ./tools { Tool }
@@ -14,7 +16,7 @@ import ./wording
 
 pub var is_open = false
 
-var draft = Draft(progress.kept_draft())
+var draft = Draft(kept_draft.last_known())
 pub live plan = @draft.plan
 pub live can_undo = @draft.can_undo()
 pub live can_redo = @draft.can_redo()
@@ -51,7 +53,7 @@ pub var wants_trial = false
 pub var report = ""
 pub var is_refused = false
 
-live other_tabs = storage.watch(progress.draft_key, on.outside_change: catch_up())
+live other_tabs = storage.watch(kept_draft.draft_key, on.outside_change: catch_up())
 
 task come_back {
   run while tab.visible
@@ -62,7 +64,7 @@ task come_back {
 // Takes up any change that another tab has made. A tab that was frozen may not have heard of it, so
 // whatever uses the draft calls this first.
 fn catch_up() {
-  newer = progress.newer_draft() else return
+  newer = kept_draft.newer() else return
   let_go()
   (@draft, @is_kept) = (Draft(newer), true)
   withdraw_answer()
@@ -84,16 +86,18 @@ pub fn close() {
 
 pub fn type_name(text: Str) { @typed_name = text }
 
-// There's only something to save if Check has passed the newest draft.
-pub fn approval_to_save() -> Approval? {
+// Saves the draft as a village and opens that, if Check has passed it.
+pub fn save() {
   catch_up()
-  @approval
-}
+  passed = @approval else return
+  name = own.name_from(@typed_name) else return complain(wording.bad_name)
+  opening.save_and_visit(name, passed) catch reason {
+    return complain(wording.excuse_for_not_saving(reason))
+  }
 
-// A save that works makes any earlier refusal old news, even the browser's refusal of the draft.
-pub fn note_save() {
+  // That makes any earlier refusal old news, even the browser's refusal of the draft.
   give_answer()
-  if not @is_kept { @is_kept = progress.keep_draft(@plan) }
+  if not @is_kept { @is_kept = kept_draft.keep(@plan) }
 }
 
 pub fn try_it() {
@@ -175,7 +179,7 @@ fn apply(first: Square, second: Square) {
 
 fn refuse(misfit: Misfit) { complain(wording.excuse_for_misfit(misfit)) }
 
-pub fn complain(reason: Str) {
+fn complain(reason: Str) {
   let_go()
   (@report, @is_refused) = (reason, true)
 }
@@ -208,7 +212,7 @@ pub fn redo() {
 fn follow_change_from(before: Plan) {
   if @plan == before { return }
   withdraw_answer()
-  @is_kept = progress.keep_draft(@plan)
+  @is_kept = kept_draft.keep(@plan)
 }
 
 fn give_answer() {

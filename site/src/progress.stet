@@ -1,10 +1,8 @@
-// The player's records, journeys and draft, kept in the browser between visits.
+// The player's records and journeys, kept in the browser between visits.
 import storage
 import ./rules/journey { stars_for }
 import ./rules/levels
 import ./rules/notation
-import ./rules/plan { Plan }
-import ./rules/plan_text
 import ./rules/records { Course, Records }
 import ./rules/steering { Move }
 
@@ -60,32 +58,4 @@ pub fn keep_route(course: Course, route: [Move]) -> Bool {
     journey_key(course),
     if route.is_empty() { none } else { notation.write(route) },
   )
-}
-
-// All tabs share the one draft.
-pub const draft_key = "long-blade-draft"
-
-// What was kept when this tab last read or wrote it. That isn't the tab's own draft if the browser
-// has refused an edit since.
-var known_draft = Storage.get(:local, draft_key)
-
-pub fn kept_draft() -> Plan { plan_text.read(@known_draft else "") else Plan() }
-
-// The draft that another tab has kept meanwhile, if any. Text that's gone or can't be read wasn't
-// an edit, so it doesn't count.
-pub fn newer_draft() -> Plan? {
-  text = try Storage.get(:local, draft_key)
-  if @known_draft == text { return none }
-  @known_draft = copy text
-  plan_text.read(text)
-}
-
-// Returns false if the browser's storage is full or turned off.
-pub fn keep_draft(plan: Plan) -> Bool {
-  claim before Storage.set(_, key, _) { key == draft_key }
-
-  text = plan_text.write(plan)
-  if not Storage.set(:local, draft_key, text) { return false }
-  @known_draft = text
-  true
 }

@@ -3,8 +3,6 @@ import icons { Icon }
 import ./beginnings { Beginnings }
 import ./drafting
 import ./easel { Easel }
-import ./opening
-import ./rules/own
 import ./tools { Tool }
 import ./wording
 
@@ -53,17 +51,7 @@ pub view Workshop() {
 }
 
 view Finish() {
-  fn save() {
-    approval = drafting.approval_to_save() else return
-    name = own.name_from(drafting.typed_name) else return drafting.complain(wording.bad_name)
-    opening.save_and_visit(name, approval) catch reason {
-      return drafting.complain(wording.excuse_for_not_saving(reason))
-    }
-
-    drafting.note_save()
-  }
-
-  <form class="finish" on.submit={save()}>
+  <form class="finish" on.submit={drafting.save()}>
     <button type="button" aria-busy={drafting.wants_trial} on.click={drafting.try_it()}>
       <Icon name={icons.play}/>"Try it"
     </button>
