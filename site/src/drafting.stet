@@ -2,6 +2,7 @@
 import storage
 import tab
 import worker
+import ./draft_status { Status }
 import ./kept_draft
 import ./opening
 import ./play
@@ -10,7 +11,7 @@ import ./rules/grid { Heading, Square }
 import ./rules/levels { columns, rows }
 import ./rules/own
 import ./rules/plan { Misfit, Plan, is_on_board }
-import ./rules/survey { Approval, Finding }
+import ./rules/survey { Approval }
 import ./tools { Tool }
 import ./wording
 
@@ -40,18 +41,8 @@ pub var hand: Hand? = none
 pub var anchor: Square? = none
 pub live choices = if @anchor is some(first) { @tool.choices(@plan, first) } else { [] }
 
-// What Check said of the draft as it now stands.
-var finding: Finding? = none
-pub live approval = if @finding is some(:passed(passed)) { passed } else { none }
-pub live contact = if @finding is some(:failed(:touching(touch))) { touch.at } else { none }
-
+pub var status = Status {}
 pub live is_checking = find_answer.running
-
-// This is true while Try it waits for the check.
-pub var wants_trial = false
-
-pub var report = ""
-pub var is_refused = false
 
 live other_tabs = storage.watch(kept_draft.draft_key, on.outside_change: catch_up())
 
@@ -81,7 +72,8 @@ pub fn open() {
 pub fn close() {
   let_go()
   play.leave_trial()
-  (@is_open, @wants_trial, @typed_name) = (false, false, "")
+  @status.set_wants_trial(false)
+  (@is_open, @typed_name) = (false, "")
 }
 
 pub fn type_name(text: Str) { @typed_name = text }
@@ -89,22 +81,22 @@ pub fn type_name(text: Str) { @typed_name = text }
 // Saves the draft as a village and opens that, if Check has passed it.
 pub fn save() {
   catch_up()
-  passed = @approval else return
+  approval = @status.approval() else return
   name = own.name_from(@typed_name) else return complain(wording.bad_name)
-  opening.save_and_visit(name, passed) catch reason {
+  opening.save_and_visit(name, approval) catch reason {
     return complain(wording.excuse_for_not_saving(reason))
   }
 
   // That makes any earlier refusal old news, even the browser's refusal of the draft.
-  give_answer()
+  @status.refusal = none
   if not @is_kept { @is_kept = kept_draft.keep(@plan) }
 }
 
 pub fn try_it() {
   catch_up()
-  if @approval is some(approval) { return begin_trial(approval) }
-  @wants_trial = true
-  check()
+  if @status.approval() is some(approval) { return begin_trial(approval) }
+  find_answer()
+  @status.set_wants_trial(true)
 }
 
 fn begin_trial(approval: Approval) {
@@ -181,7 +173,7 @@ fn refuse(misfit: Misfit) { complain(wording.excuse_for_misfit(misfit)) }
 
 fn complain(reason: Str) {
   let_go()
-  (@report, @is_refused) = (reason, true)
+  @status.refusal = reason
 }
 
 pub fn begin(beginning: Plan) {
@@ -215,14 +207,9 @@ fn follow_change_from(before: Plan) {
   @is_kept = kept_draft.keep(@plan)
 }
 
-fn give_answer() {
-  (@report, @is_refused) = (wording.report_on_check(@finding), @finding is not some(:passed(_)))
-}
-
 fn withdraw_answer() {
   find_answer.stop()
-  @wants_trial = false
-  (@finding, @report, @is_refused) = (none, "", false)
+  @status = Status {}
 }
 
 pub fn check() {
@@ -234,11 +221,14 @@ action find_answer() {
   skip if running
 
   let_go()
-  (@finding, @report, @is_refused) = (none, "Checking…", false)
+  @status = Status { check: :running(is_for_trial: false) }
   checked = @plan
-  @finding = await worker.run(() => survey.check(checked))
-  give_answer()
+  finding = await worker.run(() => survey.check(checked))
+
+  // Another tab may have changed the draft during the wait, unheard. Catching up then withdraws the
+  // question, since this answer is about an older draft.
   catch_up()
-  if @wants_trial and @approval is some(approval) { begin_trial(approval) }
-  @wants_trial = false
+  :running(is_for_trial) = @status.check else return
+  @status = Status { check: :answered(finding) }
+  if is_for_trial and @status.approval() is some(approval) { begin_trial(approval) }
 }

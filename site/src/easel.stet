@@ -37,7 +37,7 @@ fn press_key(event: KeyEvent) {
 
 pub view Easel() {
   <div class="board">
-    <Sketch plan={drafting.plan} contact={drafting.contact}/>
+    <Sketch plan={drafting.plan} contact={drafting.status.contact()}/>
     <div
       id="sheet"
       class="sheet"

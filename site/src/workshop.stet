@@ -35,13 +35,15 @@ pub view Workshop() {
       </button>
       <button on.click={@shows_beginnings = true}><Icon name={icons.file_plus}/>"New draft"</button>
     </div>
-    <p class="report" class.refused={drafting.is_refused and drafting.anchor is none} role="status">
+    <p
+      class="report"
+      class.refused={drafting.status.is_bad_news() and drafting.anchor is none}
+      role="status"
+    >
       if drafting.anchor is not none {
         "Now choose its second square."
-      } else if drafting.report.is_empty() {
-        "Check finds the par, and then you can save."
       } else {
-        {drafting.report}
+        {drafting.status.report()}
       }
       if not drafting.is_kept { " This browser couldn't save the draft." }
     </p>
@@ -52,7 +54,7 @@ pub view Workshop() {
 
 view Finish() {
   <form class="finish" on.submit={drafting.save()}>
-    <button type="button" aria-busy={drafting.wants_trial} on.click={drafting.try_it()}>
+    <button type="button" aria-busy={drafting.status.wants_trial()} on.click={drafting.try_it()}>
       <Icon name={icons.play}/>"Try it"
     </button>
     <button type="button" aria-busy={drafting.is_checking} on.click={drafting.check()}>
@@ -65,7 +67,7 @@ view Finish() {
       value={drafting.typed_name}
       on.input={drafting.type_name(value)}
     />
-    <button class="primary" disabled={drafting.approval is none}>"Save"</button>
+    <button class="primary" disabled={drafting.status.approval() is none}>"Save"</button>
   </form>
 }
 
