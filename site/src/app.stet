@@ -130,7 +130,7 @@ view WorkshopButton() {
   <button
     class="ghost"
     aria-label={@label}
-    on.click={if drafting.is_open { drafting.close() } else { drafting.open() }}
+    on.click={if drafting.is_open { drafting.close() } else { drafting.perform(:open) }}
   >
     <Icon name={if drafting.is_open { icons.truck } else { icons.hammer }}/><span>{@label}</span>
   </button>

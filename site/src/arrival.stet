@@ -62,7 +62,7 @@ view Card(onward: Onward, must_wait: Bool, is_last_blade: Bool = false) {
             "Next village" <Icon name={icons.arrow_right}/>
           </button>
           :nowhere => <button class="primary" autofocus on.click={@is_open = false}>"Done"</button>
-          :workshop => <button class="primary" autofocus on.click={drafting.open()}>
+          :workshop => <button class="primary" autofocus on.click={drafting.perform(:open)}>
             "Back to the workshop"
           </button>
         }

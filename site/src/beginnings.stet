@@ -8,7 +8,7 @@ import ./sketch { Sketch }
 
 pub view Beginnings(on.close) {
   fn begin(plan: Plan) {
-    drafting.begin(plan)
+    drafting.perform(:begin(plan))
     on.close()
   }
 

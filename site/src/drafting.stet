@@ -44,6 +44,46 @@ pub live choices = if @anchor is some(first) { @tool.choices(@plan, first) } els
 pub var status = Status {}
 pub live is_checking = find_answer.running
 
+// Whatever shows, edits, checks, tries or saves the draft is one of these.
+pub type Request =
+  | open
+  | press(Hand, Square)
+  | move_to(Square)
+  | step(Heading)
+  | release
+  | begin(Plan)
+  | undo
+  | redo
+  | check
+  | try_it
+  | save
+
+// This is the only way in for them, so each goes by the newest draft, even in a tab that was frozen
+// and missed a change. Each edit also withdraws Check's answer here, and is kept.
+pub fn perform(request: Request) {
+  catch_up()
+  before = @plan
+  if request is :begin(_) | :undo | :redo { let_go() }
+  match request {
+    :open => open()
+    :press(hand, square) => press(hand, square)
+    :move_to(square) => move_to(square)
+    :step(way) => step(way)
+    :release => release()
+    :begin(beginning) => begin(beginning)
+    :undo => @draft.undo()
+    :redo => @draft.redo()
+    :check => find_answer()
+    :try_it => try_it()
+    :save => save()
+  }
+
+  if @plan != before {
+    withdraw_answer()
+    @is_kept = kept_draft.keep(@plan)
+  }
+}
+
 live other_tabs = storage.watch(kept_draft.draft_key, on.outside_change: catch_up())
 
 task come_back {
@@ -52,8 +92,7 @@ task come_back {
   catch_up()
 }
 
-// Takes up any change that another tab has made. A tab that was frozen may not have heard of it, so
-// whatever uses the draft calls this first.
+// Takes up any change that another tab has made.
 fn catch_up() {
   newer = kept_draft.newer() else return
   let_go()
@@ -61,8 +100,7 @@ fn catch_up() {
   withdraw_answer()
 }
 
-pub fn open() {
-  catch_up()
+fn open() {
   play.leave_trial()
   play.put_down()
   @is_open = true
@@ -78,40 +116,12 @@ pub fn close() {
 
 pub fn type_name(text: Str) { @typed_name = text }
 
-// Saves the draft as a village and opens that, if Check has passed it.
-pub fn save() {
-  catch_up()
-  approval = @status.approval() else return
-  name = own.name_from(@typed_name) else return complain(wording.bad_name)
-  opening.save_and_visit(name, approval) catch reason {
-    return complain(wording.excuse_for_not_saving(reason))
-  }
-
-  // That makes any earlier refusal old news, even the browser's refusal of the draft.
-  @status.refusal = none
-  if not @is_kept { @is_kept = kept_draft.keep(@plan) }
-}
-
-pub fn try_it() {
-  catch_up()
-  if @status.approval() is some(approval) { return begin_trial(approval) }
-  find_answer()
-  @status.set_wants_trial(true)
-}
-
-fn begin_trial(approval: Approval) {
-  let_go()
-  @is_open = false
-  play.try_out(approval)
-}
-
 pub fn choose(tool: Tool) {
   let_go()
   @tool = tool
 }
 
-pub fn press(hand: Hand, square: Square) {
-  catch_up()
+fn press(hand: Hand, square: Square) {
   waiting = @anchor
   let_go()
   if not is_on_board(square) { return }
@@ -127,26 +137,20 @@ pub fn press(hand: Hand, square: Square) {
   }
 }
 
-pub fn move_to(square: Square) {
-  catch_up()
-  (from, before) = (@cursor, @plan)
+fn move_to(square: Square) {
+  if @hand is not none and @tool.ground is some(ground) { @draft.paint(@cursor, square, ground) }
   @cursor = square
-  if @hand is not none and @tool.ground is some(ground) {
-    @draft.paint(from, square, ground)
-    follow_change_from(before)
-  }
 }
 
 // Moves the cursor by an arrow key, which takes it over from any pointer.
-pub fn step(way: Heading) {
+fn step(way: Heading) {
   if @hand is some(:pointer(_)) { let_go() }
   next = @cursor.next(way)
   move_to(Square { column: next.column.clamp(0, columns - 1), row: next.row.clamp(0, rows - 1) })
 }
 
 // A piece that's dragged from its first square lands on its second. One that's only clicked waits.
-pub fn release() {
-  catch_up()
+fn release() {
   if @anchor is some(first) and first != @cursor {
     @anchor = none
     apply(first, @cursor)
@@ -164,9 +168,8 @@ pub fn let_go() {
 }
 
 fn apply(first: Square, second: Square) {
-  before = @plan
-  @draft.change_to(@tool.applied(before, first, second) catch misfit { return refuse(misfit) })
-  follow_change_from(before)
+  changed = @tool.applied(@plan, first, second) catch misfit { return refuse(misfit) }
+  @draft.change_to(changed)
 }
 
 fn refuse(misfit: Misfit) { complain(wording.excuse_for_misfit(misfit)) }
@@ -176,45 +179,14 @@ fn complain(reason: Str) {
   @status.refusal = reason
 }
 
-pub fn begin(beginning: Plan) {
-  catch_up()
-  let_go()
-  before = @plan
+fn begin(beginning: Plan) {
   @draft.change_to(beginning)
   @draft.end_stroke()
-  follow_change_from(before)
-}
-
-pub fn undo() {
-  catch_up()
-  let_go()
-  before = @plan
-  @draft.undo()
-  follow_change_from(before)
-}
-
-pub fn redo() {
-  catch_up()
-  let_go()
-  before = @plan
-  @draft.redo()
-  follow_change_from(before)
-}
-
-fn follow_change_from(before: Plan) {
-  if @plan == before { return }
-  withdraw_answer()
-  @is_kept = kept_draft.keep(@plan)
 }
 
 fn withdraw_answer() {
   find_answer.stop()
   @status = Status {}
-}
-
-pub fn check() {
-  catch_up()
-  find_answer()
 }
 
 action find_answer() {
@@ -231,4 +203,29 @@ action find_answer() {
   :running(is_for_trial) = @status.check else return
   @status = Status { check: :answered(finding) }
   if is_for_trial and @status.approval() is some(approval) { begin_trial(approval) }
+}
+
+fn try_it() {
+  if @status.approval() is some(approval) { return begin_trial(approval) }
+  find_answer()
+  @status.set_wants_trial(true)
+}
+
+fn begin_trial(approval: Approval) {
+  let_go()
+  @is_open = false
+  play.try_out(approval)
+}
+
+// Saves the draft as a village and opens that, if Check has passed it.
+fn save() {
+  approval = @status.approval() else return
+  name = own.name_from(@typed_name) else return complain(wording.bad_name)
+  opening.save_and_visit(name, approval) catch reason {
+    return complain(wording.excuse_for_not_saving(reason))
+  }
+
+  // That makes any earlier refusal old news, even the browser's refusal of the draft.
+  @status.refusal = none
+  if not @is_kept { @is_kept = kept_draft.keep(@plan) }
 }

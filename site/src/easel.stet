@@ -19,11 +19,11 @@ fn is_held_by(event: PointerEvent) -> Bool { drafting.hand == Hand.pointer(event
 fn press(event: PointerEvent) {
   if event.button != 0 or (drafting.hand is some(:pointer(id)) and id != event.id) { return }
   if double_click.is_stray(event) { return }
-  drafting.press(:pointer(event.id), square_under(event))
+  drafting.perform(:press(:pointer(event.id), square_under(event)))
 }
 
 fn move(event: PointerEvent) {
-  if is_held_by(event) or drafting.hand is none { drafting.move_to(square_under(event)) }
+  if is_held_by(event) or drafting.hand is none { drafting.perform(:move_to(square_under(event))) }
 }
 
 fn is_click(event: KeyEvent) -> Bool { event.key is " " | "Enter" }
@@ -32,7 +32,7 @@ fn is_click(event: KeyEvent) -> Bool { event.key is " " | "Enter" }
 fn press_key(event: KeyEvent) {
   if not is_click(event) { return }
   event.prevent_default()
-  if not event.repeat { drafting.press(:key, drafting.cursor) }
+  if not event.repeat { drafting.perform(:press(:key, drafting.cursor)) }
 }
 
 pub view Easel() {
@@ -45,11 +45,11 @@ pub view Easel() {
       aria-label="The draft. The arrow keys move the cursor, and Space uses the tool."
       tabindex="0"
       on.keydown={press_key(event)}
-      on.keyup={if is_click(event) and drafting.hand == Hand.key { drafting.release() }}
+      on.keyup={if is_click(event) and drafting.hand == Hand.key { drafting.perform(:release) }}
       on.blur={if drafting.hand == Hand.key { drafting.let_go() }}
       on.pointerdown={press(event)}
       on.pointermove={move(event)}
-      on.pointerup={if is_held_by(event) { drafting.release() }}
+      on.pointerup={if is_held_by(event) { drafting.perform(:release) }}
       on.pointercancel={if is_held_by(event) { drafting.let_go() }}
     >
       <svg viewBox="0 0 {columns} {rows}" aria-hidden="true">

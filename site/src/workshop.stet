@@ -27,10 +27,10 @@ pub view Workshop() {
     </div>
     <div class="tools" role="group" aria-label="Changes">
       for tool in [Tool.turn, :remove] { <ToolButton tool={tool}/> }
-      <button disabled={not drafting.can_undo} on.click={drafting.undo()}>
+      <button disabled={not drafting.can_undo} on.click={drafting.perform(:undo)}>
         <Icon name={icons.undo_2}/>"Undo"
       </button>
-      <button disabled={not drafting.can_redo} on.click={drafting.redo()}>
+      <button disabled={not drafting.can_redo} on.click={drafting.perform(:redo)}>
         <Icon name={icons.redo_2}/>"Redo"
       </button>
       <button on.click={@shows_beginnings = true}><Icon name={icons.file_plus}/>"New draft"</button>
@@ -53,11 +53,15 @@ pub view Workshop() {
 }
 
 view Finish() {
-  <form class="finish" on.submit={drafting.save()}>
-    <button type="button" aria-busy={drafting.status.wants_trial()} on.click={drafting.try_it()}>
+  <form class="finish" on.submit={drafting.perform(:save)}>
+    <button
+      type="button"
+      aria-busy={drafting.status.wants_trial()}
+      on.click={drafting.perform(:try_it)}
+    >
       <Icon name={icons.play}/>"Try it"
     </button>
-    <button type="button" aria-busy={drafting.is_checking} on.click={drafting.check()}>
+    <button type="button" aria-busy={drafting.is_checking} on.click={drafting.perform(:check)}>
       <Icon name={icons.ruler}/>"Check"
     </button>
     <input

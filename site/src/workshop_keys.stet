@@ -34,11 +34,11 @@ pub fn press(event: KeyEvent) {
   order = meant else return
   if order != @pressed { return }
   match order {
-    :point(way) => drafting.step(way)
+    :point(way) => drafting.perform(:step(way))
     :choose(tool) => drafting.choose(tool)
     :let_go => drafting.let_go()
-    :undo => drafting.undo()
-    :redo => drafting.redo()
+    :undo => drafting.perform(:undo)
+    :redo => drafting.perform(:redo)
   }
 
   // Space and Enter then go to the board, and not to whichever button was pressed last.
