@@ -25,7 +25,7 @@ pub view Atlas(on.close) {
             name={level.name}
             course={level.course()}
             on.choose={
-              opening.visit(:listed(index))
+              opening.choose_venue(:listed(index))
               on.close()
             }
           >
@@ -43,7 +43,7 @@ pub view Atlas(on.close) {
             name={village.name}
             course={opening.course_of(village)}
             on.choose={
-              opening.visit_own(village)
+              opening.choose_own(village)
               on.close()
             }
           >

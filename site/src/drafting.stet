@@ -221,7 +221,7 @@ fn begin_trial(approval: Approval) {
 fn save() {
   approval = @status.approval() else return
   name = own.name_from(@typed_name) else return complain(wording.bad_name)
-  opening.save_and_visit(name, approval) catch reason {
+  opening.save_and_choose(name, approval) catch reason {
     return complain(wording.excuse_for_not_saving(reason))
   }
 

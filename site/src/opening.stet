@@ -10,6 +10,7 @@ import ./play
 import ./progress
 import ./rules/invitation { Invitation }
 import ./rules/own { Name, OwnVillage }
+import ./rules/plan { Plan }
 import ./rules/records { Course }
 import ./rules/survey { Approval }
 import ./rules/venue { Venue }
@@ -18,24 +19,31 @@ import ./wording
 // The plans that have passed since the page was loaded.
 var approvals: List<Approval> = []
 
-// The village that's to open once it has passed. As the page loads, it's the one that was last
-// open, if that's one of the player's.
-data Wanted { village: OwnVillage, is_chosen: Bool }
+// A village that's to open once it has passed the check.
+pub data Candidate { name: Name, plan: Plan, origin: Origin }
 
-var wanted: Wanted? = collection.all
+// One of the player's has either just been chosen, or is being reopened as the page loads.
+pub type Origin = link | chosen(id: Text) | reopened(id: Text)
+
+// One of the player's and one from a link can be checked at once. The link's is in front, and takes
+// over if it passes.
+var own_candidate: Candidate? = collection.all
   .first_where(village => progress.was_last_visited(course_of(village)))
-  .map(village => Wanted { village, is_chosen: false })
+  .map(village => Candidate {
+    name: village.name,
+    plan: village.plan,
+    origin: :reopened(village.id),
+  })
 
-// The link that's being checked. It takes over from any other village if it passes.
-var invited: Invitation? = none
+var link_candidate: Candidate? = none
 
-// The name and the plan to show meanwhile. A trial that's begun since doesn't have to wait.
+// What's shown in place of the game meanwhile. A trial that's begun since doesn't have to wait.
 pub live awaited = if play.is_trying {
   none
-} else if @invited is none {
-  @wanted.map(it => Invitation { name: it.village.name, plan: it.village.plan })
+} else if @link_candidate is none {
+  @own_candidate
 } else {
-  @invited
+  @link_candidate
 }
 
 fn approval_of(village: OwnVillage) -> Approval? {
@@ -47,30 +55,29 @@ pub fn course_of(village: OwnVillage) -> Course {
   Course { key: village.key(), par: approval_of(village)?.par else village.noted_par }
 }
 
-// Choosing the village that's under way just goes back to it, with its moves intact.
-pub fn visit(venue: Venue) {
-  (@wanted, @invited) = (none, none)
+// The player's choice comes before all else, so it calls off any candidate, and leaves the workshop
+// or a trial. Choosing the village that's under way just goes back to it, with its moves intact.
+pub fn choose_venue(venue: Venue) {
+  (@own_candidate, @link_candidate) = (none, none)
   drafting.close()
-  if play.is_current(venue.course()) {
-    play.remember_current()
-  } else {
-    play.switch_and_remember(venue)
-  }
+  if not play.is_current(venue.course()) { play.switch_to(venue) }
+  play.remember_current()
 }
 
-pub fn visit_own(village: OwnVillage) {
+pub fn choose_own(village: OwnVillage) {
+  OwnVillage { id, name, plan, .. } = village
   if approval_of(village) is some(approval) {
-    visit(:own(village.id, village.name, approval))
+    choose_venue(:own(id, name, approval))
   } else {
-    (@wanted, @invited) = (Wanted { village, is_chosen: true }, none)
+    (@own_candidate, @link_candidate) = (Candidate { name, plan, origin: :chosen(id) }, none)
     drafting.close()
   }
 }
 
-pub fn save_and_visit(name: Name, approval: Approval) {
+pub fn save_and_choose(name: Name, approval: Approval) {
   village = collection.save(name, approval)
   if approval_of(village) is none { @approvals.push(approval) }
-  visit_own(village)
+  choose_own(village)
 }
 
 pub action ask_to_delete(village: OwnVillage) {
@@ -90,34 +97,29 @@ pub action ask_to_delete(village: OwnVillage) {
     play.switch_and_remember(:listed(0))
   }
 
-  if @wanted?.village.id == village.id { stop_waiting() }
-}
-
-pub fn cancel() {
-  if @invited is none { stop_waiting() } else { @invited = none }
-}
-
-// Goes back to the village that's on the board.
-fn stop_waiting() {
-  @wanted = none
-  play.remember_current()
-}
-
-task check_wanted {
-  restart on @wanted
-
-  Wanted { village, is_chosen } = @wanted else return
-  play.put_down()
-  finding = await worker.run(() => survey.check(village.plan))
-  some(:passed(approval)) = finding else {
-    turn_away(village.name, wording.report_on_check(finding))
-    return stop_waiting()
+  if @own_candidate?.origin is some(origin)
+      and origin is :chosen(id) | :reopened(id)
+      and id == village.id {
+    call_off(origin)
   }
+}
 
-  @approvals.push(approval)
-  @wanted = none
-  venue = Venue.own(village.id, village.name, approval)
-  if is_chosen { play.switch_and_remember(venue) } else { play.switch_to(venue) }
+pub fn cancel() { call_off(@awaited?.origin else return) }
+
+// A reload might have opened one of the player's, and now opens the village that's current here.
+fn call_off(origin: Origin) {
+  if origin == :link {
+    @link_candidate = none
+  } else {
+    @own_candidate = none
+    play.remember_current()
+  }
+}
+
+task check_own {
+  restart on @own_candidate
+
+  await check_and_open(@own_candidate else return)
 }
 
 task take_link {
@@ -128,20 +130,44 @@ task take_link {
 
   // A reload then has no link to follow.
   router.replace("/")
-  @invited = Invitation.read(text) catch fault { return warn(wording.excuse_for_link(fault)) }
+  Invitation { name, plan } = Invitation.read(text) catch fault {
+    return warn(wording.excuse_for_link(fault))
+  }
+
+  @link_candidate = Candidate { name, plan, origin: :link }
   drafting.close()
 }
 
 task check_link {
-  restart on @invited
+  restart on @link_candidate
 
-  Invitation { name, plan } = @invited else return
+  await check_and_open(@link_candidate else return)
+}
+
+fn check_and_open(candidate: Candidate) {
+  Candidate { name, plan, origin } = candidate
   play.put_down()
   finding = await worker.run(() => survey.check(plan))
-  @invited = none
-  some(:passed(approval)) = finding else return turn_away(name, wording.report_on_check(finding))
-  save_and_visit(name, approval) catch reason {
-    turn_away(name, wording.excuse_for_not_saving(reason))
+  some(:passed(approval)) = finding else {
+    turn_away(name, wording.report_on_check(finding))
+    return call_off(origin)
+  }
+
+  match origin {
+    :link => {
+      @link_candidate = none
+      save_and_choose(name, approval) catch reason {
+        turn_away(name, wording.excuse_for_not_saving(reason))
+      }
+    }
+    :chosen(id) | :reopened(id) => {
+      @own_candidate = none
+      @approvals.push(approval)
+      play.switch_to(:own(id, name, approval))
+
+      // One that's reopened was remembered already, and another tab may have chosen since.
+      if origin is :chosen(_) { play.remember_current() }
+    }
   }
 }
 
