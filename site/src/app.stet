@@ -7,11 +7,11 @@ import ./arrival { Arrivals }
 import ./atlas { Atlas }
 import ./board { Board }
 import ./collection
-import ./commands
 import ./double_click
 import ./drafting
 import ./help { Help }
 import ./kept_draft
+import ./keyboard
 import ./opening
 import ./panel { Briefing, Controls }
 import ./play
@@ -23,7 +23,6 @@ import ./sound
 import ./speaker { BrowserSpeaker, Speaker }
 import ./waiting { Waiting }
 import ./workshop { Workshop }
-import ./workshop_keys
 
 with Speaker = BrowserSpeaker {}
 
@@ -67,7 +66,6 @@ claim before progress.forget(_) { dialog.confirm returned true }
 view Page() {
   var shows_atlas = false
   var shows_help = false
-  var was_pressed_in_workshop = false
   live is_playing = not drafting.is_open and opening.awaited is none
   live is_covered = @shows_atlas or @shows_help or sharing.is_open or not @is_playing
 
@@ -75,16 +73,7 @@ view Page() {
     class="game light"
     on.pointerdown={double_click.note_press(event)}
     on.pointerup={double_click.note_lift(event)}
-    on.keydown={
-      // A key that's held doesn't carry over between the game and the workshop.
-      if not event.repeat { @was_pressed_in_workshop = drafting.is_open }
-      if @was_pressed_in_workshop != drafting.is_open { return }
-      if drafting.is_open {
-        workshop_keys.press(event)
-      } else if @is_playing {
-        commands.press(event)
-      }
-    }
+    on.keydown={keyboard.press(event)}
   >
     <header>
       <h1>"Long Blade, " <span>"Small Village"</span></h1>

@@ -1,4 +1,4 @@
-// Everything that the keyboard can do.
+// Everything that the keyboard can do in the game.
 import widgets/shortcuts { Command, Keys }
 import ./play
 import ./rules/grid { Heading }
@@ -27,37 +27,32 @@ fn commands_for(move: Move) -> List<Command<Order>> {
   ]
 }
 
-pub const general: List<Command<Order>> = [
-  Command { id: :undo, label: "Undo", keys: "z" },
-  Command { id: :redo, label: "Redo", keys: "y" },
+// The game and the workshop share these. People try the last two out of habit.
+pub fn undo_and_redo<T: Copy>(undo: T, redo: T) -> List<Command<T>> {
+  [
+    Command { id: undo, label: "Undo", keys: "z" },
+    Command { id: redo, label: "Redo", keys: "y" },
+    Command { id: undo, label: "Undo", keys: "mod+z" },
+    Command { id: redo, label: "Redo", keys: "mod+shift+z" },
+  ]
+}
+
+// These lists never change, and nor does the workshop's. They're live values because the prover
+// can't tell that a constant's keys are valid, which it needs for the claims in app.stet.
+live general: List<Command<Order>> = undo_and_redo(Order.undo, Order.redo) + [
   Command { id: :restart, label: "Restart", keys: "r" },
   Command { id: :hint, label: "Hint", keys: "h" },
 ]
 
-// People try these out of habit.
-const habitual: List<Command<Order>> = [
-  Command { id: :undo, label: "Undo", keys: "mod+z" },
-  Command { id: :redo, label: "Redo", keys: "mod+shift+z" },
-]
+// The help gives just one key for each.
+pub live in_help = @general.filter(command => not command.keys.starts_with("mod+"))
 
 live driving =
   End.all.flat_map(end => Heading.all.flat_map(heading => commands_for(Move { end, heading })))
 
-live all = @driving + general + habitual
+pub live all = @driving + @general
 
-var listener = shortcuts.Listener()
-
-// What the last key meant as it went down.
-var pressed: Order? = none
-
-pub fn press(event: KeyEvent) {
-  meant = @listener.press(event, @all)
-  if not event.repeat { @pressed = meant }
-  order = meant else return
-
-  // A held key keeps its meaning, so a preview isn't driven if Shift is let go first. It also waits
-  // for the picture, so that the rig doesn't run away from the player.
-  if event.repeat and (order != @pressed or play.motion.is_playing()) { return }
+pub fn obey(order: Order) {
   play.aim_at(none)
   match order {
     :drive(move) => play.drive(move)

@@ -43,7 +43,7 @@ pub view Help(on.close) {
       "the rear. To see a move before you make it, point at its arrow, or press its key with Shift."
     </p>
     <p class="row keys">
-      for command in commands.general key command.label {
+      for command in commands.in_help key command.label {
         <span><KeyCaps keys={command.keys}/> " {command.label}"</span>
       }
     </p>
