@@ -27,7 +27,7 @@ import ./workshop { Workshop }
 with Speaker = BrowserSpeaker {}
 
 // A score is only recorded for a move that has just reached the hill road, and it's that journey's
-// count. The other three claims leave no way round this one.
+// count.
 claim before progress.note_delivery(_, score) {
   any Logbook.drive(book, village, _) returned swing {
     swing.refusal is none
@@ -36,12 +36,15 @@ claim before progress.note_delivery(_, score) {
   }
 }
 
+// Nothing gets round that, since only driving notes a delivery, and only that adds a score.
 claim never uses progress.note_delivery except [play.drive]
 claim never uses Records.note_delivery except [progress.note_delivery]
 
 // A trial earns no best.
 claim before progress.note_delivery(_, _) { not play.is_trying }
 
+// Only these write to the browser's storage, so nothing can save a score, a journey, the draft or a
+// village behind the back of the other claims. Anything new that's kept has to be added here.
 claim never uses Storage.set except [
   progress.note_delivery,
   progress.note_visit,

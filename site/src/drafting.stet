@@ -122,13 +122,13 @@ pub fn choose(tool: Tool) {
 }
 
 fn press(hand: Hand, square: Square) {
-  waiting = @anchor
+  half_placed = @anchor
   let_go()
   if not is_on_board(square) { return }
   (@hand, @cursor) = (hand, square)
   if @tool.ground is not none {
     move_to(square)
-  } else if waiting is some(first) {
+  } else if half_placed is some(first) {
     if first != square { apply(first, square) }
   } else if tools.anchorage_of(@tool) is some((ground, misfit)) {
     if @plan.village.has(ground, square) { @anchor = square } else { refuse(misfit) }

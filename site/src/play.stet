@@ -82,8 +82,9 @@ pub live is_refused = @setback is not none
 
 // The carrier that a pointer has hold of. Anything else that's asked of the journey ends the drag,
 // which would otherwise pull against it. A move that was refused isn't tried again until the drag
-// has made another. One that begins on an arrow waits, since it may turn out to be a click.
-pub data Drag { pointer_id: Int, end: End, refused: Move? = none, waiting: ArrowPress? = none }
+// has made another. One that begins on an arrow has an `arrow_press` while it may still turn out to
+// be a click.
+pub data Drag { pointer_id: Int, end: End, refused: Move? = none, arrow_press: ArrowPress? = none }
 pub data ArrowPress { move: Move, at: Point }
 pub var drag: Drag? = none
 

@@ -10,7 +10,7 @@ const least_slide = 0.5
 
 var hovered: Handle? = none
 
-pub live is_dragging = play.drag is some(drag) and drag.waiting is none
+pub live is_dragging = play.drag is some(drag) and drag.arrow_press is none
 pub live is_over_arrow = @hovered is some(:arrow(_))
 pub live is_over_carrier = @hovered is some(:carrier(_))
 
@@ -31,8 +31,8 @@ pub fn press(event: PointerEvent) {
   hover(none)
   match handle {
     :arrow(move) => {
-      waiting = ArrowPress { move, at: point_of(event) }
-      play.hold(Drag { pointer_id: event.id, end: move.end, waiting })
+      arrow_press = ArrowPress { move, at: point_of(event) }
+      play.hold(Drag { pointer_id: event.id, end: move.end, arrow_press })
     }
     :carrier(end) => play.hold(Drag { pointer_id: event.id, end })
   }
@@ -49,7 +49,7 @@ pub fn move(event: PointerEvent) {
 // Drives until the carrier catches up with the pointer, is refused, or reaches the hill road, where
 // no move is on offer. It can't go to and fro, since each move that's made takes it nearer.
 fn pull(held: Drag, point: Point) {
-  if held.waiting is some(arrow) and (point - arrow.at).length() < least_slide { return }
+  if held.arrow_press is some(arrow) and (point - arrow.at).length() < least_slide { return }
   var refused = held.refused
   loop {
     rig = play.journey.position.rig
@@ -61,13 +61,13 @@ fn pull(held: Drag, point: Point) {
 
   // Driving ends a drag, so this takes hold again, except at the hill road. There the arrival's
   // card is about to cover the board, which then might not hear the pointer lift.
-  if not play.has_arrived { play.hold(Drag { ..held, refused, waiting: none }) }
+  if not play.has_arrived { play.hold(Drag { ..held, refused, arrow_press: none }) }
 }
 
 pub fn release(event: PointerEvent) {
-  waiting = if play.drag?.pointer_id == event.id { play.drag?.waiting } else { none }
+  clicked = if play.drag?.pointer_id == event.id { play.drag?.arrow_press } else { none }
   cancel(event)
-  if waiting is some(arrow) { play.drive(arrow.move) }
+  if clicked is some(arrow) { play.drive(arrow.move) }
 }
 
 pub fn cancel(event: PointerEvent) {

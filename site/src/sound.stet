@@ -31,8 +31,8 @@ pub fn knock(prop: Prop) {
 }
 
 pub fn fanfare() {
-  // The last move's engine is due at the same time, and may be waiting.
-  var notes = copy @waiting
+  // The last move's engine is due at the same time, and may not have been played yet.
+  var notes = copy @unplayed
   for beat, pitch in [392.0, 494.0, 587.0, 784.0] {
     notes.push(tone(:triangle, pitch, pitch, 0.5, volume: 0.16, delay: 0.3 + 0.11 * F64(beat)))
   }
@@ -47,23 +47,23 @@ fn tone(wave: Wave, from: F64, to: F64, seconds: F64, volume: F64, delay: F64 = 
 // The speaker takes a moment to come on. A sound can wait this long for it and still be in time.
 const longest_wait = 250ms
 
-// The sound that's waiting. A newer one takes its place, so they can't pile up.
-var waiting: List<Tone> = []
+// The sound that the speaker isn't on for yet. A newer one takes its place, so they can't pile up.
+var unplayed: List<Tone> = []
 
 action play(tones: List<Tone>) {
   restart if running
 
-  @waiting = []
+  @unplayed = []
   if @is_muted or play_if_on(tones) { return }
   Speaker.switch_on()
-  @waiting = tones
+  @unplayed = tones
   asked = Clock.monotonic()
   loop {
     await sleep(10ms)
     if Clock.monotonic() - asked > longest_wait or @is_muted or play_if_on(tones) { break }
   }
 
-  @waiting = []
+  @unplayed = []
 }
 
 fn play_if_on(tones: [Tone]) -> Bool {

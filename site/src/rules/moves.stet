@@ -14,7 +14,8 @@ pub data Swing { frames: List<Position>, refusal: Refusal? } where frames.size >
 
 pub fn Swing.last(self) -> read Position { @frames[@frames.size - 1] }
 
-// The blade has to go up the hill tip first, so it's the front carrier that has to get there.
+// The front carrier has to stop on the hill road. The rig may face either way, so it can reverse
+// there.
 pub fn has_arrived(village: Village, position: Position) -> Bool {
   position.rig.front.at == village.hill_road?.center()
 }
