@@ -198,3 +198,15 @@ test "no card comes for a front carrier that rolls across the hill road, until i
   wait(1s)
   expect tab.texts(css(".verdict")) == ["3 moves. It can be done in 1."]
 }
+
+test "the README's keys deliver Little Budging, and the card says what it shows" {
+  tab = open_game()
+  for key in "right right right down down down down s right right d down down".words() {
+    tab.press(key)
+  }
+
+  wait(1s)
+  expect tab.texts(css(".arrival h2")) == ["Up the hill it goes!"]
+  expect tab.texts(css(".verdict")) == ["13 moves. It can't be done in fewer."]
+  expect tab.name_of(css(".arrival .stars")) == "3 of 3 stars" and tab.is_focused("Next village")
+}
